@@ -1,0 +1,43 @@
+// Remembers which of a sender's numbered messages have arrived, so that a repeat can be ignored.
+
+// A set of message numbers. It stays small as long as the gaps get filled, since an unbroken run
+// from 0 is kept as a single number.
+pub type Numbers { first_missing: Size = 0, after_gap: Set<Size> = Set() }
+
+pub fn Numbers.new() -> Numbers {
+  claim every number: Size { not result.has(number) }
+
+  Numbers {}
+}
+
+pub fn Numbers.has(self, number: Size) -> Bool { number < @first_missing or @after_gap.has(number) }
+
+// Returns false if the number was already there.
+pub fn Numbers.add(edit self, number: Size) -> Bool {
+  claim result == not (old self).has(number)
+  claim every other: Size { @has(other) == (other == number or (old self).has(other)) }
+
+  if @has(number) { return false }
+  @after_gap.add(number)
+  while @after_gap.has(@first_missing) {
+    invariant every other: Size { @has(other) == (other == number or (old self).has(other)) }
+
+    @after_gap.swap_remove(@first_missing)
+    @first_missing += 1
+  }
+
+  true
+}
+
+test "a number is new only the first time, in any order" {
+  var numbers = Numbers.new()
+  added = [2, 0, 2, 0, 1, 2].map(number => numbers.add(Size(number)))
+  expect added == [true, true, false, false, true, false]
+  expect numbers.has(2) and not numbers.has(3)
+}
+
+test "filling a gap frees the numbers after it" {
+  var numbers = Numbers.new()
+  for number in reverse 0..100 { _ = numbers.add(number) }
+  expect numbers.first_missing == 100 and numbers.after_gap.is_empty()
+}

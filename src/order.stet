@@ -1,0 +1,48 @@
+// The order in which work flows, as a graph with no cycles.
+//
+// A point is a place where work can be outstanding, such as one operator at one timestamp.
+// Finishing work at a point can only start work at its successors. A point with no predecessors is
+// an input.
+
+pub type Point = Size
+
+pub type Order {
+  pub readonly predecessors: List<List<Point>> = [],
+  pub readonly successors: List<List<Point>> = [],
+}
+  claim @successors.size == @predecessors.size
+  // Work only flows to points with higher numbers, and both lists have the same edges.
+  claim every point in 0..@predecessors.size {
+    every earlier in @predecessors[point] { earlier < point and @successors[earlier].has(point) }
+  }
+  claim every point in 0..@successors.size {
+    every later in @successors[point] {
+      later < @predecessors.size and @predecessors[later].has(point)
+    }
+  }
+
+pub fn Order.new() -> Order { Order {} }
+
+pub fn Order.point_count(self) -> Size { @predecessors.size }
+
+pub fn Order.is_input(self, point: Point) -> Bool { @predecessors[point].is_empty() }
+
+// Adds a point, which is numbered after all the others.
+pub fn Order.add(edit self, predecessors: [Point]) {
+  require every earlier in predecessors { earlier < @predecessors.size }
+  claim @predecessors == old @predecessors + [predecessors]
+
+  point = @predecessors.size
+  for earlier in predecessors { @successors[earlier].push(point) }
+  @predecessors.push(predecessors)
+  @successors.push([])
+}
+
+test "each edge is listed at both of its ends" {
+  var order = Order.new()
+  order.add([])
+  order.add([0])
+  order.add([0, 1])
+  expect order.successors == [[1, 2], [2], []]
+  expect order.is_input(0) and not order.is_input(2)
+}
