@@ -22,8 +22,62 @@ pub type Tracker {
   // them again, which would be slow after a long loop, where there's one for each loop count.
   checked: List<Size>,
 }
+  claim @counts.size == @order.predecessors.size
+  claim @is_closed.size == @counts.size and @checked.size == @counts.size
+  // **Nothing counts twice.** The counts add up the journal, which has no numbered update twice.
+  claim every point in 0..@counts.size { @counts[point] == count_after(@order, @journal, point) }
+  claim every j in 0..@journal.size {
+    every i in 0..j {
+      @journal[i].origin != @journal[j].origin or @journal[i].number != @journal[j].number
+    }
+  }
+  claim every update in @journal {
+    update.origin < @heard.size and @heard[update.origin].has(update.number)
+  }
+  // A point is closed exactly when its count is zero and all of its predecessors are closed.
+  claim every point in 0..@counts.size {
+    @is_closed[point] == may_close(@order, @counts, @is_closed, point)
+  }
+  claim are_checked(@order, @is_closed, @checked)
+
+// How much an update changes the count at a point.
+pub spec fn change_at(update: Update, point: Int) -> Int {
+  started_at(update.started, point) - if update.finished == point { 1 } else { 0 }
+}
+
+pub spec fn started_at(started: [Work], point: Int) -> Int {
+  started.sum(work => if work.point == point { work.count } else { 0 })
+}
+
+// The work that's outstanding at a point after these updates. Each input begins as one unit.
+pub spec fn count_after(order: Order, updates: [Frozen<Update>], point: Int) -> Int {
+  require 0 <= point < order.predecessors.size
+
+  at_first = if order.predecessors[point].is_empty() { 1 } else { 0 }
+  at_first + updates.sum(update => change_at(update, point))
+}
+
+pub spec fn may_close(order: Order, counts: [Int], is_closed: [Bool], point: Int) -> Bool {
+  require 0 <= point < counts.size, counts.size == is_closed.size == order.predecessors.size
+
+  counts[point] == 0 and every earlier in order.predecessors[point] { is_closed[earlier] }
+}
+
+spec fn are_checked(order: Order, is_closed: [Bool], checked: [Size]) -> Bool {
+  require checked.size == is_closed.size == order.predecessors.size
+
+  every point in 0..checked.size {
+    checked[point] <= order.predecessors[point].size
+      and every at in 0..checked[point] { is_closed[order.predecessors[point][at]] }
+  }
+}
 
 pub fn Tracker.new(order: Frozen<Order>, worker_count: Size) -> Tracker {
+  claim result.order == order and result.journal.is_empty() and result.heard.size == worker_count
+  claim every numbers in result.heard {
+    every number: Size { not numbers.has(number) }
+  }
+
   size = order.point_count()
   Tracker {
     order,
@@ -47,12 +101,49 @@ pub fn Tracker.apply(edit self, update: Frozen<Update>) -> List<Point>? {
   require update.origin < @heard.size and follows(@order, update)
   require @heard[update.origin].has(update.number) or not @is_closed[update.finished]
 
+  // A repeat changes nothing, and any other update is applied.
+  claim (result is none) == (old @heard)[update.origin].has(update.number)
+  claim if result is none { identical(self, old self) } else { @journal == old @journal + [update] }
+  claim @order == old @order and @heard.size == old @heard.size
+  claim every origin in 0..@heard.size {
+    every number: Size {
+      @heard[origin].has(number)
+        == ((old @heard)[origin].has(number)
+          or (origin == update.origin and number == update.number))
+    }
+  }
+
+  // Nothing reopens, and the caller is told of exactly the points that have just closed.
+  claim if result is some(closed) { newly_closed(old @is_closed, @is_closed, closed) }
+
   if @heard[update.origin].has(update.number) { return none }
   _ = @heard[update.origin].add(update.number)
   @journal.push(update)
   @counts[update.finished] -= 1
-  for work in update.started { @counts[work.point] += work.count }
+  add_work(edit @counts, update.started)
   close_from(update.finished, @order, @counts, edit @is_closed, edit @checked)
+}
+
+pub spec fn newly_closed(before: [Bool], after: [Bool], closed: [Point]) -> Bool {
+  before.size == after.size
+    and (every point in closed { point < before.size and not before[point] })
+    and every point in 0..after.size { after[point] == (before[point] or closed.has(point)) }
+}
+
+fn add_work(edit counts: List<Int>, started: [Work]) {
+  claim counts.size == old counts.size
+  claim every point in 0..counts.size {
+    counts[point] == (old counts)[point] + started_at(started, point)
+  }
+
+  for at, work in started {
+    invariant counts.size == old counts.size
+    invariant every point in 0..counts.size {
+      counts[point] == (old counts)[point] + started_at(started[..at], point)
+    }
+
+    counts[work.point] += work.count
+  }
 }
 
 // A point closes once its count is zero and all of its predecessors are closed.
@@ -63,8 +154,32 @@ fn close_from(
   edit is_closed: List<Bool>,
   edit checked: List<Size>,
 ) -> List<Point> {
+  proved require start < counts.size
+  proved require counts.size == is_closed.size == checked.size == order.predecessors.size
+  proved require are_checked(order, is_closed, checked)
+  proved require every point in 0..counts.size {
+    is_closed[point] == may_close(order, counts, is_closed, point)
+      or (point == start and not is_closed[point])
+  }
+
+  claim is_closed.size == counts.size and checked.size == counts.size
+  claim are_checked(order, is_closed, checked)
+  claim every point in 0..counts.size {
+    is_closed[point] == may_close(order, counts, is_closed, point)
+  }
+
+  claim newly_closed(old is_closed, is_closed, result)
+
   var closed = List<Point>(), candidates: List<Point> = [start]
   while candidates.pop() is some(point) {
+    invariant is_closed.size == counts.size and checked.size == counts.size
+    invariant are_checked(order, is_closed, checked)
+    invariant newly_closed(old is_closed, is_closed, closed)
+    invariant every other in 0..counts.size {
+      is_closed[other] == may_close(order, counts, is_closed, other)
+        or (candidates.has(other) and not is_closed[other])
+    }
+
     if is_closed[point] or counts[point] != 0 { continue }
     checked[point] = first_open(order.predecessors[point], checked[point], is_closed)
     if checked[point] < order.predecessors[point].size { continue }
