@@ -1,0 +1,61 @@
+const header = "worker a\nworker b\noperator x on a\noperator y on b takes 3\n"
+
+test "every kind of line is read" {
+  rest = """
+    connect x to y  # a comment
+
+    loop y to y
+    exit x to y
+    batch 7 into x
+    batch 8 into y loops 2 at 5 records 0
+    network loss 10 repeat 20 delay 2 jitter 4
+    down b
+    cut a and b from 3 until 9
+    """
+  expect parse(header + rest) == Scenario {
+    workers: ["a", "b"],
+    operators: [
+      Operator { name: "x", worker: 0, ticks_per_record: 1 },
+      Operator { name: "y", worker: 1, ticks_per_record: 3 },
+    ],
+    connections: [
+      Connection { from: 0, to: 1, kind: :plain },
+      Connection { from: 1, to: 1, kind: :feedback },
+      Connection { from: 0, to: 1, kind: :exit },
+    ],
+    inputs: [
+      Input { batch: 7, operator: 0, tick: 0, records: 1, loops: 0 },
+      Input { batch: 8, operator: 1, tick: 5, records: 0, loops: 2 },
+    ],
+    links: Links { loss_percent: 10, repeat_percent: 20, delay: 2, jitter: 4 },
+    outages: [
+      Outage { broken: :worker(1), from: 0, until: none },
+      Outage { broken: :link(0, 1), from: 3, until: 9 },
+    ],
+  }
+}
+
+fn complaint(lines: Str) -> Text {
+  _ = parse(header + lines) catch e { return "{e.number}: {e.message}" }
+  "none"
+}
+
+test complaint {
+  "go"                       => "5: expected worker, operator, connect, loop, exit, batch, network, down or cut"
+  "connect x y"              => "5: expected connect OPERATOR to OPERATOR"
+  "worker a"                 => "5: a is already declared"
+  "worker \u{1b}"            => "5: a name can't have a control character in it"
+  "operator x on b"          => "5: x is already declared"
+  "operator z on c"          => "5: no earlier line declares the worker c"
+  "operator z on a takes 0"  => "5: takes needs a number from 1 to 1,000,000,000, not 0"
+  "loop x to z"              => "5: no earlier line declares the operator z"
+  "loop x to y\nloop x to y" => "6: this connection is already declared"
+  "batch 1 into x at"        => "5: at needs a number"
+  "batch 1 into x at -1"     => "5: at needs a number from 0 to 1,000,000,000, not -1"
+  "batch 1 into x at 1 at 2" => "5: at is given twice"
+  "batch 1 into x laps 2"    => "5: laps isn't one of: at, records, loops"
+  "network loss 100"         => "5: loss needs a number from 0 to 99, not 100"
+  "network\nnetwork"         => "6: the network is already described"
+  "down a from 4 until 4"    => "5: until has to be after from"
+  "cut a and a"              => "5: a link joins two different workers"
+}

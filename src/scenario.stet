@@ -1,0 +1,40 @@
+// What the user describes: a dataflow, its input batches, and what goes wrong in the run.
+
+// Ticks and amounts have a limit so that a run's sums of them can't overflow.
+pub const max_amount = 1_000_000_000
+
+// Workers and operators are known by their positions in the scenario's lists.
+pub data Scenario {
+  workers: List<Text> = [],
+  operators: List<Operator> = [],
+  connections: List<Connection> = [],
+  inputs: List<Input> = [],
+  links: Links = Links {},
+  outages: List<Outage> = [],
+}
+
+pub data Operator { name: Text, worker: Size, ticks_per_record: Size }
+
+// What a connection does to a record's loop count.
+pub type Kind =
+  | plain     // keeps it
+  | feedback  // adds one
+  | exit      // resets it to 0
+
+pub data Connection { from: Size, to: Size, kind: Kind }
+
+// Some of a batch's records, which each need to go round a loop `loops` times.
+pub data Input { batch: Size, operator: Size, tick: Size, records: Size, loops: Size }
+
+// How every link between two workers behaves.
+pub data Links {
+  loss_percent: Size = 0,
+  repeat_percent: Size = 0,
+  delay: Size = 1,
+  jitter: Size = 0,  // The most that's added to a message's delay.
+}
+
+pub type Broken = worker(Size) | link(Size, Size)
+
+// It lasts from the tick `from` to just before `until`, or else for good.
+pub data Outage { broken: Broken, from: Size, until: Size? }
