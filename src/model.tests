@@ -1,0 +1,48 @@
+// A slow, plain model of a dataflow, which shares no code with the plan or the workers.
+import ./plan { Place, Stamp }
+import ./scenario { Scenario }
+
+// An operator, a batch and a loop count.
+pub data Spot { operator: Int, batch: Int, loop_count: Int }
+
+// Far above any loop count in the tests' scenarios, so it can stand in for no bound.
+const horizon = 12
+
+pub fn spot_of(scenario: Scenario, place: Place) -> Spot {
+  match place {
+    :input(index) => {
+      input = scenario.inputs[index]
+      Spot { operator: input.operator, batch: input.batch, loop_count: 0 }
+    }
+    :stamp(stamp) => Spot {
+      operator: stamp.operator,
+      batch: stamp.batch,
+      loop_count: stamp.loop_count,
+    }
+  }
+}
+
+// Everywhere that records at these spots could get to, if they went round any number of times.
+pub fn reach(scenario: Scenario, starts: [Spot]) -> Set<Spot> {
+  var reached = Set<Spot>(), pending = copy starts
+  while pending.pop() is some(spot) {
+    if spot.loop_count > horizon or reached.has(spot) { continue }
+    reached.add(spot)
+    for connection in scenario.connections {
+      if connection.from != spot.operator { continue }
+      var next = Spot { ..spot, operator: connection.to }
+      if connection.kind == :feedback { next.loop_count += 1 }
+      if connection.kind == :exit { next.loop_count = 0 }
+      pending.push(next)
+    }
+  }
+
+  reached
+}
+
+pub fn covers(stamp: Stamp, spot: Spot) -> Bool {
+  stamp.operator == spot.operator
+    and stamp.batch == spot.batch
+    and (stamp.loop_count == spot.loop_count
+      or (stamp.and_later and stamp.loop_count < spot.loop_count))
+}

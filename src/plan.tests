@@ -1,0 +1,44 @@
+import random
+import ./model
+import ./samples { plan_of, random_scenario }
+
+const operators = "worker w\noperator a on w\noperator b on w\noperator c on w\n"
+
+fn Plan.point(self, operator: Size, loop_count: Size) -> Point {
+  @places.find(:stamp(Stamp { operator, batch: 1, loop_count })) else panic("no such point")
+}
+
+test "a record goes round until its loops are done, and only then takes the exit" {
+  plan = plan_of(operators + "connect a to b\nloop b to a\nexit b to c\nbatch 1 into a loops 2")
+  expect plan.destinations(plan.point(0, 1), 2) == [plan.point(1, 1)]
+  expect plan.destinations(plan.point(1, 1), 2) == [plan.point(0, 2)]
+  expect plan.destinations(plan.point(1, 1), 1) == [plan.point(2, 0)]
+  expect plan.destinations(plan.point(1, 2), 2) == [plan.point(2, 0)]
+}
+
+test "an operator with no loop connection passes every record to its exit" {
+  plan = plan_of(operators + "connect a to b\nloop b to a\nexit a to c\nbatch 1 into a loops 2")
+  expect plan.destinations(plan.point(0, 1), 2) == [plan.point(1, 1), plan.point(2, 0)]
+}
+
+test "a record mustn't be able to come back to the same timestamp" {
+  expect plan_of(operators + "connect a to b\nconnect b to a") fails BadDataflow.uncounted_cycle([
+    "a", "b",
+  ])
+  expect plan_of(operators + "connect c to c") fails BadDataflow.uncounted_cycle(["c"])
+  expect plan_of(operators + "exit a to b\nloop b to a") fails BadDataflow.exit_on_cycle("a", "b")
+}
+
+test "a point leads to exactly the timestamps that its work could reach" (seed: u32) {
+  var rng = random.new(seed)
+  scenario = random_scenario(edit rng)
+  plan = Plan.new(scenario)
+  for point, place in plan.places {
+    if place is :stamp(stamp) and stamp.and_later { continue }
+    points = graph.reachable([point], each => copy plan.order.successors[each])
+    stamps = points.filter_map(each => if plan.places[each] is :stamp(s) { s } else { none })
+    spots = model.reach(scenario, [model.spot_of(scenario, place)])
+    expect stamps.all(stamp => spots.any(spot => model.covers(stamp, spot)))
+    expect spots.all(spot => stamps.count(stamp => model.covers(stamp, spot)) == 1)
+  }
+}
