@@ -2,7 +2,9 @@
 // reach it, and nothing else.
 //
 // Each time that it finishes a unit of work, it sends the resulting records to their operators'
-// workers, and a numbered update to every worker.
+// workers, and a numbered update to every worker. Any message may be lost, so it then keeps asking
+// each peer what has arrived, and sends what's missing. That includes other workers' updates, so
+// an update that reached anyone still spreads after its origin has gone down.
 import ./numbers { Numbers }
 import ./order { Point }
 import ./plan { Plan }
@@ -14,7 +16,14 @@ pub data Records { point: Point, loops: Size, count: Size }
 // Records on their way to another worker. Each sender numbers them for each receiver.
 pub data Shipment { number: Size, records: Records }
 
-pub type Message = shipment(Shipment) | update(Frozen<Update>)
+pub type Message = shipment(Shipment) | update(Frozen<Update>) | question(Marks) | answer(Answer)
+
+// How long a worker's journal was at some moment, and how many shipments it had sent to one peer.
+// Only what came before these is sent again, since the rest may still be on its way.
+pub data Marks { updates: Size, shipments: Size }
+
+// The question's marks, and the numbers of all the updates and shipments that have arrived.
+pub data Answer { marks: Marks, updates: List<Numbers>, shipments: Numbers }
 
 pub data Envelope { from: Size, to: Size, message: Message }
 
@@ -42,7 +51,16 @@ data Arrival { tick: Int, input: Size, point: Point }
 // An operator handles one record at a time, which stays first in the queue until it's done.
 data Queue { waiting: Deque<Records> = Deque(), done_at: Int? = none }
 
-data Peer { next_shipment: Size = 0, received: Numbers = Numbers.new() }
+data Peer {
+  received: Numbers = Numbers.new(),  // The shipments that have come from it.
+  next_shipment: Size = 0,
+  unconfirmed: List<Shipment> = [],
+  confirmed_updates: Size = 0,  // It's known to have this much of the journal.
+  question: Question? = none,
+}
+
+// A question that's waiting to be asked.
+data Question { tick: Int, marks: Marks }
 
 pub fn Worker.new(id: Size, plan: Frozen<Plan>) -> Worker {
   var arrivals = List<Arrival>()
@@ -82,6 +100,27 @@ pub fn Worker.receive(edit self, from: Size, message: Message, edit output: Outp
     } else {
       output.events.push(:ignored(update))
     }
+    :question(marks) => {
+      answer = Answer { marks, updates: @tracker.heard, shipments: @peers[from].received }
+      @send(from, :answer(answer), edit output)
+    }
+    :answer(answer) => @send_missing(from, answer, edit output)
+  }
+}
+
+fn Worker.send_missing(edit self, to: Size, answer: Answer, edit output: Output) {
+  @peers[to].unconfirmed.retain(shipment => not answer.shipments.has(shipment.number))
+  for shipment in @peers[to].unconfirmed {
+    if shipment.number < answer.marks.shipments { @send(to, :shipment(shipment), edit output) }
+  }
+
+  for at in @peers[to].confirmed_updates..@tracker.journal.size {
+    update = @tracker.journal[at]
+    if answer.updates[update.origin].has(update.number) {
+      if at == @peers[to].confirmed_updates { @peers[to].confirmed_updates += 1 }
+    } else if at < answer.marks.updates {
+      @send(to, :update(update), edit output)
+    }
   }
 }
 
@@ -102,7 +141,34 @@ pub fn Worker.step(edit self, now: Int, edit output: Output) {
       queue.done_at = now + @plan.scenario.operators[operator].ticks_per_record
     }
   }
+
+  for peer in 0..@peers.size {
+    if peer != @id { @follow_up(peer, now, edit output) }
+  }
 }
+
+// Asks a peer once in each round trip, for as long as there's anything that it hasn't confirmed.
+fn Worker.follow_up(edit self, to: Size, now: Int, edit output: Output) {
+  edit peer = @peers[to]
+  if peer.unconfirmed.is_empty() and peer.confirmed_updates == @tracker.journal.size {
+    peer.question = none
+    return
+  }
+
+  if peer.question is some(question) {
+    if question.tick > now { return }
+    output.sent.push(Envelope { from: @id, to, message: :question(question.marks) })
+  }
+
+  links = @plan.scenario.links
+  peer.question = Question {
+    tick: now + 2 * (links.delay + links.jitter),
+    marks: Marks { updates: @tracker.journal.size, shipments: peer.next_shipment },
+  }
+}
+
+// When the next question to a peer is due, if there's anything to ask about.
+pub fn Worker.next_question_tick(self, peer: Size) -> Int? { @peers[peer].question?.tick }
 
 // The first tick at which an input arrives or an operator finishes a record.
 pub fn Worker.next_work_tick(self) -> Int? {
@@ -145,9 +211,7 @@ fn Worker.finish(edit self, records: Records, edit output: Output) {
   }
 
   for peer in 0..@peers.size {
-    if peer != @id {
-      output.sent.push(Envelope { from: @id, to: peer, message: :update(update) })
-    }
+    if peer != @id { @send(peer, :update(update), edit output) }
   }
 
   closed = @tracker.apply(update) else panic("a worker never reuses a number")
@@ -160,7 +224,12 @@ fn Worker.ship(edit self, records: Records, edit output: Output) {
   if to == @id { return @enqueue(records) }
   shipment = Shipment { number: @peers[to].next_shipment, records }
   @peers[to].next_shipment += 1
-  output.sent.push(Envelope { from: @id, to, message: :shipment(shipment) })
+  @peers[to].unconfirmed.push(shipment)
+  @send(to, :shipment(shipment), edit output)
+}
+
+fn Worker.send(self, to: Size, take message: Message, edit output: Output) {
+  output.sent.push(Envelope { from: @id, to, message })
 }
 
 // A worker tracks every point, but only speaks for its own operators.

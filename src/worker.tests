@@ -59,3 +59,37 @@ test "repeated messages bring one record and change each count once" {
   expect workers[1].run([2, 7]).closings() == 1
   expect workers[1].next_work_tick() is none
 }
+
+// The asker's next question gets to the peer, which answers. Returns what the asker then sends.
+fn ask(edit workers: List<Worker>, asker: Size, peer: Size) -> List<Envelope> {
+  tick = workers[asker].next_question_tick(peer) else panic("there's nothing to ask")
+  questions = workers[asker].run([tick]).sent
+  answers = workers[peer].deliver(questions).sent
+  workers[asker].deliver(answers).sent
+}
+
+test "what's lost is sent again, until the peer confirms it" {
+  var workers = three_workers()
+  _ = workers[0].run([0, 1])
+  expect ask(edit workers, 0, 1).size == 1  // The rest is too recent to count as lost.
+  again = ask(edit workers, 0, 1)
+  expect again.size == 3
+  _ = workers[1].deliver(again)
+  expect workers[1].run([5, 10]).closings() == 1
+
+  expect ask(edit workers, 0, 1).is_empty()
+  _ = workers[0].run([11])
+  expect workers[0].next_question_tick(1) is none
+}
+
+test "a third worker passes on the updates of one that has gone quiet" {
+  var workers = three_workers()
+  sent = workers[0].run([0, 1]).sent
+  _ = workers[1].deliver(sent.filter(envelope => envelope.message is :shipment(_)))
+  expect workers[1].run([2, 7]).closings() == 0
+
+  _ = workers[2].deliver(sent)
+  _ = workers[2].run([2])
+  relayed = ask(edit workers, 2, 1)
+  expect workers[1].deliver(relayed).closings() == 1
+}
