@@ -1,0 +1,94 @@
+// The simulated links between workers, and the outages of both. A seed decides every fault.
+import random
+import ./scenario { Broken, Links, Outage }
+import ./worker { Envelope }
+
+pub data Traffic { sent: Size = 0, lost: Size = 0, repeated: Size = 0 }
+
+pub type Network {
+  links: Links,
+  outages: List<Outage>,
+  rng: random.Rng,
+  in_flight: Heap<Packet>,
+  next_serial: Size,
+  pub readonly traffic: Traffic,
+}
+
+// The serial keeps packets that arrive at the same tick in the order that they were sent.
+data Packet { tick: Int, serial: Size, envelope: Envelope }
+
+fn arrives_before(a: Packet, b: Packet) -> Bool { (a.tick, a.serial) < (b.tick, b.serial) }
+
+pub fn Network.new(links: Links, outages: [Outage], seed: u64) -> Network {
+  Network {
+    links,
+    outages,
+    rng: random.new(seed),
+    in_flight: Heap(),
+    next_serial: 0,
+    traffic: Traffic {},
+  }
+}
+
+fn Network.is_broken(self, broken: Broken, now: Int) -> Bool {
+  @outages.any(outage => {
+    outage.broken == broken
+      and outage.from <= now
+      and not (outage.until is some(end) and end <= now)
+  })
+}
+
+pub fn Network.is_up(self, worker: Size, now: Int) -> Bool { not @is_broken(:worker(worker), now) }
+
+pub fn Network.is_cut(self, one: Size, other: Size, now: Int) -> Bool {
+  @is_broken(:link(one, other), now) or @is_broken(:link(other, one), now)
+}
+
+// Whether a message that arrived now would get through. It doesn't matter if its sender is down.
+pub fn Network.can_deliver(self, from: Size, to: Size, now: Int) -> Bool {
+  @is_up(to, now) and not @is_cut(from, to, now)
+}
+
+pub fn Network.send(edit self, take envelope: Envelope, now: Int) {
+  @traffic.sent += 1
+  if @is_cut(envelope.from, envelope.to, now) or @rng.below(100) < @links.loss_percent {
+    @traffic.lost += 1
+    return
+  }
+
+  if @rng.below(100) < @links.repeat_percent {
+    @traffic.repeated += 1
+    @launch(envelope, now)
+  }
+
+  @launch(envelope, now)
+}
+
+fn Network.launch(edit self, take envelope: Envelope, now: Int) {
+  tick = now + @links.delay + @rng.between(0, @links.jitter)
+  @in_flight.push(Packet { tick, serial: @next_serial, envelope }, arrives_before)
+  @next_serial += 1
+}
+
+// The next message that has arrived by this tick.
+pub fn Network.receive(edit self, now: Int) -> Envelope? {
+  while @in_flight.peek() is some(first) and first.tick <= now {
+    packet = try @in_flight.pop(arrives_before)
+    if @can_deliver(packet.envelope.from, packet.envelope.to, now) { return packet.envelope }
+    @traffic.lost += 1
+  }
+
+  none
+}
+
+// The first tick after this one at which a message arrives, or an outage begins or ends.
+pub fn Network.next_tick(self, now: Int) -> Int? {
+  var ticks = List<Int>()
+  if @in_flight.peek() is some(first) { ticks.push(first.tick) }
+  for outage in @outages {
+    if outage.from > now { ticks.push(outage.from) }
+    if outage.until is some(end) and end > now { ticks.push(end) }
+  }
+
+  ticks.min()
+}
