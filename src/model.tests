@@ -46,3 +46,32 @@ pub fn covers(stamp: Stamp, spot: Spot) -> Bool {
     and (stamp.loop_count == spot.loop_count
       or (stamp.and_later and stamp.loop_count < spot.loop_count))
 }
+
+// How many records each operator handles at each timestamp, if nothing goes wrong.
+pub fn results(scenario: Scenario) -> Map<Spot, Int> {
+  var totals = Map<Spot, Int>()
+  for input in scenario.inputs {
+    first = Spot { operator: input.operator, batch: input.batch, loop_count: 0 }
+    for _ in 0..input.records { follow(scenario, first, input.loops, edit totals) }
+  }
+
+  totals
+}
+
+fn follow(scenario: Scenario, spot: Spot, loops: Int, edit totals: Map<Spot, Int>) {
+  totals.increment(spot)
+  outgoing = scenario.connections.filter(connection => connection.from == spot.operator)
+  goes_round = spot.loop_count < loops and outgoing.any(connection => connection.kind == :feedback)
+  for connection in outgoing {
+    next = Spot { ..spot, operator: connection.to }
+    match connection.kind {
+      :plain => follow(scenario, next, loops, edit totals)
+      :feedback => if goes_round {
+        follow(scenario, Spot { ..next, loop_count: spot.loop_count + 1 }, loops, edit totals)
+      }
+      :exit => if not goes_round {
+        follow(scenario, Spot { ..next, loop_count: 0 }, loops, edit totals)
+      }
+    }
+  }
+}

@@ -66,19 +66,21 @@ pub fn Network.send(edit self, take envelope: Envelope, now: Int) {
 
 fn Network.launch(edit self, take envelope: Envelope, now: Int) {
   tick = now + @links.delay + @rng.between(0, @links.jitter)
+
+  // This is decided now, or questions to a dead worker could keep something in flight for ever.
+  if not @can_deliver(envelope.from, envelope.to, tick) {
+    @traffic.lost += 1
+    return
+  }
+
   @in_flight.push(Packet { tick, serial: @next_serial, envelope }, arrives_before)
   @next_serial += 1
 }
 
 // The next message that has arrived by this tick.
 pub fn Network.receive(edit self, now: Int) -> Envelope? {
-  while @in_flight.peek() is some(first) and first.tick <= now {
-    packet = try @in_flight.pop(arrives_before)
-    if @can_deliver(packet.envelope.from, packet.envelope.to, now) { return packet.envelope }
-    @traffic.lost += 1
-  }
-
-  none
+  if (try @in_flight.peek()).tick > now { return none }
+  (try @in_flight.pop(arrives_before)).envelope
 }
 
 // The first tick after this one at which a message arrives, or an outage begins or ends.

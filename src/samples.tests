@@ -2,7 +2,7 @@
 import random
 import ./parser
 import ./plan { Plan }
-import ./scenario { Connection, Input, Kind, Operator, Scenario }
+import ./scenario { Broken, Connection, Input, Kind, Links, Operator, Outage, Scenario }
 
 pub fn plan_of(text: Str) -> Plan { Plan.new(parser.parse(text)) }
 
@@ -42,6 +42,33 @@ pub fn random_scenario(edit rng: random.Rng) -> Scenario {
   })
 
   Scenario { workers, operators, connections, inputs }
+}
+
+// The same, with bad links and some outages. Unless `all_recover`, half of those never end.
+pub fn faulty_scenario(edit rng: random.Rng, all_recover: Bool) -> Scenario {
+  var scenario = random_scenario(edit rng)
+  scenario.links = Links {
+    loss_percent: below(edit rng, 60),
+    repeat_percent: below(edit rng, 60),
+    delay: below(edit rng, 3) + 1,
+    jitter: below(edit rng, 8),
+  }
+
+  for _ in 0..below(edit rng, 4) {
+    one = below(edit rng, scenario.workers.size)
+    other = below(edit rng, scenario.workers.size)
+    broken: Broken = if one == other or rng.chance(0.4) { :worker(one) } else { :link(one, other) }
+    from = below(edit rng, 40)
+    until: Size? = if all_recover or rng.chance(0.5) {
+      from + below(edit rng, 60) + 1
+    } else {
+      none
+    }
+
+    scenario.outages.push(Outage { broken, from, until })
+  }
+
+  scenario
 }
 
 pub fn below(edit rng: random.Rng, limit: Size) -> Size { Size(rng.below(limit)) }

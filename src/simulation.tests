@@ -1,0 +1,149 @@
+// The rules in NOTES.md, tried on random dataflows with random faults.
+import graph
+import random
+import ./model { Spot }
+import ./order { Point }
+import ./samples { faulty_scenario, plan_of }
+import ./tracker { Update }
+
+// Sees every worker at once, and works out the true counts from what they do.
+type Referee {
+  plan: Frozen<Plan>,
+  outstanding: List<Int>,
+  history: List<Frozen<Update>> = [],
+  heard: Set<(Size, Size, Size)> = Set(),  // A worker, and an update's origin and number.
+  closed: Set<Point> = Set(),
+}
+
+fn Referee.watch(edit self, happening: Happening) {
+  match happening.event {
+    :made(update) => {
+      @hear(happening.worker, update)
+      @history.push(update)
+      @outstanding[update.finished] -= 1
+      expect @outstanding[update.finished] >= 0  // The proofs take this for granted.
+      for work in update.started {
+        expect not @closed.has(work.point)
+        @outstanding[work.point] += work.count
+      }
+    }
+    :applied(update) => @hear(happening.worker, update)
+    :ignored(update) => expect @heard.has((happening.worker, update.origin, update.number))
+    :closed(point) => {
+      expect not @closed.has(point) and not @could_affect(@reach(@busy_points()), point)
+      @closed.add(point)
+    }
+  }
+}
+
+fn Referee.hear(edit self, worker: Size, update: Update) {
+  expect not @heard.has((worker, update.origin, update.number))
+  @heard.add((worker, update.origin, update.number))
+}
+
+fn Referee.busy_points(self) -> List<Point> {
+  List.filled_by(@outstanding.size, point => Point(point)).filter(point => @outstanding[point] > 0)
+}
+
+fn Referee.reach(self, points: [Point]) -> Set<Spot> {
+  model.reach(
+    @plan.scenario,
+    points.map(point => model.spot_of(@plan.scenario, @plan.places[point])),
+  )
+}
+
+fn Referee.could_affect(self, reach: Set<Spot>, point: Point) -> Bool {
+  @plan.places[point] is :stamp(stamp) and reach.any(spot => model.covers(stamp, spot))
+}
+
+// Every run checks that closing is final, and that no worker applies an update twice.
+fn refereed_run(seed: u32, all_recover: Bool) -> (Simulation, Referee) {
+  var rng = random.new(seed)
+  plan = Frozen.of(Plan.new(faulty_scenario(edit rng, all_recover)))
+  var simulation = Simulation.new(plan, seed)
+  var referee = Referee {
+    plan,
+    outstanding: plan.places.map(place => if place is :input(_) { 1 } else { 0 }),
+  }
+
+  simulation.run(none, happening => referee.watch(happening))
+  (simulation, referee)
+}
+
+test "if everything recovers, every timestamp closes with the right result" (seed: u32) {
+  (simulation, _) = refereed_run(seed, all_recover: true)
+  scenario = simulation.plan.scenario
+  var results = Map<Spot, Int>()
+  for point, place in simulation.plan.places {
+    if place is not :stamp(_) { continue }
+    expect simulation.closed_at[point] is not none
+    handled = simulation.handled[point]
+    if handled > 0 { results[model.spot_of(scenario, place)] = handled }
+  }
+
+  expect results == model.results(scenario)
+  for worker in simulation.workers { expect worker.tracker.counts.all(count => count == 0) }
+}
+
+// The workers that are up and that this one can still hear from, directly or through others.
+fn Simulation.in_touch(self, worker: Size) -> Set<Size> {
+  everyone = List.filled_by(@workers.size, id => Size(id))
+  graph.reachable([worker], one => everyone.filter(other => @network.can_deliver(one, other, @now)))
+}
+
+test "a lasting outage holds back exactly what its stuck work could affect" (seed: u32) {
+  (simulation, referee) = refereed_run(seed, all_recover: false)
+  plan = simulation.plan
+  is_up =
+    List.filled_by(simulation.workers.size, id => simulation.network.is_up(id, simulation.now))
+
+  // Work is only left over at a worker that's down, or that a sender can't get through to.
+  for point in referee.busy_points() {
+    owner = plan.owner(point)
+    expect not is_up[owner] or plan.order.predecessors[point].any(earlier => {
+      not simulation.network.can_deliver(owner, plan.owner(earlier), simulation.now)
+    })
+  }
+
+  for id in 0..is_up.size {
+    if not is_up[id] { continue }
+    in_touch = simulation.in_touch(id)
+    unreported = referee.history.filter(update => {
+      not in_touch.any(other => referee.heard.has((other, update.origin, update.number)))
+    })
+
+    reach = referee.reach(referee.busy_points() + unreported.map(update => update.finished))
+    for point, place in plan.places {
+      if place is :stamp(_) and plan.owner(point) == id {
+        expect (simulation.closed_at[point] is none) == referee.could_affect(reach, point)
+      }
+    }
+  }
+}
+
+test "a run skips a long wait, and can stop and resume" {
+  plan = plan_of("worker a\nworker b\noperator x on a\nbatch 1 into x at 999999999\ndown b")
+  var simulation = Simulation.new(Frozen.of(plan), 1)
+  simulation.run(50, _ => {})
+  expect simulation.now == 50 and simulation.next_tick == 999_999_999
+  simulation.run(none, _ => {})
+  expect simulation.closed_at == [none, 1_000_000_000] and simulation.next_tick is none
+}
+
+test "a run ends even if workers take turns to ask one that's down" {
+  plan = plan_of("""
+    worker a
+    worker b
+    worker dead
+    operator x on a
+    batch 1 into x
+    down dead
+    """)
+  var simulation = Simulation.new(Frozen.of(plan), 1)
+  simulation.run(1000, _ => {})
+  expect simulation.next_tick is none
+
+  // A long search first found it with this seed.
+  (found, _) = refereed_run(2593355247, all_recover: false)
+  expect found.next_tick is none
+}
