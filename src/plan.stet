@@ -25,6 +25,13 @@ data Route { kind: Kind, to: Point }
 // Dataflows in which a record could come back to a timestamp, which could then never close.
 pub type BadDataflow = uncounted_cycle(List<Text>) | exit_on_cycle(from: Text, to: Text)
 
+pub fn BadDataflow.message(self) -> Text {
+  match self {
+    :uncounted_cycle(names) => "the cycle through {names.join(", ")} has no loop connection"
+    :exit_on_cycle(from, to) => "the exit from {from} to {to} leads back to {from}"
+  }
+}
+
 pub fn Plan.new(scenario: Scenario) -> Plan {
   check_cycles(scenario)
   unroller = Unroller.new(scenario)

@@ -56,6 +56,11 @@ pub fn Simulation.run<E>(edit self, until: Int?, observe: fn(Happening) fails E)
   }
 }
 
+// Whether every operator has closed every timestamp that could reach it.
+pub fn Simulation.is_finished(self) -> Bool {
+  every point, place in @plan.places { place is :input(_) or @closed_at[point] is not none }
+}
+
 fn Simulation.pass_on<E>(
   edit self,
   worker: Size,
