@@ -2,6 +2,7 @@
 import server/scenarios { CommandResult, run_command, write_file }
 
 const refine: [u8] = embed "../examples/refine.flow"
+const outage: [u8] = embed "../examples/outage.flow"
 
 fn with_tool(scene: fn()) {
   scenarios.run(main, autostart: false, () => {
@@ -44,6 +45,37 @@ test "a run that stops with a timestamp open exits with 1" with scenarios {
     expect run_command("--until 5", input: one_loop).exit_code == 1
     expect run_command("--until 6", input: one_loop).exit_code == 0
     expect run_command("", input: one_loop + "down b").exit_code == 1
+  })
+}
+
+// The line that says what's holding up `sink`.
+fn holdup(arguments: Str, faults: Str) -> Text {
+  lines = run_command(arguments, input: one_loop + faults).stdout.lines().map(line => copy line)
+  at = lines.find_where(line => line.starts_with("sink [batch 7, loop 0] is open on b"))
+  lines[(at else panic("sink isn't open")) + 1].trim()
+}
+
+test "the report says where the work is that holds up a timestamp" with scenarios {
+  with_tool(() => {
+    expect holdup("", "down a") == "input to step [batch 7, due at 0]: yet to arrive on a (down)"
+    expect holdup("", "down a from 2") == "1 record for step [batch 7, loop 1]: queued on a (down)"
+    expect holdup("--until 4", "") == "1 record for sink [batch 7, loop 0]: queued on b"
+    expect holdup("", "down b from 3")
+      == "1 record for step [batch 7, loop 1]: handled, but not yet reported from a to b (down)"
+    expect holdup("", "worker relay\ncut a and b")
+      == "1 record for sink [batch 7, loop 0]: in transit from a to b (link cut)"
+  })
+}
+
+test "a worker that's down doesn't hold back other batches or other branches" with scenarios {
+  with_tool(() => {
+    write_file("outage", outage)
+    result = run_command("outage")
+    expect result.exit_code == 1
+    expect result.stdout.lines().filter(line => line.contains(" is open on ")) == [
+      "score [batch 1, loop 0] is open on south (down), held up by",
+      "total [batch 1, loop 0] is open on west, held up by",
+    ]
   })
 }
 

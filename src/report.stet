@@ -1,7 +1,8 @@
 // Puts a run into words.
 import unicode
+import ./holdups { Holdup }
 import ./order { Point }
-import ./plan { Stamp }
+import ./plan { Plan, Stamp }
 import ./simulation { Simulation }
 
 // An operator's timestamp.
@@ -18,6 +19,7 @@ pub fn summary(run: Simulation) -> Text {
   ending = if run.next_tick is none { "The run settled" } else { "The run was stopped" }
   traffic = run.network.traffic
   closings(run, closed)
+    + still_open(run, open)
     + "{closed.size.with_commas()} of {timestamps} closed. {ending} at tick {run.now}.\n"
     + "Messages: {traffic.sent} sent, {traffic.lost} lost, {traffic.repeated} repeated. "
     + "Repeated updates ignored: {run.repeats_ignored}.\n"
@@ -42,6 +44,60 @@ fn closings(run: Simulation, closed: [(Int, Row)]) -> Text {
   }
 
   unicode.format_table(cells, [:right, :left, :right, :left, :right]) + "\n"
+}
+
+fn still_open(run: Simulation, open: [Row]) -> Text {
+  if open.is_empty() { return "" }
+  found = holdups.find(run)
+  var text = ""
+  for row in open {
+    waiter = run.plan.owner(row.point)
+    text.add(
+      "{place_text(run.plan, row.point)} is open on {worker_text(run, waiter)}, held up by\n"
+    )
+    for holdup in found[row.point] { text.add("  {holdup_text(run, holdup, waiter)}\n") }
+  }
+
+  text + "\n"
+}
+
+fn holdup_text(run: Simulation, holdup: Holdup, waiter: Size) -> Text {
+  owner = run.plan.owner(holdup.point)
+  place = place_text(run.plan, holdup.point)
+  work = match run.plan.places[holdup.point] {
+    :input(_) => place
+    :stamp(_) => "{holdup.count.with_noun("record", "records")} for {place}"
+  }
+
+  whereabouts = match holdup.whereabouts {
+    :not_arrived => "yet to arrive on {worker_text(run, owner)}"
+    :queued => "queued on {worker_text(run, owner)}"
+    :in_transit(sender) => "in transit {link_text(run, sender, owner)}"
+    :unreported => "handled, but not yet reported {link_text(run, owner, waiter)}"
+  }
+
+  "{work}: {whereabouts}"
+}
+
+fn link_text(run: Simulation, from: Size, to: Size) -> Text {
+  cut = if run.network.is_cut(from, to, run.now) { " (link cut)" } else { "" }
+  "from {worker_text(run, from)} to {worker_text(run, to)}{cut}"
+}
+
+fn worker_text(run: Simulation, worker: Size) -> Text {
+  name = run.plan.scenario.workers[worker]
+  if run.network.is_up(worker, run.now) { name } else { "{name} (down)" }
+}
+
+fn place_text(plan: Plan, point: Point) -> Text {
+  name = plan.scenario.operators[plan.operator(point)].name
+  match plan.places[point] {
+    :input(index) => {
+      input = plan.scenario.inputs[index]
+      "input to {name} [batch {input.batch}, due at {input.tick}]"
+    }
+    :stamp(stamp) => "{name} [batch {stamp.batch}, loop {loop_text(stamp)}]"
+  }
 }
 
 fn loop_text(stamp: Stamp) -> Text {

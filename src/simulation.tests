@@ -1,6 +1,7 @@
 // The rules in NOTES.md, tried on random dataflows with random faults.
 import graph
 import random
+import ./holdups
 import ./model { Spot }
 import ./order { Point }
 import ./samples { faulty_scenario, plan_of }
@@ -57,7 +58,7 @@ fn Referee.could_affect(self, reach: Set<Spot>, point: Point) -> Bool {
 }
 
 // Every run checks that closing is final, and that no worker applies an update twice.
-fn refereed_run(seed: u32, all_recover: Bool) -> (Simulation, Referee) {
+fn refereed_run(seed: u32, all_recover: Bool, until: Int? = none) -> (Simulation, Referee) {
   var rng = random.new(seed)
   plan = Frozen.of(Plan.new(faulty_scenario(edit rng, all_recover)))
   var simulation = Simulation.new(plan, seed)
@@ -66,7 +67,7 @@ fn refereed_run(seed: u32, all_recover: Bool) -> (Simulation, Referee) {
     outstanding: plan.places.map(place => if place is :input(_) { 1 } else { 0 }),
   }
 
-  simulation.run(none, happening => referee.watch(happening))
+  simulation.run(until, happening => referee.watch(happening))
   (simulation, referee)
 }
 
@@ -117,6 +118,31 @@ test "a lasting outage holds back exactly what its stuck work could affect" (see
       if place is :stamp(_) and plan.owner(point) == id {
         expect (simulation.closed_at[point] is none) == referee.could_affect(reach, point)
       }
+    }
+  }
+}
+
+test "whenever a run stops, each open timestamp has a true reason" (seed: u32, until: u8) {
+  (simulation, referee) = refereed_run(seed, all_recover: false, until: Int(until))
+  found = holdups.find(simulation)
+  for point, place in simulation.plan.places {
+    expect found.has(point) == (place is :stamp(_) and simulation.closed_at[point] is none)
+  }
+
+  for point, reasons in found {
+    expect not reasons.is_empty()
+    waiter = simulation.plan.owner(point)
+    for reason in reasons {
+      expect reason.count > 0 and referee.could_affect(referee.reach([reason.point]), point)
+      unheard = referee.history.count(update => {
+        update.finished == reason.point
+          and not referee.heard.has((waiter, update.origin, update.number))
+      })
+
+      here = reasons.filter(other => other.point == reason.point)
+      expect here.sum(other => other.count) == referee.outstanding[reason.point] + unheard
+      expect here.sum(other => if other.whereabouts == :unreported { other.count } else { 0 })
+        == unheard
     }
   }
 }

@@ -177,6 +177,23 @@ pub fn Worker.next_work_tick(self) -> Int? {
   ticks.min()
 }
 
+pub fn Worker.queued(self) -> List<Records> {
+  var found = List<Records>()
+  for _, queue in @queues {
+    for records in queue.waiting { found.push(records) }
+  }
+
+  found
+}
+
+// The records that this worker has sent and the other hasn't had. This is for reports, since a real
+// worker couldn't look inside another.
+pub fn Worker.in_transit_to(self, receiver: Worker) -> List<Records> {
+  @peers[receiver.id].unconfirmed
+    .filter(shipment => not receiver.peers[@id].received.has(shipment.number))
+    .map(shipment => shipment.records)
+}
+
 fn Queue.pop_done(edit self, now: Int) -> Records? {
   if (try @done_at) > now { return none }
   @done_at = none

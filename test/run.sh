@@ -43,3 +43,12 @@ expect_line '^100,005 of 100,005 timestamps closed'
   echo 'down b from 100 until 9000'
 } | run 0
 expect_line '^70,000 of 70,000 timestamps closed'
+
+# The same, with a worker that never comes back.
+{
+  dataflow
+  seq 10000 | sed 's/.*/batch & into refine at & loops 1/'
+  echo 'down b'
+} | run 1
+expect_line '^10,000 of 70,000 timestamps closed'
+expect_line 'check \[batch 10000, loop 0\]: in transit from a to b \(down\)'
