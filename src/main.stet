@@ -1,4 +1,4 @@
-// progress [FILE] [--until TICK] [--seed N]
+// progress [FILE] [--until TICK] [--seed N] [--trace]
 //
 // Reads a scenario from the file or from standard input, runs it, and prints a report.
 import cli
@@ -14,16 +14,17 @@ data Options {
   file: cli.File?,  // the scenario, which is otherwise read from standard input
   until: Size?,     // stop after this tick
   seed: u64 = 1,    // decides which messages are lost, repeated and delayed
+  trace: Bool,      // first print each numbered update and each closing as it happens
 }
 
 Options is cli.Cli { file as "FILE", until as "--until TICK", seed as "--seed N" }
 
 data NotText {}
 
-fn read_plan(file: cli.File?) -> Plan {
+fn read_plan(file: cli.File?) -> Frozen<Plan> {
   bytes = io.reader_or_stdin(file?.path()).read_all()
   text = bytes.utf8() else fail NotText {}
-  Plan.new(parser.parse(text.trim_prefix("\u{feff}")))
+  Frozen.of(Plan.new(parser.parse(text.trim_prefix("\u{feff}"))))
 }
 
 // Prints the message on standard error, with any control characters escaped, and returns the code.
@@ -42,9 +43,12 @@ fn main() -> u8 {
     }
   }
 
-  var run = Simulation.new(Frozen.of(plan), options.seed)
+  var run = Simulation.new(plan, options.seed)
   io.with_stdout(print => {
-    run.run(options.until, _ => {})
+    run.run(options.until, happening => {
+      if options.trace { print(report.trace_line(plan, happening)) }
+    })
+
     print(report.summary(run))
   }) catch e {
     return complain(3, "the output is incomplete: {e}")

@@ -79,6 +79,21 @@ test "a worker that's down doesn't hold back other batches or other branches" wi
   })
 }
 
+test "a trace shows each update, and that its repeat is ignored" with scenarios {
+  with_tool(() => {
+    scenario = one_loop + "network repeat 100"
+    traced = run_command("--trace", input: scenario).stdout
+    expect traced.lines()[..5] == [
+      "tick 0: a makes a#0: -1 input to step [batch 7, due at 0], +1 step [batch 7, loop 0]",
+      "tick 1: b applies a#0",
+      "tick 1: b ignores a repeat of a#0",
+      "tick 1: a makes a#1: -1 step [batch 7, loop 0], +1 step [batch 7, loop 1]",
+      "tick 1: a closes step [batch 7, loop 0]",
+    ]
+    expect traced.ends_with(run_command("", input: scenario).stdout)
+  })
+}
+
 test "the seed decides the faults" with scenarios {
   with_tool(() => {
     expect run_command("refine") == run_command("refine --seed 1")

@@ -3,7 +3,8 @@ import unicode
 import ./holdups { Holdup }
 import ./order { Point }
 import ./plan { Plan, Stamp }
-import ./simulation { Simulation }
+import ./simulation { Happening, Simulation }
+import ./tracker { Update }
 
 // An operator's timestamp.
 data Row { point: Point, stamp: Stamp }
@@ -23,6 +24,27 @@ pub fn summary(run: Simulation) -> Text {
     + "{closed.size.with_commas()} of {timestamps} closed. {ending} at tick {run.now}.\n"
     + "Messages: {traffic.sent} sent, {traffic.lost} lost, {traffic.repeated} repeated. "
     + "Repeated updates ignored: {run.repeats_ignored}.\n"
+}
+
+pub fn trace_line(plan: Plan, happening: Happening) -> Text {
+  action = match happening.event {
+    :made(update) => "makes {update_name(plan, update)}: {changes_text(plan, update)}"
+    :applied(update) => "applies {update_name(plan, update)}"
+    :ignored(update) => "ignores a repeat of {update_name(plan, update)}"
+    :closed(point) => "closes {place_text(plan, point)}"
+  }
+
+  "tick {happening.tick}: {plan.scenario.workers[happening.worker]} {action}\n"
+}
+
+fn update_name(plan: Plan, update: Update) -> Text {
+  "{plan.scenario.workers[update.origin]}#{update.number}"
+}
+
+fn changes_text(plan: Plan, update: Update) -> Text {
+  var text = "-1 {place_text(plan, update.finished)}"
+  for work in update.started { text.add(", +{work.count} {place_text(plan, work.point)}") }
+  text
 }
 
 fn rows(run: Simulation) -> List<Row> {
