@@ -18,3 +18,20 @@
 4. **Every record is handled once,** however often the links lose, repeat or reorder it. If every
    worker and link comes back, every timestamp closes with the same result as on a perfect network.
 5. **Every open timestamp has a reason,** and the reason that's shown is work that could reach it.
+
+## Other rules that a user would notice
+- Every worker knows from the start which operators each batch will come into. A timestamp that none
+  of its batch's inputs could reach is closed from the start, and isn't listed.
+- Workers don't look at how many loops a record has left. Work in a loop holds up all its later
+  counts, even if the record is about to leave.
+- A batch's loop counts are listed one by one up to the highest `loops` on its lines.
+- A record has one loop count. Loops that follow one another each get its full `loops` if there's an
+  `exit` between them, and nested loops share the count.
+- An operator on a worker that's down closes nothing until the worker is back. An input that's due
+  there waits, and a record that it was handling finishes on time or as soon as it's back.
+- Updates are relayed round a cut link, but records aren't.
+- Only the earliest work on each path to an open timestamp is shown as holding it up.
+- A run settles when nothing more can happen, and after every outage has begun and any that ends has
+  ended.
+- `loss` is at most 99, `takes` and `delay` are at least 1, and ticks and amounts in a scenario are at
+  most a billion.
