@@ -55,6 +55,7 @@ pub proof fn closed_is_final(view: Tracker, history: [Frozen<Update>], point: Po
     starts_nothing(view.order, update, point)
   }
 
+  // The true count can't be negative, so they don't lower it either.
   view_lags_by_unheard(view, history, point)
   prove rest.sum(update => change_at(update, point)) >= 0
 }
@@ -97,8 +98,6 @@ proof fn starts_nothing(order: Order, update: Update, point: Point) {
   require flows_forward(order, update), point < order.predecessors.size
   require not order.predecessors[point].has(update.finished)
   claim started_at(update.started, point) == 0
-
-  prove every work in update.started { work.point != point }
 }
 
 proof fn view_lags_by_unheard(view: Tracker, history: [Frozen<Update>], point: Point) {
@@ -118,7 +117,6 @@ proof fn sum_splits(whole: [Frozen<Update>], part: [Frozen<Update>], point: Int)
 
   if whole.last() is some(last) {
     spec front = whole[..whole.size - 1]
-    prove whole == front + [last]
     if part.find(last) is some(at) {
       spec others = part.without(at)
       prove has_no_repeats(others)

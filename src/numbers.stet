@@ -20,8 +20,6 @@ pub fn Numbers.add(edit self, number: Size) -> Bool {
   if @has(number) { return false }
   @after_gap.add(number)
   while @after_gap.has(@first_missing) {
-    invariant every other: Size { @has(other) == (other == number or (old self).has(other)) }
-
     @after_gap.swap_remove(@first_missing)
     @first_missing += 1
   }

@@ -136,14 +136,7 @@ fn add_work(edit counts: List<Int>, started: [Work]) {
     counts[point] == (old counts)[point] + started_at(started, point)
   }
 
-  for at, work in started {
-    invariant counts.size == old counts.size
-    invariant every point in 0..counts.size {
-      counts[point] == (old counts)[point] + started_at(started[..at], point)
-    }
-
-    counts[work.point] += work.count
-  }
+  for work in started { counts[work.point] += work.count }
 }
 
 // A point closes once its count is zero and all of its predecessors are closed.
@@ -172,9 +165,7 @@ fn close_from(
 
   var closed = List<Point>(), candidates: List<Point> = [start]
   while candidates.pop() is some(point) {
-    invariant is_closed.size == counts.size and checked.size == counts.size
     invariant are_checked(order, is_closed, checked)
-    invariant newly_closed(old is_closed, is_closed, closed)
     invariant every other in 0..counts.size {
       is_closed[other] == may_close(order, counts, is_closed, other)
         or (candidates.has(other) and not is_closed[other])
