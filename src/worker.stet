@@ -94,6 +94,7 @@ pub fn Worker.receive(edit self, from: Size, message: Message, edit output: Outp
     :shipment(shipment) => if @peers[from].received.add(shipment.number) {
       @enqueue(shipment.records)
     }
+    // allow(slow-guard): it only looks through one operator's connections.
     :update(update) => if @tracker.apply(update) is some(closed) {
       output.events.push(:applied(update))
       for point in closed { @announce(point, edit output) }
@@ -231,6 +232,7 @@ fn Worker.finish(edit self, records: Records, edit output: Output) {
     if peer != @id { @send(peer, :update(update), edit output) }
   }
 
+  // allow(slow-guard): it only looks through one operator's connections.
   closed = @tracker.apply(update) else panic("a worker never reuses a number")
   output.events.push(:made(update))
   for point in closed { @announce(point, edit output) }
