@@ -1,12 +1,33 @@
 // A slow, plain model of a dataflow, which shares no code with the plan or the workers.
 import ./plan { Place, Stamp }
-import ./scenario { Scenario }
+import ./scenario { Connection, Scenario }
 
 // An operator, a batch and a loop count.
 pub data Spot { operator: Int, batch: Int, loop_count: Int }
 
-// Far above any loop count in the tests' scenarios, so it can stand in for no bound.
-const horizon = 12
+// This stands in for no bound. It's above a sample's most loops plus its number of operators.
+const horizon = 16
+
+// Every cycle needs a loop connection, and no exit may be part of a cycle.
+pub fn is_valid(scenario: Scenario) -> Bool {
+  plain = scenario.connections.filter(connection => connection.kind == :plain)
+  scenario.connections.all(connection => match connection.kind {
+    :plain => not leads_to(plain, connection.to, connection.from)
+    :feedback => true
+    :exit => not leads_to(scenario.connections, connection.to, connection.from)
+  })
+}
+
+fn leads_to(connections: [Connection], from: Size, to: Size) -> Bool {
+  var reached: List<Size> = [from]
+  for _ in connections {
+    for connection in connections {
+      if reached.has(connection.from) { reached.push_unique(connection.to) }
+    }
+  }
+
+  reached.has(to)
+}
 
 pub fn spot_of(scenario: Scenario, place: Place) -> Spot {
   match place {

@@ -1,6 +1,6 @@
 import random
 import ./model
-import ./samples { plan_of, random_scenario }
+import ./samples { plan_of, random_connection, random_scenario }
 
 const operators = "worker w\noperator a on w\noperator b on w\noperator c on w\n"
 
@@ -27,6 +27,17 @@ test "a record mustn't be able to come back to the same timestamp" {
   ])
   expect plan_of(operators + "connect c to c") fails BadDataflow.uncounted_cycle(["c"])
   expect plan_of(operators + "exit a to b\nloop b to a") fails BadDataflow.exit_on_cycle("a", "b")
+}
+
+test "exactly the valid dataflows get a plan" (seed: u32) {
+  var rng = random.new(seed)
+  var scenario = random_scenario(edit rng)
+  scenario.connections.push_unique(random_connection(edit rng, scenario.operators.size))
+  if model.is_valid(scenario) {
+    expect Plan.new(scenario) succeeds
+  } else {
+    expect Plan.new(scenario) fails
+  }
 }
 
 test "a point leads to exactly the timestamps that its work could reach" (seed: u32) {

@@ -3,45 +3,53 @@ import random
 import ./parser
 import ./plan { Plan }
 import ./scenario { Broken, Connection, Input, Kind, Links, Operator, Outage, Scenario }
+import ./model
 
 pub fn plan_of(text: Str) -> Plan { Plan.new(parser.parse(text)) }
 
-// Up to four workers and six operators. Plain connections and exits only lead forward, and a loop
-// never leads back across an exit, so the dataflow is valid. It has perfect links and no outages.
+// Copies multiply each time round a loop that forks, so this limits how many records a run handles.
+const max_handled = 400
+
+// Up to four workers and eight operators, joined in any valid way that isn't too much work. It has
+// perfect links and no outages.
 pub fn random_scenario(edit rng: random.Rng) -> Scenario {
   workers = List.filled_by(below(edit rng, 4) + 1, worker => "w{worker}")
-  operators = List.filled_by(below(edit rng, 6) + 1, operator => Operator {
+  operators = List.filled_by(below(edit rng, 8) + 1, operator => Operator {
     name: "op{operator}",
     worker: below(edit rng, workers.size),
     ticks_per_record: below(edit rng, 3) + 1,
   })
-
-  boundary = below(edit rng, operators.size + 1)
-  var connections = List<Connection>()
-  for _ in 0..below(edit rng, 9) {
-    from = below(edit rng, operators.size)
-    to = below(edit rng, operators.size)
-    if to < boundary <= from { continue }
-    kind: Kind = if from >= to or rng.chance(0.1) {
-      :feedback
-    } else if from < boundary <= to and rng.chance(0.7) {
-      :exit
-    } else {
-      :plain
-    }
-
-    connections.push_unique(Connection { from, to, kind })
-  }
 
   inputs = List.filled_by(below(edit rng, 4) + 1, _ => Input {
     batch: below(edit rng, 3),
     operator: below(edit rng, operators.size),
     tick: below(edit rng, 20),
     records: below(edit rng, 4),
-    loops: below(edit rng, 3),
+    loops: below(edit rng, 7),
   })
 
-  Scenario { workers, operators, connections, inputs }
+  var scenario = Scenario { workers, operators, inputs }
+  for _ in 0..below(edit rng, 4 * operators.size + 1) {
+    var connection = random_connection(edit rng, operators.size)
+
+    // Carrying on from the last connection makes for long paths.
+    if scenario.connections.last() is some(last) and rng.chance(0.5) { connection.from = last.to }
+    if scenario.connections.has(connection) { continue }
+    scenario.connections.push(connection)
+    if not model.is_valid(scenario) or model.results(scenario).values().sum() > max_handled {
+      _ = scenario.connections.pop()
+    }
+  }
+
+  scenario
+}
+
+pub fn random_connection(edit rng: random.Rng, operator_count: Size) -> Connection {
+  Connection {
+    from: below(edit rng, operator_count),
+    to: below(edit rng, operator_count),
+    kind: Kind.all[below(edit rng, Kind.all.size)],
+  }
 }
 
 // The same, with bad links and some outages. Unless `all_recover`, half of those never end.
@@ -72,3 +80,24 @@ pub fn faulty_scenario(edit rng: random.Rng, all_recover: Bool) -> Scenario {
 }
 
 pub fn below(edit rng: random.Rng, limit: Size) -> Size { Size(rng.below(limit)) }
+
+// A shape that the samples seldom had would go untested, and nothing else would say so.
+test "the samples often have each of the shapes that are easy to get wrong" {
+  var rng = random.new(1), seen = Map<Text, Int>()
+  for _ in 0..200 {
+    scenario = random_scenario(edit rng)
+    spots = model.results(scenario).keys()
+    used = scenario.connections.filter(connection => {
+      spots.any(spot => spot.operator == connection.from)
+    })
+
+    exits = used.filter(connection => connection.kind == :exit)
+    plain = used.filter(connection => connection.kind == :plain)
+    if exits.any(one => exits.any(other => one.to == other.from)) { seen.increment("two exits") }
+    if exits.any(exit => exit.to < exit.from) { seen.increment("a backward exit") }
+    if plain.any(each => each.to < each.from) { seen.increment("a backward connection") }
+    if spots.any(spot => spot.loop_count > 2) { seen.increment("more than two loops") }
+  }
+
+  expect seen.size == 4 and seen.all((_, count) => count >= 20)
+}

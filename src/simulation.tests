@@ -57,10 +57,13 @@ fn Referee.could_affect(self, reach: Set<Spot>, point: Point) -> Bool {
   @plan.places[point] is :stamp(stamp) and reach.any(spot => model.covers(stamp, spot))
 }
 
-// Every run checks that closing is final, and that no worker applies an update twice.
 fn refereed_run(seed: u32, all_recover: Bool, until: Int? = none) -> (Simulation, Referee) {
   var rng = random.new(seed)
-  plan = Frozen.of(Plan.new(faulty_scenario(edit rng, all_recover)))
+  referee_plan(Frozen.of(Plan.new(faulty_scenario(edit rng, all_recover))), seed, until)
+}
+
+// Every run checks that closing is final, and that no worker applies an update twice.
+fn referee_plan(plan: Frozen<Plan>, seed: u32, until: Int? = none) -> (Simulation, Referee) {
   var simulation = Simulation.new(plan, seed)
   var referee = Referee {
     plan,
@@ -169,7 +172,30 @@ test "a run ends even if workers take turns to ask one that's down" {
   simulation.run(1000, _ => {})
   expect simulation.next_tick is none
 
-  // A long search first found it with this seed.
-  (found, _) = refereed_run(2593355247, all_recover: false)
+  // A long search first found it with this scenario and seed.
+  searched = plan_of("""
+    worker w0
+    worker w1
+    worker w2
+    worker w3
+    operator op0 on w1 takes 3
+    operator op1 on w0 takes 3
+    operator op2 on w2 takes 3
+    operator op3 on w0 takes 3
+    operator op4 on w0 takes 3
+    loop op0 to op0
+    loop op4 to op1
+    connect op0 to op3
+    loop op3 to op1
+    loop op2 to op0
+    loop op4 to op2
+    batch 1 into op1 at 10 records 3 loops 2
+    batch 1 into op1 at 19 loops 2
+    batch 0 into op4 at 13 records 3
+    batch 1 into op1 at 11 records 2 loops 1
+    network repeat 30
+    down w2 from 1
+    """)
+  (found, _) = referee_plan(Frozen.of(searched), 2593355247)
   expect found.next_tick is none
 }
