@@ -23,6 +23,48 @@ pub type Order {
 
 pub fn Order.new() -> Order { Order {} }
 
+// The order that has exactly these edges. Each has to lead to a point with a higher number.
+pub fn Order.of_successors(successors: [List<Point>]) -> Order {
+  claim result.predecessors.size == successors.size
+  claim every earlier in 0..successors.size {
+    every later in 0..successors.size {
+      result.predecessors[later].has(earlier) == successors[earlier].has(later)
+    }
+  }
+
+  var predecessors = List.filled(successors.size, List<Point>())
+  for point, points in successors {
+    invariant predecessors.size == successors.size
+    invariant every later in 0..successors.size {
+      every earlier in 0..successors.size {
+        predecessors[later].has(earlier) == (earlier < point and successors[earlier].has(later))
+      }
+    }
+
+    spec before = predecessors
+    for at, later in points {
+      invariant predecessors.size == successors.size
+      invariant every other in 0..successors.size {
+        every earlier in 0..successors.size {
+          predecessors[other].has(earlier)
+            == (before[other].has(earlier) or (earlier == point and points[..at].has(other)))
+        }
+      }
+
+      predecessors[later].push(point)
+    }
+  }
+
+  var order = Order.new()
+  for point, earlier in predecessors {
+    invariant order.predecessors == predecessors[..point]
+
+    order.add(earlier)
+  }
+
+  order
+}
+
 pub fn Order.point_count(self) -> Size { @predecessors.size }
 
 pub fn Order.is_input(self, point: Point) -> Bool { @predecessors[point].is_empty() }

@@ -19,8 +19,57 @@ pub type Plan {
   pub readonly places: List<Place>,  // What each point stands for.
   routes: List<List<Route>>,
 }
+  claim @places.size == @order.predecessors.size and @routes.size == @places.size
+  // A tracker takes each point that has no predecessors for an input.
+  claim every point, place in @places {
+    @order.predecessors[point].is_empty() == (place is :input(_))
+  }
+  claim every point, routes in @routes {
+    every route in routes {
+      @order.successors[point].has(route.to)
+        and @places[route.to] is :stamp(to)
+        and keeps_count(@scenario, @places[point], route.kind, to)
+    }
+  }
 
 data Route { kind: Kind, to: Point }
+
+// Whether one of the batch's inputs needs at least this many loops.
+pub spec fn is_listed(scenario: Scenario, batch: Int, loop_count: Int) -> Bool {
+  any input in scenario.inputs { input.batch == batch and loop_count <= input.loops }
+}
+
+// A record that goes this way stays in its batch, and gets its exact loop count if that's listed.
+spec fn keeps_count(scenario: Scenario, from: Place, kind: Kind, to: Stamp) -> Bool {
+  match from {
+    :input(index) => scenario.inputs.get(index) is some(input)
+      and to.batch == input.batch
+      and to.loop_count == 0
+      and not to.and_later
+    :stamp(stamp) => {
+      count = match kind {
+        :plain => stamp.loop_count
+        :feedback => stamp.loop_count + 1
+        :exit => 0
+      }
+
+      to.batch == stamp.batch
+        and (not is_listed(scenario, stamp.batch, count)
+          or (to.loop_count == count and not to.and_later))
+    }
+  }
+}
+
+// Whether a record that needs this many loops can be at this point. It's never at a shared point
+// such as `3+`, which has no way out.
+pub spec fn Plan.can_hold(self, point: Int, loops: Int) -> Bool {
+  place = @places.get(point) else return false
+  match place {
+    :input(index) => @scenario.inputs.get(index) is some(input) and loops == input.loops
+    :stamp(stamp) =>
+      not stamp.and_later and stamp.loop_count <= loops and is_listed(@scenario, stamp.batch, loops)
+  }
+}
 
 // Dataflows in which a record could come back to a timestamp, which could then never close.
 pub type BadDataflow = uncounted_cycle(List<Text>) | exit_on_cycle(from: Text, to: Text)
@@ -33,18 +82,23 @@ pub fn BadDataflow.message(self) -> Text {
 }
 
 pub fn Plan.new(scenario: Scenario) -> Plan {
+  claim if succeeds { result.scenario == scenario }
+
   check_cycles(scenario)
   unroller = Unroller.new(scenario)
   places = unroller.places_in_order()
   points = positions(places)
-
-  var predecessors = List.filled(places.size, List<Point>())
-  for point, place in places {
-    for later in unroller.successors(place) { predecessors[points[later]].push(point) }
+  order = unroller.order(places, points)
+  prove every point, place in places {
+    place is :input(_) or any earlier in 0..places.size { order.predecessors[point].has(earlier) }
   }
 
-  var order = Order.new()
-  for earlier in predecessors { order.add(earlier) }
+  prove every point, place in places {
+    every earlier in order.predecessors[point] {
+      unroller.successors(places[earlier]).has(place) and place is :stamp(_)
+    }
+  }
+
   routes = places.map(place => {
     unroller.hops(place).map(hop => Route { kind: hop.kind, to: points[:stamp(hop.to)] })
   })
@@ -64,6 +118,11 @@ pub fn Plan.owner(self, point: Point) -> Size { @scenario.operators[@operator(po
 
 // Where copies of a record go from this point, if it needs to go round `loops` times.
 pub fn Plan.destinations(self, point: Point, loops: Size) -> List<Point> {
+  claim every to in result { @order.successors[point].has(to) }
+  claim if @can_hold(point, loops) {
+    every to in result { @can_hold(to, loops) }
+  }
+
   goes_round = @places[point] is :stamp(stamp)
     and stamp.loop_count < loops
     and @routes[point].any(route => route.kind == :feedback)
@@ -97,6 +156,8 @@ fn operator_graph(scenario: Scenario, connections: [Connection]) -> Graph {
 }
 
 fn positions(places: [Place]) -> Map<Place, Size> {
+  claim every place, position in result { places.get(position) == place }
+
   var found = Map<Place, Size>()
   for position, place in places { found[place] = position }
   found
@@ -109,8 +170,13 @@ type Unroller {
   outgoing: List<List<Connection>>,  // For each operator.
   last_count: Map<Size, Size>,       // For each batch, the last loop count with its own point.
 }
+  claim every input in @scenario.inputs {
+    @last_count.get(input.batch) is some(last) and input.loops <= last
+  }
 
 fn Unroller.new(scenario: Scenario) -> Unroller {
+  claim result.scenario == scenario
+
   var outgoing = List.filled(scenario.operators.size, List<Connection>())
   for connection in scenario.connections { outgoing[connection.from].push(connection) }
 
@@ -125,6 +191,11 @@ fn Unroller.new(scenario: Scenario) -> Unroller {
 
 // Every place that an input could lead to, each before its successors.
 fn Unroller.places_in_order(self) -> List<Place> {
+  claim result.all_distinct(place => place)
+  claim every place in result {
+    place is :input(_) or any earlier in result { @successors(earlier).has(place) }
+  }
+
   inputs = List.filled_by(@scenario.inputs.size, input => Place.input(input))
   places = graph.reachable(inputs, place => @successors(place)).keys()
   found = positions(places)
@@ -133,11 +204,36 @@ fn Unroller.places_in_order(self) -> List<Place> {
   })
 
   backwards = flow.reverse_toposort() catch _ { panic("every cycle raises the loop count") }
+  proof pigeonhole(range_list(0, places.size), position => u32.wrap(position), backwards)
   backwards.reversed().map(position => places[position])
+}
+
+fn Unroller.order(self, places: [Place], points: Map<Place, Size>) -> Order {
+  proved require every place, point in points { places.get(point) == place }
+  proved require places.all_distinct(place => place)
+  claim result.predecessors.size == places.size
+  claim every earlier in 0..places.size {
+    every later in 0..places.size {
+      result.predecessors[later].has(earlier) == @successors(places[earlier]).has(places[later])
+    }
+  }
+
+  Order.of_successors(places.map(place => points_of(@successors(place), points)))
+}
+
+fn points_of(places: [Place], points: Map<Place, Size>) -> List<Point> {
+  claim every place in places { points.get(place) is some(point) and result.has(point) }
+  claim every point in result {
+    any place in places { points.get(place) == point }
+  }
+
+  places.map(place => points[place])
 }
 
 // The ways that a record can leave a place.
 fn Unroller.hops(self, place: Place) -> List<Hop> {
+  claim every hop in result { keeps_count(@scenario, place, hop.kind, hop.to) }
+
   match place {
     :input(index) => {
       input = @scenario.inputs[index]
@@ -170,6 +266,9 @@ fn Unroller.after(self, stamp: Stamp, connection: Connection) -> Stamp {
 // The shared points for later loop counts would form cycles. No record ever gets to one, so they're
 // given no successors, and a place that leads to one is joined to all that lies past it instead.
 fn Unroller.successors(self, place: Place) -> List<Place> {
+  claim every later in result { later is :stamp(_) }
+  claim every hop in @hops(place) { result.has(:stamp(hop.to)) }
+
   next = @hops(place).map(hop => hop.to)
   onward = graph.reachable(next, stamp => {
     if not stamp.and_later { return [] }
