@@ -24,11 +24,15 @@ pub type Plan {
   claim every point, place in @places {
     @order.predecessors[point].is_empty() == (place is :input(_))
   }
+  // One point only holds up another if the scenario's connections lead there.
+  claim every point, place in @places {
+    every earlier in @order.predecessors[point] { leads_to(@scenario, @places[earlier], place) }
+  }
   claim every point, routes in @routes {
     every route in routes {
       @order.successors[point].has(route.to)
         and @places[route.to] is :stamp(to)
-        and keeps_count(@scenario, @places[point], route.kind, to)
+        and is_hop(@scenario, @places[point], route.kind, to)
     }
   }
 
@@ -39,13 +43,12 @@ pub spec fn is_listed(scenario: Scenario, batch: Int, loop_count: Int) -> Bool {
   any input in scenario.inputs { input.batch == batch and loop_count <= input.loops }
 }
 
-// A record that goes this way stays in its batch, and gets its exact loop count if that's listed.
-spec fn keeps_count(scenario: Scenario, from: Place, kind: Kind, to: Stamp) -> Bool {
+// Whether a connection of this kind leads straight from a place to a timestamp. An input leads to
+// its operator's first loop count.
+spec fn is_hop(scenario: Scenario, from: Place, kind: Kind, to: Stamp) -> Bool {
   match from {
     :input(index) => scenario.inputs.get(index) is some(input)
-      and to.batch == input.batch
-      and to.loop_count == 0
-      and not to.and_later
+      and to == Stamp { operator: input.operator, batch: input.batch, loop_count: 0 }
     :stamp(stamp) => {
       count = match kind {
         :plain => stamp.loop_count
@@ -53,11 +56,32 @@ spec fn keeps_count(scenario: Scenario, from: Place, kind: Kind, to: Stamp) -> B
         :exit => 0
       }
 
-      to.batch == stamp.batch
-        and (not is_listed(scenario, stamp.batch, count)
-          or (to.loop_count == count and not to.and_later))
+      scenario.connections.has(Connection { from: stamp.operator, to: to.operator, kind })
+        and to.batch == stamp.batch
+        and to.and_later == not is_listed(scenario, stamp.batch, count)
+        and if to.and_later { to.loop_count <= count } else { to.loop_count == count }
     }
   }
+}
+
+spec fn is_next(scenario: Scenario, from: Place, to: Stamp) -> Bool {
+  is_hop(scenario, from, :plain, to)
+    or is_hop(scenario, from, :feedback, to)
+    or is_hop(scenario, from, :exit, to)
+}
+
+// Whether connections lead from a place to a timestamp, by way of at most `stops` others.
+spec fn leads_within(scenario: Scenario, from: Place, to: Stamp, stops: Int) -> Bool {
+  decreases stops
+
+  is_next(scenario, from, to)
+    or (stops > 0 and any via: Stamp {
+      leads_within(scenario, from, via, stops - 1) and is_next(scenario, :stamp(via), to)
+    })
+}
+
+spec fn leads_to(scenario: Scenario, from: Place, to: Place) -> Bool {
+  to is :stamp(stamp) and any stops: Size { leads_within(scenario, from, stamp, stops) }
 }
 
 // Whether a record that needs this many loops can be at this point. It's never at a shared point
@@ -173,6 +197,12 @@ type Unroller {
   claim every input in @scenario.inputs {
     @last_count.get(input.batch) is some(last) and input.loops <= last
   }
+  claim every batch, last in @last_count { is_listed(@scenario, batch, last) }
+  claim every operator, connections in @outgoing {
+    every connection in connections {
+      connection.from == operator and @scenario.connections.has(connection)
+    }
+  }
 
 fn Unroller.new(scenario: Scenario) -> Unroller {
   claim result.scenario == scenario
@@ -232,7 +262,7 @@ fn points_of(places: [Place], points: Map<Place, Size>) -> List<Point> {
 
 // The ways that a record can leave a place.
 fn Unroller.hops(self, place: Place) -> List<Hop> {
-  claim every hop in result { keeps_count(@scenario, place, hop.kind, hop.to) }
+  claim every hop in result { is_hop(@scenario, place, hop.kind, hop.to) }
 
   match place {
     :input(index) => {
@@ -248,6 +278,10 @@ fn Unroller.hops(self, place: Place) -> List<Hop> {
 }
 
 fn Unroller.after(self, stamp: Stamp, connection: Connection) -> Stamp {
+  claim if connection.from == stamp.operator and @scenario.connections.has(connection) {
+    is_hop(@scenario, :stamp(stamp), connection.kind, result)
+  }
+
   loop_count = match connection.kind {
     :plain => stamp.loop_count
     :feedback => stamp.loop_count + 1
@@ -266,14 +300,41 @@ fn Unroller.after(self, stamp: Stamp, connection: Connection) -> Stamp {
 // The shared points for later loop counts would form cycles. No record ever gets to one, so they're
 // given no successors, and a place that leads to one is joined to all that lies past it instead.
 fn Unroller.successors(self, place: Place) -> List<Place> {
-  claim every later in result { later is :stamp(_) }
+  claim every later in result { leads_to(@scenario, place, later) }
   claim every hop in @hops(place) { result.has(:stamp(hop.to)) }
 
   next = @hops(place).map(hop => hop.to)
-  onward = graph.reachable(next, stamp => {
-    if not stamp.and_later { return [] }
-    @outgoing[stamp.operator].map(connection => @after(stamp, connection))
-  })
+  onward = graph.reachable(next, stamp => @past(stamp)).keys()
+  prove every at, stamp in onward {
+    next.has(stamp) or any earlier in 0..at { @past(onward[earlier]).has(stamp) }
+  }
+
+  prove every at, stamp in onward { leads_within(@scenario, place, stamp, at) } by {
+    search_leads_to(@scenario, place, onward, at, at)
+  }
 
   onward.map(stamp => Place.stamp(stamp))
+}
+
+// What lies just past a shared point.
+fn Unroller.past(self, stamp: Stamp) -> List<Stamp> {
+  claim every next in result { is_next(@scenario, :stamp(stamp), next) }
+
+  if not stamp.and_later { return [] }
+  @outgoing[stamp.operator].map(connection => @after(stamp, connection))
+}
+
+proof fn search_leads_to(scenario: Scenario, from: Place, found: [Stamp], at: Int, stops: Int) {
+  require every position, stamp in found {
+    is_next(scenario, from, stamp)
+      or any earlier in 0..position { is_next(scenario, :stamp(found[earlier]), stamp) }
+  }
+
+  require 0 <= at < found.size, at <= stops
+  decreases at
+  claim leads_within(scenario, from, found[at], stops)
+
+  prove every earlier in 0..at { leads_within(scenario, from, found[earlier], stops - 1) } by {
+    search_leads_to(scenario, from, found, earlier, stops - 1)
+  }
 }
