@@ -8,13 +8,8 @@
 import ./numbers { Numbers }
 import ./order { Point }
 import ./plan { Plan }
+import ./shipments { Inbox, Outbox, Records, Shipment }
 import ./tracker { Tracker, Update, Work }
-
-// Records that are alike: they're at the same point, and need to go round `loops` times in all.
-pub data Records { point: Point, loops: Size, count: Size }
-
-// Records on their way to another worker. Each sender numbers them for each receiver.
-pub data Shipment { number: Size, records: Records }
 
 pub type Message = shipment(Shipment) | update(Frozen<Update>) | question(Marks) | answer(Answer)
 
@@ -52,9 +47,8 @@ data Arrival { tick: Int, input: Size, point: Point }
 data Queue { waiting: Deque<Records> = Deque(), done_at: Int? = none }
 
 data Peer {
-  received: Numbers = Numbers.new(),  // The shipments that have come from it.
-  next_shipment: Size = 0,
-  unconfirmed: List<Shipment> = [],
+  inbox: Inbox = Inbox.new(),
+  outbox: Outbox = Outbox.new(),
   confirmed_updates: Size = 0,  // It's known to have this much of the journal.
   question: Question? = none,
 }
@@ -91,9 +85,7 @@ pub fn Worker.new(id: Size, plan: Frozen<Plan>) -> Worker {
 
 pub fn Worker.receive(edit self, from: Size, message: Message, edit output: Output) {
   match message {
-    :shipment(shipment) => if @peers[from].received.add(shipment.number) {
-      @enqueue(shipment.records)
-    }
+    :shipment(shipment) => if @peers[from].inbox.accept(shipment) { @enqueue(shipment.records) }
     // allow(slow-guard): it only looks through one operator's connections.
     :update(update) => if @tracker.apply(update) is some(closed) {
       output.events.push(:applied(update))
@@ -102,7 +94,7 @@ pub fn Worker.receive(edit self, from: Size, message: Message, edit output: Outp
       output.events.push(:ignored(update))
     }
     :question(marks) => {
-      answer = Answer { marks, updates: @tracker.heard, shipments: @peers[from].received }
+      answer = Answer { marks, updates: @tracker.heard, shipments: @peers[from].inbox.numbers }
       @send(from, :answer(answer), edit output)
     }
     :answer(answer) => @send_missing(from, answer, edit output)
@@ -110,8 +102,8 @@ pub fn Worker.receive(edit self, from: Size, message: Message, edit output: Outp
 }
 
 fn Worker.send_missing(edit self, to: Size, answer: Answer, edit output: Output) {
-  @peers[to].unconfirmed.retain(shipment => not answer.shipments.has(shipment.number))
-  for shipment in @peers[to].unconfirmed {
+  @peers[to].outbox.confirm(answer.shipments)
+  for shipment in @peers[to].outbox.unconfirmed {
     if shipment.number < answer.marks.shipments { @send(to, :shipment(shipment), edit output) }
   }
 
@@ -151,7 +143,7 @@ pub fn Worker.step(edit self, now: Int, edit output: Output) {
 // Asks a peer once in each round trip, for as long as there's anything that it hasn't confirmed.
 fn Worker.follow_up(edit self, to: Size, now: Int, edit output: Output) {
   edit peer = @peers[to]
-  if peer.unconfirmed.is_empty() and peer.confirmed_updates == @tracker.journal.size {
+  if peer.outbox.unconfirmed.is_empty() and peer.confirmed_updates == @tracker.journal.size {
     peer.question = none
     return
   }
@@ -164,7 +156,7 @@ fn Worker.follow_up(edit self, to: Size, now: Int, edit output: Output) {
   links = @plan.scenario.links
   peer.question = Question {
     tick: now + 2 * (links.delay + links.jitter),
-    marks: Marks { updates: @tracker.journal.size, shipments: peer.next_shipment },
+    marks: Marks { updates: @tracker.journal.size, shipments: peer.outbox.next_number },
   }
 }
 
@@ -190,8 +182,8 @@ pub fn Worker.queued(self) -> List<Records> {
 // The records that this worker has sent and the other hasn't had. This is for reports, since a real
 // worker couldn't look inside another.
 pub fn Worker.in_transit_to(self, receiver: Worker) -> List<Records> {
-  @peers[receiver.id].unconfirmed
-    .filter(shipment => not receiver.peers[@id].received.has(shipment.number))
+  @peers[receiver.id].outbox.unconfirmed
+    .filter(shipment => not receiver.peers[@id].inbox.numbers.has(shipment.number))
     .map(shipment => shipment.records)
 }
 
@@ -241,9 +233,7 @@ fn Worker.finish(edit self, records: Records, edit output: Output) {
 fn Worker.ship(edit self, records: Records, edit output: Output) {
   to = @plan.owner(records.point)
   if to == @id { return @enqueue(records) }
-  shipment = Shipment { number: @peers[to].next_shipment, records }
-  @peers[to].next_shipment += 1
-  @peers[to].unconfirmed.push(shipment)
+  shipment = @peers[to].outbox.add(records)
   @send(to, :shipment(shipment), edit output)
 }
 

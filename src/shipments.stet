@@ -1,0 +1,81 @@
+// The two ends of the link that takes one worker's records to another. The sender numbers its
+// shipments and keeps each until it's confirmed, and the receiver accepts each number once.
+import ./numbers { Numbers }
+import ./order { Point }
+
+// Records that are alike: they're at the same point, and need to go round `loops` times in all.
+pub data Records { point: Point, loops: Size, count: Size }
+
+pub data Shipment { number: Size, records: Records }
+
+pub type Outbox {
+  pub readonly next_number: Size = 0,
+  pub readonly unconfirmed: List<Shipment> = [],
+  pub readonly sent: ProofOnly<List<Shipment>> = proof_only([]),
+}
+  // No number is used twice.
+  claim @sent.size == @next_number and every number, shipment in @sent { shipment.number == number }
+  claim every shipment in @unconfirmed { @sent.has(shipment) }
+  claim @unconfirmed.all_distinct(shipment => shipment.number)
+
+pub fn Outbox.new() -> Outbox { Outbox {} }
+
+// Whether it has sent this shipment, and won't send it again.
+pub spec fn Outbox.has_dropped(self, shipment: Shipment) -> Bool {
+  @sent.has(shipment) and not @unconfirmed.has(shipment)
+}
+
+pub fn Outbox.add(edit self, records: Records) -> Shipment {
+  claim result.records == records
+  claim @sent == old @sent + [result] and @unconfirmed == old @unconfirmed + [result]
+
+  shipment = Shipment { number: @next_number, records }
+  @next_number += 1
+  @unconfirmed.push(shipment)
+  @sent = proof_only(@sent + [shipment])
+  shipment
+}
+
+pub fn Outbox.confirm(edit self, arrived: Numbers) {
+  claim @sent == old @sent
+  claim every shipment in @sent {
+    @has_dropped(shipment) == ((old self).has_dropped(shipment) or arrived.has(shipment.number))
+  }
+
+  @unconfirmed.retain(shipment => not arrived.has(shipment.number))
+}
+
+pub type Inbox {
+  pub readonly numbers: Numbers = Numbers.new(),
+  pub readonly accepted: ProofOnly<List<Shipment>> = proof_only([]),
+}
+  // No number is accepted twice.
+  claim @accepted.all_distinct(shipment => shipment.number)
+  claim every number: Size {
+    @numbers.has(number) == @accepted.any(shipment => shipment.number == number)
+  }
+
+pub fn Inbox.new() -> Inbox { Inbox {} }
+
+// Returns false for a repeat.
+pub fn Inbox.accept(edit self, shipment: Shipment) -> Bool {
+  claim result == not (old @numbers).has(shipment.number)
+  claim @accepted == if result { old @accepted + [shipment] } else { old @accepted }
+
+  if not @numbers.add(shipment.number) { return false }
+  @accepted = proof_only(@accepted + [shipment])
+  true
+}
+
+test "a shipment is accepted once, and kept until it's confirmed" {
+  var outbox = Outbox.new(), inbox = Inbox.new()
+  records = Records { point: 1, loops: 0, count: 2 }
+  lost = outbox.add(records)
+  repeated = outbox.add(records)
+  expect inbox.accept(repeated)
+  expect not inbox.accept(repeated)
+
+  outbox.confirm(inbox.numbers)
+  expect outbox.unconfirmed == [lost]
+  expect inbox.accept(lost)
+}
