@@ -67,7 +67,7 @@ fn outstanding_work(run: Simulation) -> Map<Point, List<Holdup>> {
   }
 
   for id, worker in run.workers {
-    for records in worker.queued() {
+    for records in worker.backlog.queued() {
       counts.get_or_insert((records.point, :queued), 0) += records.count
     }
 

@@ -138,7 +138,21 @@ pub fn Plan.operator(self, point: Point) -> Size {
   }
 }
 
-pub fn Plan.owner(self, point: Point) -> Size { @scenario.operators[@operator(point)].worker }
+pub fn Plan.owner(self, point: Point) -> Size {
+  claim @is_owner(result, point)
+
+  @scenario.operators[@operator(point)].worker
+}
+
+pub spec fn Plan.is_owner(self, worker: Int, point: Int) -> Bool {
+  operator = match @places.get(point) {
+    some(:input(input)) if input < @scenario.inputs.size => @scenario.inputs[input].operator
+    some(:stamp(stamp)) => stamp.operator
+    else => return false
+  }
+
+  @scenario.operators.get(operator) is some(found) and found.worker == worker
+}
 
 // Where copies of a record go from this point, if it needs to go round `loops` times.
 pub fn Plan.destinations(self, point: Point, loops: Size) -> List<Point> {

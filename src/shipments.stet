@@ -6,6 +6,10 @@ import ./order { Point }
 // Records that are alike: they're at the same point, and need to go round `loops` times in all.
 pub data Records { point: Point, loops: Size, count: Size }
 
+pub spec fn Records.count_at(self, point: Int) -> Int {
+  if @point == point { @count } else { 0 }
+}
+
 pub data Shipment { number: Size, records: Records }
 
 pub type Outbox {

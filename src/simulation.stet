@@ -86,7 +86,7 @@ fn Simulation.find_next_tick(self) -> Int? {
   if @network.next_tick(@now) is some(tick) { ticks.push(tick) }
   for id, worker in @workers {
     if not @network.is_up(id, @now) { continue }
-    if worker.next_work_tick() is some(tick) { ticks.push(tick) }
+    if worker.backlog.next_tick() is some(tick) { ticks.push(tick) }
 
     // A worker never gives up on a peer. Questions that can't get through mustn't keep the run
     // going.

@@ -5,6 +5,7 @@
 // workers, and a numbered update to every worker. Any message may be lost, so it then keeps asking
 // each peer what has arrived, and sends what's missing. That includes other workers' updates, so
 // an update that reached anyone still spreads after its origin has gone down.
+import ./backlog { Backlog }
 import ./numbers { Numbers }
 import ./order { Point }
 import ./plan { Plan }
@@ -36,15 +37,9 @@ pub type Worker {
   plan: Frozen<Plan>,
   pub readonly tracker: Tracker,
   next_update: Size,
-  arrivals: Deque<Arrival>,  // The inputs that have yet to arrive here, soonest first.
-  queues: Map<Size, Queue>,  // For each operator that runs here.
-  peers: List<Peer>,         // For each worker. Its own entry isn't used.
+  pub readonly backlog: Backlog,
+  peers: List<Peer>,  // For each worker. Its own entry isn't used.
 }
-
-data Arrival { tick: Int, input: Size, point: Point }
-
-// An operator handles one record at a time, which stays first in the queue until it's done.
-data Queue { waiting: Deque<Records> = Deque(), done_at: Int? = none }
 
 data Peer {
   inbox: Inbox = Inbox.new(),
@@ -57,28 +52,13 @@ data Peer {
 data Question { tick: Int, marks: Marks }
 
 pub fn Worker.new(id: Size, plan: Frozen<Plan>) -> Worker {
-  var arrivals = List<Arrival>()
-  for point, place in plan.places {
-    if place is :input(input) and plan.owner(point) == id {
-      arrivals.push(Arrival { tick: plan.scenario.inputs[input].tick, input, point })
-    }
-  }
-
-  arrivals.sort_by(arrival => (arrival.tick, arrival.input))
-
-  var queues = Map<Size, Queue>()
-  for index, operator in plan.scenario.operators {
-    if operator.worker == id { queues[index] = Queue {} }
-  }
-
   worker_count = plan.scenario.workers.size
   Worker {
     id,
     plan,
     tracker: Tracker.new(plan.order, worker_count),
     next_update: 0,
-    arrivals: Deque.of(arrivals),
-    queues,
+    backlog: Backlog.new(id, plan),
     peers: List.filled(worker_count, Peer {}),
   }
 }
@@ -119,22 +99,12 @@ fn Worker.send_missing(edit self, to: Size, answer: Answer, edit output: Output)
 
 // Does all that's due by this tick.
 pub fn Worker.step(edit self, now: Int, edit output: Output) {
-  while @arrivals.first() is some(arrival) and arrival.tick <= now {
-    _ = @arrivals.pop_front()
-    input = @plan.scenario.inputs[arrival.input]
-    @finish(Records { point: arrival.point, loops: input.loops, count: input.records }, edit output)
+  while @backlog.pop_done(:inputs, now) is some(records) { @finish(records, edit output) }
+  for operator in @backlog.operators() {
+    if @backlog.pop_done(:operator(operator), now) is some(record) { @finish(record, edit output) }
   }
 
-  for operator in @queues.keys() {
-    if @queues[operator].pop_done(now) is some(record) { @finish(record, edit output) }
-  }
-
-  for operator, edit queue in @queues {
-    if queue.done_at is none and not queue.waiting.is_empty() {
-      queue.done_at = now + @plan.scenario.operators[operator].ticks_per_record
-    }
-  }
-
+  @backlog.start_idle(now)
   for peer in 0..@peers.size {
     if peer != @id { @follow_up(peer, now, edit output) }
   }
@@ -163,22 +133,6 @@ fn Worker.follow_up(edit self, to: Size, now: Int, edit output: Output) {
 // When the next question to a peer is due, if there's anything to ask about.
 pub fn Worker.next_question_tick(self, peer: Size) -> Int? { @peers[peer].question?.tick }
 
-// The first tick at which an input arrives or an operator finishes a record.
-pub fn Worker.next_work_tick(self) -> Int? {
-  var ticks = @queues.filter_map((_, queue) => queue.done_at)
-  if @arrivals.first() is some(arrival) { ticks.push(arrival.tick) }
-  ticks.min()
-}
-
-pub fn Worker.queued(self) -> List<Records> {
-  var found = List<Records>()
-  for _, queue in @queues {
-    for records in queue.waiting { found.push(records) }
-  }
-
-  found
-}
-
 // The records that this worker has sent and the other hasn't had. This is for reports, since a real
 // worker couldn't look inside another.
 pub fn Worker.in_transit_to(self, receiver: Worker) -> List<Records> {
@@ -187,20 +141,11 @@ pub fn Worker.in_transit_to(self, receiver: Worker) -> List<Records> {
     .map(shipment => shipment.records)
 }
 
-fn Queue.pop_done(edit self, now: Int) -> Records? {
-  if (try @done_at) > now { return none }
-  @done_at = none
-  record = Records { ..@waiting[0], count: 1 }
-  @waiting[0].count -= 1
-  if @waiting[0].count == 0 { _ = @waiting.pop_front() }
-  record
-}
-
 // Every record gets to its operator through here.
 fn Worker.enqueue(edit self, records: Records) {
   require not @tracker.is_closed[records.point]
 
-  @queues[@plan.operator(records.point)].waiting.push_back(records)
+  @backlog.push(records)
 }
 
 // Finishes one unit of work, which is a record or a whole input, and passes its records on.

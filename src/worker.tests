@@ -38,7 +38,7 @@ test "an operator closes a timestamp once it has handled the last record" {
   expect first.closings() == 1
   expect workers[1].deliver(first.sent).closings() == 0
   expect workers[1].run([2, 6]).closings() == 0
-  expect workers[1].next_work_tick() == 7
+  expect workers[1].backlog.next_tick() == 7
   expect workers[1].run([7]).closings() == 1
 }
 
@@ -57,7 +57,7 @@ test "repeated messages bring one record and change each count once" {
   expect heard.events.count(event => event is :ignored(_)) == 2
   expect workers[1].tracker.counts == workers[0].tracker.counts
   expect workers[1].run([2, 7]).closings() == 1
-  expect workers[1].next_work_tick() is none
+  expect workers[1].backlog.next_tick() is none
 }
 
 // The asker's next question gets to the peer, which answers. Returns what the asker then sends.

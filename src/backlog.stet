@@ -1,0 +1,135 @@
+// The work that one worker holds: its inputs that have yet to arrive, and its operators' queues.
+import ./order { Point }
+import ./plan { Plan }
+import ./shipments { Records }
+
+pub type Backlog {
+  pub readonly worker: Size,
+  pub readonly plan: Frozen<Plan>,
+  arrivals: Deque<Arrival>,  // Soonest first.
+  queues: Map<Size, Queue>,  // For each operator that runs here.
+}
+
+data Arrival { tick: Int, input: Size, point: Point }
+
+// An operator handles one record at a time, which stays first in the queue until it's done.
+data Queue { waiting: Deque<Records> = Deque(), done_at: Int? = none }
+
+// Where a unit of work comes from: the next input, or an operator's queue.
+pub type Source = inputs | operator(Size)
+
+// The units of work that it holds at a point.
+pub spec fn Backlog.held_at(self, point: Int) -> Int {
+  claim result >= 0
+
+  @arrivals.items().count(arrival => arrival.point == point)
+    + @queues.entry_list().sum(entry => entry.value.held_at(point))
+}
+
+spec fn Queue.held_at(self, point: Int) -> Int {
+  claim result >= 0
+
+  @waiting.items().sum(records => records.count_at(point))
+}
+
+// A worker starts with one unit of work for each of its inputs.
+pub spec fn held_at_first(plan: Plan, worker: Int, point: Int) -> Int {
+  if plan.places.get(point) is some(:input(_)) and plan.is_owner(worker, point) { 1 } else { 0 }
+}
+
+pub fn Backlog.new(worker: Size, plan: Frozen<Plan>) -> Backlog {
+  claim result.worker == worker and result.plan == plan
+  claim every point: Point { result.held_at(point) == held_at_first(plan, worker, point) }
+
+  var arrivals = List<Arrival>()
+  for point, place in plan.places {
+    invariant every other: Point {
+      arrivals.count(arrival => arrival.point == other)
+        == if other < point { held_at_first(plan, worker, other) } else { 0 }
+    }
+
+    if place is :input(input) and plan.owner(point) == worker {
+      arrivals.push(Arrival { tick: plan.scenario.inputs[input].tick, input, point })
+    }
+  }
+
+  arrivals.sort_by(arrival => (arrival.tick, arrival.input))
+
+  var queues = Map<Size, Queue>()
+  for index, operator in plan.scenario.operators {
+    invariant every _, queue in queues { queue.waiting.is_empty() }
+
+    if operator.worker == worker { queues[index] = Queue {} }
+  }
+
+  Backlog { worker, plan, arrivals: Deque.of(arrivals), queues }
+}
+
+pub fn Backlog.operators(self) -> List<Size> { @queues.keys() }
+
+pub fn Backlog.push(edit self, records: Records) {
+  claim every point: Point {
+    @held_at(point) == (old self).held_at(point) + records.count_at(point)
+  }
+
+  @queues[@plan.operator(records.point)].waiting.push_back(records)
+}
+
+// Takes out one unit of work that's done by this tick, which is a record or a whole input.
+pub fn Backlog.pop_done(edit self, source: Source, now: Int) -> Records? {
+  claim every point: Point {
+    @held_at(point) == (old self).held_at(point) - if result?.point == point { 1 } else { 0 }
+  }
+
+  match source {
+    :inputs => {
+      if (try @arrivals.first()).tick > now { return none }
+      arrival = try @arrivals.pop_front()
+      input = @plan.scenario.inputs[arrival.input]
+      Records { point: arrival.point, loops: input.loops, count: input.records }
+    }
+    :operator(operator) => @queues[operator].pop_done(now)
+  }
+}
+
+fn Queue.pop_done(edit self, now: Int) -> Records? {
+  claim every point: Point {
+    @held_at(point) == (old self).held_at(point) - if result?.point == point { 1 } else { 0 }
+  }
+
+  if (try @done_at) > now { return none }
+  @done_at = none
+  first = @waiting.pop_front() else panic("a busy operator has a record")
+  if first.count != 1 {
+    @waiting.push_front(Records { ..first, count: first.count - 1 })
+  }
+
+  Records { ..first, count: 1 }
+}
+
+// Has each idle operator begin its next record.
+pub fn Backlog.start_idle(edit self, now: Int) {
+  claim every point: Point { @held_at(point) == (old self).held_at(point) }
+
+  for operator, edit queue in @queues {
+    if queue.done_at is none and not queue.waiting.is_empty() {
+      queue.done_at = now + @plan.scenario.operators[operator].ticks_per_record
+    }
+  }
+}
+
+// The first tick at which an input arrives or an operator finishes a record.
+pub fn Backlog.next_tick(self) -> Int? {
+  var ticks = @queues.filter_map((_, queue) => queue.done_at)
+  if @arrivals.first() is some(arrival) { ticks.push(arrival.tick) }
+  ticks.min()
+}
+
+pub fn Backlog.queued(self) -> List<Records> {
+  var found = List<Records>()
+  for _, queue in @queues {
+    for records in queue.waiting { found.push(records) }
+  }
+
+  found
+}
