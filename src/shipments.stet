@@ -12,6 +12,10 @@ pub spec fn Records.count_at(self, point: Int) -> Int {
 
 pub data Shipment { number: Size, records: Records }
 
+pub spec fn total_at(shipments: [Shipment], point: Int) -> Int {
+  shipments.sum(shipment => shipment.records.count_at(point))
+}
+
 pub type Outbox {
   pub readonly next_number: Size = 0,
   pub readonly unconfirmed: List<Shipment> = [],

@@ -5,12 +5,13 @@
 // workers, and a numbered update to every worker. Any message may be lost, so it then keeps asking
 // each peer what has arrived, and sends what's missing. That includes other workers' updates, so
 // an update that reached anyone still spreads after its origin has gone down.
-import ./backlog { Backlog }
+import ./backlog { Backlog, Source, held_at_first }
+import ./guarantees { flows_forward }
 import ./numbers { Numbers }
 import ./order { Point }
 import ./plan { Plan }
-import ./shipments { Inbox, Outbox, Records, Shipment }
-import ./tracker { Tracker, Update, Work }
+import ./shipments { Inbox, Outbox, Records, Shipment, total_at }
+import ./tracker { Tracker, Update, Work, change_at, started_at }
 
 pub type Message = shipment(Shipment) | update(Frozen<Update>) | question(Marks) | answer(Answer)
 
@@ -32,16 +33,45 @@ pub type Event =
 // What a worker has sent and done, in order.
 pub data Output { sent: List<Envelope> = [], events: List<Event> = [] }
 
-pub type Worker {
-  id: Size,
-  plan: Frozen<Plan>,
-  pub readonly tracker: Tracker,
-  next_update: Size,
-  pub readonly backlog: Backlog,
-  peers: List<Peer>,  // For each worker. Its own entry isn't used.
+// How many records it has shipped to a point.
+spec fn Output.shipped_to(self, point: Int) -> Int {
+  @sent.sum(envelope => if envelope.message is :shipment(shipment) {
+    shipment.records.count_at(point)
+  } else {
+    0
+  })
 }
 
-data Peer {
+pub type Worker {
+  pub readonly id: Size,
+  pub readonly plan: Frozen<Plan>,
+  pub readonly tracker: Tracker,
+  next_update: Size,
+  pub readonly made: ProofOnly<List<Frozen<Update>>>,  // Its own updates, oldest first.
+  pub readonly backlog: Backlog,
+  pub readonly peers: List<Peer>,  // For each worker. Its own entry isn't used.
+}
+  claim @tracker.order == @plan.order and @tracker.heard.size == @peers.size
+  claim @backlog.plan == @plan and @backlog.worker == @id
+  // It uses each number once, and only starts work where the plan allows.
+  claim @made.size == @next_update
+  claim every number, update in @made {
+    update.origin == @id and update.number == number and flows_forward(@plan.order, update)
+  }
+  // **Its updates are true.** With its shipments, they account for exactly the work that it holds.
+  claim every point: Point {
+    @backlog.held_at(point)
+      == held_at_first(@plan, @id, point)
+        + @made.sum(update => change_at(update, point))
+        + gained_at(@peers, point)
+  }
+
+// How many more records for a point have come from these peers than have gone to them.
+pub spec fn gained_at(peers: [Peer], point: Int) -> Int {
+  peers.sum(peer => total_at(peer.inbox.accepted, point) - total_at(peer.outbox.sent, point))
+}
+
+pub data Peer {
   inbox: Inbox = Inbox.new(),
   outbox: Outbox = Outbox.new(),
   confirmed_updates: Size = 0,  // It's known to have this much of the journal.
@@ -49,7 +79,7 @@ data Peer {
 }
 
 // A question that's waiting to be asked.
-data Question { tick: Int, marks: Marks }
+pub data Question { tick: Int, marks: Marks }
 
 pub fn Worker.new(id: Size, plan: Frozen<Plan>) -> Worker {
   worker_count = plan.scenario.workers.size
@@ -58,6 +88,7 @@ pub fn Worker.new(id: Size, plan: Frozen<Plan>) -> Worker {
     plan,
     tracker: Tracker.new(plan.order, worker_count),
     next_update: 0,
+    made: proof_only([]),
     backlog: Backlog.new(id, plan),
     peers: List.filled(worker_count, Peer {}),
   }
@@ -65,7 +96,9 @@ pub fn Worker.new(id: Size, plan: Frozen<Plan>) -> Worker {
 
 pub fn Worker.receive(edit self, from: Size, message: Message, edit output: Output) {
   match message {
-    :shipment(shipment) => if @peers[from].inbox.accept(shipment) { @enqueue(shipment.records) }
+    :shipment(shipment) => if @peers[from].inbox.accept(shipment) {
+      enqueue(shipment.records, @tracker, edit @backlog)
+    }
     // allow(slow-guard): it only looks through one operator's connections.
     :update(update) => if @tracker.apply(update) is some(closed) {
       output.events.push(:applied(update))
@@ -99,11 +132,8 @@ fn Worker.send_missing(edit self, to: Size, answer: Answer, edit output: Output)
 
 // Does all that's due by this tick.
 pub fn Worker.step(edit self, now: Int, edit output: Output) {
-  while @backlog.pop_done(:inputs, now) is some(records) { @finish(records, edit output) }
-  for operator in @backlog.operators() {
-    if @backlog.pop_done(:operator(operator), now) is some(record) { @finish(record, edit output) }
-  }
-
+  while @finish(:inputs, now, edit output) {}
+  for operator in @backlog.operators() { _ = @finish(:operator(operator), now, edit output) }
   @backlog.start_idle(now)
   for peer in 0..@peers.size {
     if peer != @id { @follow_up(peer, now, edit output) }
@@ -142,16 +172,26 @@ pub fn Worker.in_transit_to(self, receiver: Worker) -> List<Records> {
 }
 
 // Every record gets to its operator through here.
-fn Worker.enqueue(edit self, records: Records) {
-  require not @tracker.is_closed[records.point]
+fn enqueue(records: Records, tracker: Tracker, edit backlog: Backlog) {
+  require not tracker.is_closed[records.point]
 
-  @backlog.push(records)
+  backlog.push(records)
 }
 
-// Finishes one unit of work, which is a record or a whole input, and passes its records on.
-fn Worker.finish(edit self, records: Records, edit output: Output) {
-  require @plan.owner(records.point) == @id
+// Finishes one unit of work from the source, and passes its records on. Returns false if none is
+// done yet.
+fn Worker.finish(edit self, source: Source, now: Int, edit output: Output) -> Bool {
+  claim @made.size == old @made.size + if result { 1 } else { 0 }
 
+  // It finishes work that it held, and queues or ships exactly the records that its update says.
+  claim if result and @made.last() is some(update) {
+    (old @backlog).held_at(update.finished) > 0 and every point: Point {
+      @backlog.held_at(point) + output.shipped_to(point)
+        == (old @backlog).held_at(point) + (old output).shipped_to(point) + change_at(update, point)
+    }
+  }
+
+  records = @backlog.pop_done(source, now) else return false
   destinations = @plan.destinations(records.point, records.loops)
   update = Frozen.of(Update {
     origin: @id,
@@ -161,10 +201,8 @@ fn Worker.finish(edit self, records: Records, edit output: Output) {
   })
 
   @next_update += 1
-  if records.count > 0 {
-    for point in destinations { @ship(Records { ..records, point }, edit output) }
-  }
-
+  @made = proof_only(@made + [update])
+  ship(update.started, records.loops, @tracker, edit @backlog, edit @peers, edit output)
   for peer in 0..@peers.size {
     if peer != @id { @send(peer, :update(update), edit output) }
   }
@@ -173,13 +211,39 @@ fn Worker.finish(edit self, records: Records, edit output: Output) {
   closed = @tracker.apply(update) else panic("a worker never reuses a number")
   output.events.push(:made(update))
   for point in closed { @announce(point, edit output) }
+  true
 }
 
-fn Worker.ship(edit self, records: Records, edit output: Output) {
-  to = @plan.owner(records.point)
-  if to == @id { return @enqueue(records) }
-  shipment = @peers[to].outbox.add(records)
-  @send(to, :shipment(shipment), edit output)
+// Queues the new records that are for this worker's operators, and sends the rest to their workers.
+fn ship(
+  started: [Work],
+  loops: Size,
+  tracker: Tracker,
+  edit backlog: Backlog,
+  edit peers: List<Peer>,
+  edit output: Output,
+) {
+  claim every point: Point {
+    backlog.held_at(point) - gained_at(peers, point)
+      == (old backlog).held_at(point) - gained_at(old peers, point) + started_at(started, point)
+  }
+
+  claim every point: Point {
+    output.shipped_to(point) + gained_at(peers, point)
+      == (old output).shipped_to(point) + gained_at(old peers, point)
+  }
+
+  for work in started {
+    if work.count == 0 { continue }
+    records = Records { point: work.point, loops, count: work.count }
+    to = backlog.plan.owner(work.point)
+    if to == backlog.worker {
+      enqueue(records, tracker, edit backlog)
+    } else {
+      shipment = peers[to].outbox.add(records)
+      output.sent.push(Envelope { from: backlog.worker, to, message: :shipment(shipment) })
+    }
+  }
 }
 
 fn Worker.send(self, to: Size, take message: Message, edit output: Output) {
