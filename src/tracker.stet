@@ -126,6 +126,7 @@ pub fn Tracker.apply(edit self, update: Frozen<Update>) -> List<Point>? {
 
 pub spec fn newly_closed(before: [Bool], after: [Bool], closed: [Point]) -> Bool {
   before.size == after.size
+    and closed.all_distinct(point => point)
     and (every point in closed { point < before.size and not before[point] })
     and every point in 0..after.size { after[point] == (before[point] or closed.has(point)) }
 }

@@ -71,6 +71,41 @@ pub spec fn gained_at(peers: [Peer], point: Int) -> Int {
   peers.sum(peer => total_at(peer.inbox.accepted, point) - total_at(peer.outbox.sent, point))
 }
 
+// Whether this is a timestamp of one of its own operators, and its tracker has closed it.
+pub spec fn Worker.has_closed(self, point: Int) -> Bool {
+  speaks_for(@plan, @id, point) and @tracker.is_closed.get(point) == true
+}
+
+// A worker tracks every point, but only speaks for its own operators.
+spec fn speaks_for(plan: Plan, worker: Int, point: Int) -> Bool {
+  plan.places.get(point) is some(:stamp(_)) and plan.is_owner(worker, point)
+}
+
+// How many units of work it has finished at a point.
+pub spec fn Worker.finished_at(self, point: Int) -> Int {
+  @made.count(update => update.finished == point)
+}
+
+// The events that were added tell of exactly the timestamps that have closed and the work that has
+// been finished, once each.
+pub spec fn is_reported(was: Worker, worker: Worker, before: Output, after: Output) -> Bool {
+  every point: Point {
+    closings(after.events, point) - closings(before.events, point)
+        == (if worker.has_closed(point) { 1 } else { 0 })
+          - (if was.has_closed(point) { 1 } else { 0 })
+      and finishes(after.events, point) - finishes(before.events, point)
+        == worker.finished_at(point) - was.finished_at(point)
+  }
+}
+
+pub spec fn closings(events: [Event], point: Int) -> Int {
+  events.count(event => event is :closed(closed) and closed == point)
+}
+
+pub spec fn finishes(events: [Event], point: Int) -> Int {
+  events.count(event => event is :made(update) and update.finished == point)
+}
+
 pub data Peer {
   inbox: Inbox = Inbox.new(),
   outbox: Outbox = Outbox.new(),
@@ -95,6 +130,8 @@ pub fn Worker.new(id: Size, plan: Frozen<Plan>) -> Worker {
 }
 
 pub fn Worker.receive(edit self, from: Size, message: Message, edit output: Output) {
+  claim is_reported(old self, self, old output, output)
+
   match message {
     :shipment(shipment) => if @peers[from].inbox.accept(shipment) {
       enqueue(shipment.records, @tracker, edit @backlog)
@@ -102,7 +139,7 @@ pub fn Worker.receive(edit self, from: Size, message: Message, edit output: Outp
     // allow(slow-guard): it only looks through one operator's connections.
     :update(update) => if @tracker.apply(update) is some(closed) {
       output.events.push(:applied(update))
-      for point in closed { @announce(point, edit output) }
+      @announce(closed, edit output)
     } else {
       output.events.push(:ignored(update))
     }
@@ -132,6 +169,8 @@ fn Worker.send_missing(edit self, to: Size, answer: Answer, edit output: Output)
 
 // Does all that's due by this tick.
 pub fn Worker.step(edit self, now: Int, edit output: Output) {
+  claim is_reported(old self, self, old output, output)
+
   while @finish(:inputs, now, edit output) {}
   for operator in @backlog.operators() { _ = @finish(:operator(operator), now, edit output) }
   @backlog.start_idle(now)
@@ -181,6 +220,7 @@ fn enqueue(records: Records, tracker: Tracker, edit backlog: Backlog) {
 // Finishes one unit of work from the source, and passes its records on. Returns false if none is
 // done yet.
 fn Worker.finish(edit self, source: Source, now: Int, edit output: Output) -> Bool {
+  claim is_reported(old self, self, old output, output)
   claim @made.size == old @made.size + if result { 1 } else { 0 }
 
   // It finishes work that it held, and queues or ships exactly the records that its update says.
@@ -203,14 +243,12 @@ fn Worker.finish(edit self, source: Source, now: Int, edit output: Output) -> Bo
   @next_update += 1
   @made = proof_only(@made + [update])
   ship(update.started, records.loops, @tracker, edit @backlog, edit @peers, edit output)
-  for peer in 0..@peers.size {
-    if peer != @id { @send(peer, :update(update), edit output) }
-  }
+  @broadcast(update, edit output)
 
   // allow(slow-guard): it only looks through one operator's connections.
   closed = @tracker.apply(update) else panic("a worker never reuses a number")
   output.events.push(:made(update))
-  for point in closed { @announce(point, edit output) }
+  @announce(closed, edit output)
   true
 }
 
@@ -223,6 +261,7 @@ fn ship(
   edit peers: List<Peer>,
   edit output: Output,
 ) {
+  claim output.events == old output.events
   claim every point: Point {
     backlog.held_at(point) - gained_at(peers, point)
       == (old backlog).held_at(point) - gained_at(old peers, point) + started_at(started, point)
@@ -246,13 +285,32 @@ fn ship(
   }
 }
 
+fn Worker.broadcast(self, update: Frozen<Update>, edit output: Output) {
+  claim output.events == old output.events
+  claim every point: Point { output.shipped_to(point) == (old output).shipped_to(point) }
+
+  for peer in 0..@peers.size {
+    if peer != @id { @send(peer, :update(update), edit output) }
+  }
+}
+
 fn Worker.send(self, to: Size, take message: Message, edit output: Output) {
   output.sent.push(Envelope { from: @id, to, message })
 }
 
-// A worker tracks every point, but only speaks for its own operators.
-fn Worker.announce(self, point: Point, edit output: Output) {
-  if @plan.places[point] is :stamp(_) and @plan.owner(point) == @id {
-    output.events.push(:closed(point))
+fn Worker.announce(self, closed: [Point], edit output: Output) {
+  proved require closed.all_distinct(point => point)
+  claim identical(output.sent, old output.sent)
+  claim every point: Point {
+    finishes(output.events, point) == finishes(old output.events, point)
+      and closings(output.events, point)
+        == closings(old output.events, point)
+          + if speaks_for(@plan, @id, point) and closed.has(point) { 1 } else { 0 }
+  }
+
+  for point in closed {
+    if @plan.places[point] is :stamp(_) and @plan.owner(point) == @id {
+      output.events.push(:closed(point))
+    }
   }
 }
