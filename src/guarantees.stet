@@ -3,6 +3,7 @@
 // A history is every update that any worker has made. It may go on past the present, since a worker
 // can't tell an update that's still on its way from one that has yet to be made.
 import ./order { Order, Point }
+import ./sums { has_no_repeats, sum_splits }
 import ./tracker { Tracker, Update, change_at, count_after, started_at }
 
 // What the workers have to do: make each update once, start work only at the successors of the
@@ -11,12 +12,6 @@ pub spec fn is_lawful(order: Order, history: [Frozen<Update>]) -> Bool {
   has_no_repeats(history)
     and (every update in history { flows_forward(order, update) })
     and every point in 0..order.predecessors.size { count_after(order, history, point) >= 0 }
-}
-
-pub spec fn has_no_repeats(updates: [Frozen<Update>]) -> Bool {
-  every j in 0..updates.size {
-    every i in 0..j { updates[i] != updates[j] }
-  }
 }
 
 pub spec fn flows_forward(order: Order, update: Update) -> Bool {
@@ -105,28 +100,5 @@ proof fn view_lags_by_unheard(view: Tracker, history: [Frozen<Update>], point: P
   claim count_after(view.order, history, point)
     == view.counts[point] + unheard(view, history).sum(update => change_at(update, point))
 
-  sum_splits(history, view.journal, point)
-}
-
-proof fn sum_splits(whole: [Frozen<Update>], part: [Frozen<Update>], point: Int) {
-  require has_no_repeats(whole), has_no_repeats(part), every update in part { whole.has(update) }
-  decreases whole.size
-  claim whole.sum(update => change_at(update, point))
-    == part.sum(update => change_at(update, point))
-      + whole.filter(update => not part.has(update)).sum(update => change_at(update, point))
-
-  if whole.last() is some(last) {
-    spec front = whole[..whole.size - 1]
-    if part.find(last) is some(at) {
-      spec others = part.without(at)
-      prove has_no_repeats(others)
-      prove every update in others { update != last and front.has(update) }
-      sum_splits(front, others, point)
-      sum_without(part, at, update => change_at(update, point))
-      prove every update in front { part.has(update) == others.has(update) }
-      filter_same(front, update => not part.has(update), update => not others.has(update))
-    } else {
-      sum_splits(front, part, point)
-    }
-  }
+  sum_splits(history, view.journal, update => change_at(update, point))
 }

@@ -20,6 +20,10 @@ pub type Plan {
   routes: List<List<Route>>,
 }
   claim @places.size == @order.predecessors.size and @routes.size == @places.size
+  // Every input has a worker to take it in.
+  claim @scenario.is_staffed() and every place in @places {
+    if place is :input(input) { input < @scenario.inputs.size }
+  }
   // A tracker takes each point that has no predecessors for an input.
   claim every point, place in @places {
     @order.predecessors[point].is_empty() == (place is :input(_))
@@ -106,6 +110,7 @@ pub fn BadDataflow.message(self) -> Text {
 }
 
 pub fn Plan.new(scenario: Scenario) -> Plan {
+  require scenario.is_staffed()
   claim if succeeds { result.scenario == scenario }
 
   check_cycles(scenario)
@@ -237,7 +242,8 @@ fn Unroller.new(scenario: Scenario) -> Unroller {
 fn Unroller.places_in_order(self) -> List<Place> {
   claim result.all_distinct(place => place)
   claim every place in result {
-    place is :input(_) or any earlier in result { @successors(earlier).has(place) }
+    (place is :input(input) and input < @scenario.inputs.size)
+      or any earlier in result { @successors(earlier).has(place) }
   }
 
   inputs = List.filled_by(@scenario.inputs.size, input => Place.input(input))

@@ -13,6 +13,12 @@ pub data Scenario {
   outages: List<Outage> = [],
 }
 
+// Whether each input has an operator, and each operator a worker.
+pub fn Scenario.is_staffed(self) -> Bool {
+  @inputs.all(input => input.operator < @operators.size)
+    and @operators.all(operator => operator.worker < @workers.size)
+}
+
 pub data Operator { name: Text, worker: Size, ticks_per_record: Size }
 
 // What a connection does to a record's loop count.

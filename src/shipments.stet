@@ -2,6 +2,7 @@
 // shipments and keeps each until it's confirmed, and the receiver accepts each number once.
 import ./numbers { Numbers }
 import ./order { Point }
+import ./sums { sum_splits }
 
 // Records that are alike: they're at the same point, and need to go round `loops` times in all.
 pub data Records { point: Point, loops: Size, count: Size }
@@ -73,6 +74,35 @@ pub fn Inbox.accept(edit self, shipment: Shipment) -> Bool {
   if not @numbers.add(shipment.number) { return false }
   @accepted = proof_only(@accepted + [shipment])
   true
+}
+
+// The receiver has only accepted what was sent, and the sender has only dropped what was accepted.
+pub spec fn are_in_step(outbox: Outbox, inbox: Inbox) -> Bool {
+  (every shipment in inbox.accepted { outbox.sent.has(shipment) })
+    and every shipment in outbox.sent {
+      inbox.accepted.has(shipment) or not outbox.has_dropped(shipment)
+    }
+}
+
+// The shipments that the sender still has, and that the receiver would accept.
+pub spec fn in_transit(outbox: Outbox, inbox: Inbox) -> [Shipment] {
+  outbox.unconfirmed.filter(shipment => not inbox.numbers.has(shipment.number))
+}
+
+pub proof fn accepted_or_in_transit(outbox: Outbox, inbox: Inbox, point: Int) {
+  require are_in_step(outbox, inbox)
+  claim total_at(outbox.sent, point)
+    == total_at(inbox.accepted, point) + total_at(in_transit(outbox, inbox), point)
+
+  prove every shipment in outbox.sent {
+    inbox.accepted.has(shipment) == inbox.numbers.has(shipment.number)
+  }
+
+  spec rest = outbox.sent.filter(shipment => not inbox.accepted.has(shipment))
+  spec moving = in_transit(outbox, inbox)
+  sum_splits(outbox.sent, inbox.accepted, shipment => shipment.records.count_at(point))
+  prove every shipment in rest { moving.has(shipment) }
+  sum_splits(rest, moving, shipment => shipment.records.count_at(point))
 }
 
 test "a shipment is accepted once, and kept until it's confirmed" {
