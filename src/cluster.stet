@@ -9,7 +9,7 @@ import ./plan { Plan }
 import ./shipments { accepted_or_in_transit, are_in_step, in_transit, total_at }
 import ./sums { has_no_repeats, sums_add }
 import ./tracker { Update, change_at, count_after }
-import ./worker { Worker, gained_at }
+import ./worker { Envelope, Worker, gained_at }
 
 // They share a plan, each update that one has applied was made by its origin, and the two ends of
 // each link are in step.
@@ -26,6 +26,45 @@ pub spec fn agree(plan: Frozen<Plan>, workers: [Worker]) -> Bool {
         are_in_step(workers[from].peers[to].outbox, workers[to].peers[from].inbox)
       }
     }
+}
+
+// Whether the worker that a message is from really said it.
+pub spec fn is_genuine(workers: [Worker], envelope: Envelope) -> Bool {
+  workers.get(envelope.from) is some(sender) and sender.stands_by(envelope)
+}
+
+// The workers still agree after one of them has acted, by itself or on any genuine message.
+pub proof fn agreement_lasts(
+  plan: Frozen<Plan>,
+  workers: [Worker],
+  id: Size,
+  worker: Worker,
+  heard: Envelope?,
+) {
+  require agree(plan, workers), id < workers.size, worker.follows(workers[id], heard)
+  require if heard is some(envelope) { envelope.to == id and is_genuine(workers, envelope) }
+  claim agree(plan, workers.with_item_at(id, worker))
+
+  spec after = workers.with_item_at(id, worker)
+  prove every other, peer in worker.peers {
+    are_in_step(peer.outbox, workers[other].peers[id].inbox)
+      and are_in_step(workers[other].peers[id].outbox, peer.inbox)
+  }
+
+  prove are_in_step(worker.peers[id].outbox, worker.peers[id].inbox)
+  prove every update in worker.tracker.journal { after[update.origin].made.has(update) }
+}
+
+// A message stays genuine however late it's delivered, and however often.
+pub proof fn stays_genuine(
+  workers: [Worker],
+  id: Size,
+  worker: Worker,
+  heard: Envelope?,
+  envelope: Envelope,
+) {
+  require id < workers.size, worker.follows(workers[id], heard), is_genuine(workers, envelope)
+  claim is_genuine(workers.with_item_at(id, worker), envelope)
 }
 
 // Every update that has been made so far.

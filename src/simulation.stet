@@ -41,7 +41,7 @@ pub fn Simulation.run<E>(edit self, until: Int?, observe: fn(Happening) fails E)
     @now = tick
     while @network.receive(tick) is some(envelope) {
       var output = Output {}
-      @workers[envelope.to].receive(envelope.from, envelope.message, edit output)
+      @workers[envelope.to].receive(envelope, edit output)
       @pass_on(envelope.to, output, observe)
     }
 

@@ -5,6 +5,8 @@
 // workers, and a numbered update to every worker. Any message may be lost, so it then keeps asking
 // each peer what has arrived, and sends what's missing. That includes other workers' updates, so
 // an update that reached anyone still spreads after its origin has gone down.
+part worker/terms
+
 import ./backlog { Backlog, Source, held_at_first }
 import ./guarantees { flows_forward }
 import ./numbers { Numbers }
@@ -33,15 +35,6 @@ pub type Event =
 // What a worker has sent and done, in order.
 pub data Output { sent: List<Envelope> = [], events: List<Event> = [] }
 
-// How many records it has shipped to a point.
-spec fn Output.shipped_to(self, point: Int) -> Int {
-  @sent.sum(envelope => if envelope.message is :shipment(shipment) {
-    shipment.records.count_at(point)
-  } else {
-    0
-  })
-}
-
 pub type Worker {
   pub readonly id: Size,
   pub readonly plan: Frozen<Plan>,
@@ -66,46 +59,6 @@ pub type Worker {
         + gained_at(@peers, point)
   }
 
-// How many more records for a point have come from these peers than have gone to them.
-pub spec fn gained_at(peers: [Peer], point: Int) -> Int {
-  peers.sum(peer => total_at(peer.inbox.accepted, point) - total_at(peer.outbox.sent, point))
-}
-
-// Whether this is a timestamp of one of its own operators, and its tracker has closed it.
-pub spec fn Worker.has_closed(self, point: Int) -> Bool {
-  speaks_for(@plan, @id, point) and @tracker.is_closed.get(point) == true
-}
-
-// A worker tracks every point, but only speaks for its own operators.
-spec fn speaks_for(plan: Plan, worker: Int, point: Int) -> Bool {
-  plan.places.get(point) is some(:stamp(_)) and plan.is_owner(worker, point)
-}
-
-// How many units of work it has finished at a point.
-pub spec fn Worker.finished_at(self, point: Int) -> Int {
-  @made.count(update => update.finished == point)
-}
-
-// The events that were added tell of exactly the timestamps that have closed and the work that has
-// been finished, once each.
-pub spec fn is_reported(was: Worker, worker: Worker, before: Output, after: Output) -> Bool {
-  every point: Point {
-    closings(after.events, point) - closings(before.events, point)
-        == (if worker.has_closed(point) { 1 } else { 0 })
-          - (if was.has_closed(point) { 1 } else { 0 })
-      and finishes(after.events, point) - finishes(before.events, point)
-        == worker.finished_at(point) - was.finished_at(point)
-  }
-}
-
-pub spec fn closings(events: [Event], point: Int) -> Int {
-  events.count(event => event is :closed(closed) and closed == point)
-}
-
-pub spec fn finishes(events: [Event], point: Int) -> Int {
-  events.count(event => event is :made(update) and update.finished == point)
-}
-
 pub data Peer {
   inbox: Inbox = Inbox.new(),
   outbox: Outbox = Outbox.new(),
@@ -129,10 +82,11 @@ pub fn Worker.new(id: Size, plan: Frozen<Plan>) -> Worker {
   }
 }
 
-pub fn Worker.receive(edit self, from: Size, message: Message, edit output: Output) {
-  claim is_reported(old self, self, old output, output)
+pub fn Worker.receive(edit self, envelope: Envelope, edit output: Output) {
+  claim @has_acted(old self, envelope, old output, output)
 
-  match message {
+  from = envelope.from
+  match envelope.message {
     :shipment(shipment) => if @peers[from].inbox.accept(shipment) {
       enqueue(shipment.records, @tracker, edit @backlog)
     }
@@ -152,6 +106,13 @@ pub fn Worker.receive(edit self, from: Size, message: Message, edit output: Outp
 }
 
 fn Worker.send_missing(edit self, to: Size, answer: Answer, edit output: Output) {
+  claim @has_acted(
+    old self,
+    Envelope { from: to, to: @id, message: :answer(answer) },
+    old output,
+    output,
+  )
+
   @peers[to].outbox.confirm(answer.shipments)
   for shipment in @peers[to].outbox.unconfirmed {
     if shipment.number < answer.marks.shipments { @send(to, :shipment(shipment), edit output) }
@@ -169,18 +130,30 @@ fn Worker.send_missing(edit self, to: Size, answer: Answer, edit output: Output)
 
 // Does all that's due by this tick.
 pub fn Worker.step(edit self, now: Int, edit output: Output) {
-  claim is_reported(old self, self, old output, output)
+  claim @has_acted(old self, none, old output, output)
 
-  while @finish(:inputs, now, edit output) {}
-  for operator in @backlog.operators() { _ = @finish(:operator(operator), now, edit output) }
+  while @finish(:inputs, now, edit output) {
+    invariant @has_acted(old self, none, old output, output)
+  }
+
+  for operator in @backlog.operators() {
+    invariant @has_acted(old self, none, old output, output)
+
+    _ = @finish(:operator(operator), now, edit output)
+  }
+
   @backlog.start_idle(now)
   for peer in 0..@peers.size {
+    invariant @has_acted(old self, none, old output, output)
+
     if peer != @id { @follow_up(peer, now, edit output) }
   }
 }
 
 // Asks a peer once in each round trip, for as long as there's anything that it hasn't confirmed.
 fn Worker.follow_up(edit self, to: Size, now: Int, edit output: Output) {
+  claim @has_acted(old self, none, old output, output)
+
   edit peer = @peers[to]
   if peer.outbox.unconfirmed.is_empty() and peer.confirmed_updates == @tracker.journal.size {
     peer.question = none
@@ -220,7 +193,7 @@ fn enqueue(records: Records, tracker: Tracker, edit backlog: Backlog) {
 // Finishes one unit of work from the source, and passes its records on. Returns false if none is
 // done yet.
 fn Worker.finish(edit self, source: Source, now: Int, edit output: Output) -> Bool {
-  claim is_reported(old self, self, old output, output)
+  claim @has_acted(old self, none, old output, output)
   claim @made.size == old @made.size + if result { 1 } else { 0 }
 
   // It finishes work that it held, and queues or ships exactly the records that its update says.
@@ -261,6 +234,16 @@ fn ship(
   edit peers: List<Peer>,
   edit output: Output,
 ) {
+  claim peers.size == old peers.size
+    and every id, peer in peers { peer.follows((old peers)[id], none) }
+  claim every envelope in output.sent {
+    (any earlier in old output.sent { identical(earlier, envelope) })
+      or (envelope.from == backlog.worker
+        and envelope.message is :shipment(shipment)
+        and peers.get(envelope.to) is some(peer)
+        and peer.outbox.sent.has(shipment))
+  }
+
   claim output.events == old output.events
   claim every point: Point {
     backlog.held_at(point) - gained_at(peers, point)
@@ -286,6 +269,7 @@ fn ship(
 }
 
 fn Worker.broadcast(self, update: Frozen<Update>, edit output: Output) {
+  claim if @knows(update) and @stands_by_all(old output) { @stands_by_all(output) }
   claim output.events == old output.events
   claim every point: Point { output.shipped_to(point) == (old output).shipped_to(point) }
 

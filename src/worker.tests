@@ -24,7 +24,7 @@ fn Worker.run(edit self, ticks: [Int]) -> Output {
 fn Worker.deliver(edit self, sent: [Envelope]) -> Output {
   var output = Output {}
   for envelope in sent {
-    if envelope.to == @id { @receive(envelope.from, envelope.message, edit output) }
+    if envelope.to == @id { @receive(envelope, edit output) }
   }
 
   output
