@@ -19,7 +19,18 @@ data Packet { tick: Int, serial: Size, envelope: Envelope }
 
 fn arrives_before(a: Packet, b: Packet) -> Bool { (a.tick, a.serial) < (b.tick, b.serial) }
 
+// The messages that are on their way.
+pub spec fn Network.messages(self) -> [Envelope] {
+  @in_flight.items().map(packet => packet.envelope)
+}
+
+pub spec fn Network.carries(self, envelope: Envelope) -> Bool {
+  any other in @messages() { identical(other, envelope) }
+}
+
 pub fn Network.new(links: Links, outages: [Outage], seed: u64) -> Network {
+  claim result.messages().is_empty()
+
   Network {
     links,
     outages,
@@ -49,7 +60,18 @@ pub fn Network.can_deliver(self, from: Size, to: Size, now: Int) -> Bool {
   @is_up(to, now) and not @is_cut(from, to, now)
 }
 
-pub fn Network.send(edit self, take envelope: Envelope, now: Int) {
+pub fn Network.send_all(edit self, take envelopes: List<Envelope>, now: Int) {
+  // It never makes up or alters a message.
+  claim every other in @messages() {
+    (old self).carries(other) or any envelope in envelopes { identical(other, envelope) }
+  }
+
+  for envelope in take envelopes { @send(envelope, now) }
+}
+
+fn Network.send(edit self, take envelope: Envelope, now: Int) {
+  claim every other in @messages() { identical(other, envelope) or (old self).carries(other) }
+
   @traffic.sent += 1
   if @is_cut(envelope.from, envelope.to, now) or @rng.below(100) < @links.loss_percent {
     @traffic.lost += 1
@@ -65,6 +87,8 @@ pub fn Network.send(edit self, take envelope: Envelope, now: Int) {
 }
 
 fn Network.launch(edit self, take envelope: Envelope, now: Int) {
+  claim every other in @messages() { identical(other, envelope) or (old self).carries(other) }
+
   tick = now + @links.delay + @rng.between(0, @links.jitter)
 
   // This is decided now, or questions to a dead worker could keep something in flight for ever.
@@ -79,6 +103,9 @@ fn Network.launch(edit self, take envelope: Envelope, now: Int) {
 
 // The next message that has arrived by this tick.
 pub fn Network.receive(edit self, now: Int) -> Envelope? {
+  claim if result is some(envelope) { (old self).carries(envelope) }
+  claim every envelope in @messages() { (old self).carries(envelope) }
+
   if (try @in_flight.peek()).tick > now { return none }
   (try @in_flight.pop(arrives_before)).envelope
 }

@@ -1,7 +1,8 @@
 // Runs the workers on the simulated network, skipping the ticks at which nothing can happen.
+import ./cluster { agree, agreement_lasts, is_genuine, stays_genuine }
 import ./network { Network }
 import ./plan { Plan }
-import ./worker { Event, Output, Worker }
+import ./worker { Envelope, Event, Output, Worker, closings, finishes }
 
 pub type Simulation {
   pub readonly plan: Frozen<Plan>,
@@ -14,6 +15,16 @@ pub type Simulation {
   pub readonly handled: List<Size>,    // For each point, how many units were finished there.
   pub readonly repeats_ignored: Size,
 }
+  claim agree(@plan, @workers)
+  claim every envelope in @network.messages() { is_genuine(@workers, envelope) }
+  // The results are what the workers have really closed and finished.
+  claim @closed_at.size == @plan.places.size and @handled.size == @plan.places.size
+  claim every point, tick in @closed_at {
+    (tick is not none) == any worker in @workers { worker.has_closed(point) }
+  }
+  claim every point, count in @handled {
+    count == @workers.sum(worker => worker.finished_at(point))
+  }
 
 pub data Happening { tick: Int, worker: Size, event: Event }
 
@@ -40,16 +51,14 @@ pub fn Simulation.run<E>(edit self, until: Int?, observe: fn(Happening) fails E)
 
     @now = tick
     while @network.receive(tick) is some(envelope) {
-      var output = Output {}
-      @workers[envelope.to].receive(envelope, edit output)
-      @pass_on(envelope.to, output, observe)
+      for event in @take_turn(envelope.to, envelope) {
+        observe(Happening { tick, worker: envelope.to, event })
+      }
     }
 
-    for id in 0..@workers.size {
-      if not @network.is_up(id, tick) { continue }
-      var output = Output {}
-      @workers[id].step(tick, edit output)
-      @pass_on(id, output, observe)
+    for worker in 0..@workers.size {
+      if not @network.is_up(worker, tick) { continue }
+      for event in @take_turn(worker, none) { observe(Happening { tick, worker, event }) }
     }
 
     @next_tick = @find_next_tick()
@@ -61,23 +70,43 @@ pub fn Simulation.is_finished(self) -> Bool {
   every point, place in @plan.places { place is :input(_) or @closed_at[point] is not none }
 }
 
-fn Simulation.pass_on<E>(
-  edit self,
-  worker: Size,
-  take output: Output,
-  observe: fn(Happening) fails E,
-) {
-  Output { sent, events } = take output
-  for envelope in take sent { @network.send(envelope, @now) }
-  for event in take events {
-    match event {
-      :made(update) => @handled[update.finished] += 1
-      :applied(_) => {}
-      :ignored(_) => @repeats_ignored += 1
-      :closed(point) => @closed_at[point] = @now
-    }
+// Has a worker take in a message, or with none, do what's due. Returns what it did.
+fn Simulation.take_turn(edit self, id: Size, heard: Envelope?) -> List<Event> {
+  proved require if heard is some(envelope) { envelope.to == id and is_genuine(@workers, envelope) }
 
-    observe(Happening { tick: @now, worker, event })
+  spec before = @workers
+  var output = Output {}
+  match heard {
+    some(envelope) => @workers[id].receive(envelope, edit output)
+    none => @workers[id].step(@now, edit output)
+  }
+
+  proof agreement_lasts(@plan, before, id, @workers[id], heard)
+  prove every envelope in @network.messages() { is_genuine(@workers, envelope) } by {
+    stays_genuine(before, id, @workers[id], heard, envelope)
+  }
+
+  Output { sent, events } = take output
+  @network.send_all(sent, @now)
+  record(events, @now, edit @closed_at, edit @handled)
+  @repeats_ignored += events.count(event => event is :ignored(_))
+  events
+}
+
+fn record(events: [Event], now: Int, edit closed_at: List<Int?>, edit handled: List<Size>) {
+  claim closed_at.size == old closed_at.size and handled.size == old handled.size
+  claim every point, tick in closed_at {
+    tick == if closings(events, point) > 0 { now } else { (old closed_at)[point] }
+  }
+
+  claim every point, count in handled { count == (old handled)[point] + finishes(events, point) }
+
+  for event in events {
+    match event {
+      :made(update) => handled[update.finished] += 1
+      :closed(point) => closed_at[point] = now
+      :applied(_) | :ignored(_) => {}
+    }
   }
 }
 

@@ -70,6 +70,13 @@ pub data Peer {
 pub data Question { tick: Int, marks: Marks }
 
 pub fn Worker.new(id: Size, plan: Frozen<Plan>) -> Worker {
+  claim result.id == id and result.plan == plan and result.peers.size == plan.scenario.workers.size
+  claim result.made.is_empty() and result.tracker.journal.is_empty()
+  claim not result.tracker.is_closed.has(true)
+  claim every peer in result.peers {
+    peer.outbox.sent.is_empty() and peer.inbox.accepted.is_empty()
+  }
+
   worker_count = plan.scenario.workers.size
   Worker {
     id,
