@@ -9,6 +9,10 @@ pub type Backlog {
   arrivals: Deque<Arrival>,  // Soonest first.
   queues: Map<Size, Queue>,  // For each operator that runs here.
 }
+  claim every arrival in @arrivals { arrival.is_for(@plan, @worker) }
+  claim every _, queue in @queues {
+    every records in queue.waiting { may_queue(@plan, @worker, records) }
+  }
 
 data Arrival { tick: Int, input: Size, point: Point }
 
@@ -17,6 +21,18 @@ data Queue { waiting: Deque<Records> = Deque(), done_at: Int? = none }
 
 // Where a unit of work comes from: the next input, or an operator's queue.
 pub type Source = inputs | operator(Size)
+
+spec fn Arrival.is_for(self, plan: Plan, worker: Int) -> Bool {
+  plan.places.get(@point) == :input(@input) and plan.is_owner(worker, @point)
+}
+
+// Whether the records are for one of this worker's operators, at a timestamp that they can have.
+pub spec fn may_queue(plan: Plan, worker: Int, records: Records) -> Bool {
+  records.count > 0
+    and plan.places.get(records.point) is some(:stamp(_))
+    and plan.is_owner(worker, records.point)
+    and plan.can_hold(records.point, records.loops)
+}
 
 // The units of work that it holds at a point.
 pub spec fn Backlog.held_at(self, point: Int) -> Int {
@@ -68,6 +84,7 @@ pub fn Backlog.new(worker: Size, plan: Frozen<Plan>) -> Backlog {
 pub fn Backlog.operators(self) -> List<Size> { @queues.keys() }
 
 pub fn Backlog.push(edit self, records: Records) {
+  proved require may_queue(@plan, @worker, records)
   claim every point: Point {
     @held_at(point) == (old self).held_at(point) + records.count_at(point)
   }
@@ -77,6 +94,10 @@ pub fn Backlog.push(edit self, records: Records) {
 
 // Takes out one unit of work that's done by this tick, which is a record or a whole input.
 pub fn Backlog.pop_done(edit self, source: Source, now: Int) -> Records? {
+  claim if result is some(records) {
+    @plan.is_owner(@worker, records.point) and @plan.can_hold(records.point, records.loops)
+  }
+
   claim every point: Point {
     @held_at(point) == (old self).held_at(point) - if result?.point == point { 1 } else { 0 }
   }

@@ -7,7 +7,7 @@
 // an update that reached anyone still spreads after its origin has gone down.
 part worker/terms
 
-import ./backlog { Backlog, Source, held_at_first }
+import ./backlog { Backlog, Source, held_at_first, may_queue }
 import ./guarantees { flows_forward }
 import ./numbers { Numbers }
 import ./order { Point }
@@ -51,6 +51,9 @@ pub type Worker {
   claim every number, update in @made {
     update.origin == @id and update.number == number and flows_forward(@plan.order, update)
   }
+  claim every to, peer in @peers {
+    every shipment in peer.outbox.sent { may_queue(@plan, to, shipment.records) }
+  }
   // **Its updates are true.** With its shipments, they account for exactly the work that it holds.
   claim every point: Point {
     @backlog.held_at(point)
@@ -90,6 +93,10 @@ pub fn Worker.new(id: Size, plan: Frozen<Plan>) -> Worker {
 }
 
 pub fn Worker.receive(edit self, envelope: Envelope, edit output: Output) {
+  proved require if envelope.message is :shipment(shipment) {
+    may_queue(@plan, @id, shipment.records)
+  }
+
   claim @has_acted(old self, envelope, old output, output)
 
   from = envelope.from
@@ -193,6 +200,7 @@ pub fn Worker.in_transit_to(self, receiver: Worker) -> List<Records> {
 // Every record gets to its operator through here.
 fn enqueue(records: Records, tracker: Tracker, edit backlog: Backlog) {
   require not tracker.is_closed[records.point]
+  proved require may_queue(backlog.plan, backlog.worker, records)
 
   backlog.push(records)
 }
@@ -241,6 +249,17 @@ fn ship(
   edit peers: List<Peer>,
   edit output: Output,
 ) {
+  proved require every work in started {
+    backlog.plan.places.get(work.point) is some(:stamp(_))
+      and backlog.plan.can_hold(work.point, loops)
+  }
+
+  claim every to, peer in peers {
+    every shipment in peer.outbox.sent {
+      (old peers)[to].outbox.sent.has(shipment) or may_queue(backlog.plan, to, shipment.records)
+    }
+  }
+
   claim peers.size == old peers.size
     and every id, peer in peers { peer.follows((old peers)[id], none) }
   claim every envelope in output.sent {
