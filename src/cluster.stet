@@ -3,10 +3,12 @@
 // Their updates then form the lawful history that guarantees.stet asks for, and its counts are the
 // work that's really in their queues and on the links between them.
 import ./backlog { held_at_first }
-import ./guarantees { is_view_of }
+import ./guarantees { closed_is_final, is_view_of }
 import ./order { Point }
 import ./plan { Plan }
-import ./shipments { accepted_or_in_transit, are_in_step, in_transit, total_at }
+import ./shipments {
+  accepted_or_in_transit, are_in_step, in_transit, total_at, unaccepted_is_in_transit,
+}
 import ./sums { has_no_repeats, sums_add }
 import ./tracker { Update, change_at, count_after }
 import ./worker { Envelope, Worker, gained_at }
@@ -109,6 +111,48 @@ pub proof fn history_is_lawful(plan: Frozen<Plan>, workers: [Worker]) {
     count_after(plan.order, history(workers), point) >= 0
   } by {
     counts_are_true(plan, workers, point)
+  }
+}
+
+// Once any worker has closed a point, there's no work for it anywhere.
+pub proof fn closed_has_no_work(plan: Frozen<Plan>, workers: [Worker], id: Size) {
+  require agree(plan, workers), id < workers.size
+  claim every point, is_closed in workers[id].tracker.is_closed {
+    not is_closed or outstanding(workers, point) == 0
+  }
+
+  history_is_lawful(plan, workers)
+  prove every point, is_closed in workers[id].tracker.is_closed {
+    if is_closed { outstanding(workers, point) == 0 }
+  } by {
+    closed_is_final(workers[id].tracker, history(workers), point)
+    counts_are_true(plan, workers, point)
+  }
+}
+
+pub proof fn no_message_is_too_late(plan: Frozen<Plan>, workers: [Worker], envelope: Envelope) {
+  require agree(plan, workers), is_genuine(workers, envelope)
+  claim not workers[envelope.to].is_too_late(envelope)
+
+  if envelope.message is :shipment(shipment) {
+    closed_has_no_work(plan, workers, envelope.to)
+    spec (from, to) = (workers[envelope.from], workers[envelope.to])
+    spec point = shipment.records.point
+    prove between(from, to, point)
+      <= workers.sum(other => between(from, other, point))
+      <= outstanding(workers, point)
+    unaccepted_is_in_transit(from.peers[to.id].outbox, to.peers[from.id].inbox, shipment)
+  }
+}
+
+// However much a worker does by itself, it closes no point where it holds work.
+pub proof fn held_work_stays_open(plan: Frozen<Plan>, workers: [Worker], id: Size) {
+  require agree(plan, workers), id < workers.size
+  claim every later: Worker {
+    if later.follows(workers[id], none) { later.holds_only_open_work() }
+  } by {
+    agreement_lasts(plan, workers, id, later, none)
+    closed_has_no_work(plan, workers.with_item_at(id, later), id)
   }
 }
 

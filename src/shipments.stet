@@ -89,6 +89,14 @@ pub spec fn in_transit(outbox: Outbox, inbox: Inbox) -> [Shipment] {
   outbox.unconfirmed.filter(shipment => not inbox.numbers.has(shipment.number))
 }
 
+pub proof fn unaccepted_is_in_transit(outbox: Outbox, inbox: Inbox, shipment: Shipment) {
+  require are_in_step(outbox, inbox), outbox.sent.has(shipment)
+  claim inbox.numbers.has(shipment.number)
+    or total_at(in_transit(outbox, inbox), shipment.records.point) >= shipment.records.count
+
+  if not inbox.numbers.has(shipment.number) { prove in_transit(outbox, inbox).has(shipment) }
+}
+
 pub proof fn accepted_or_in_transit(outbox: Outbox, inbox: Inbox, point: Int) {
   require are_in_step(outbox, inbox)
   claim total_at(outbox.sent, point)

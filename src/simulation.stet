@@ -1,5 +1,7 @@
 // Runs the workers on the simulated network, skipping the ticks at which nothing can happen.
-import ./cluster { agree, agreement_lasts, is_genuine, stays_genuine }
+import ./cluster {
+  agree, agreement_lasts, held_work_stays_open, is_genuine, no_message_is_too_late, stays_genuine,
+}
 import ./network { Network }
 import ./plan { Plan }
 import ./worker { Envelope, Event, Output, Worker, closings, finishes }
@@ -72,13 +74,17 @@ pub fn Simulation.is_finished(self) -> Bool {
 
 // Has a worker take in a message, or with none, do what's due. Returns what it did.
 fn Simulation.take_turn(edit self, id: Size, heard: Envelope?) -> List<Event> {
+  require id < @workers.size
   proved require if heard is some(envelope) { envelope.to == id and is_genuine(@workers, envelope) }
 
   spec before = @workers
   var output = Output {}
-  match heard {
-    some(envelope) => @workers[id].receive(envelope, edit output)
-    none => @workers[id].step(@now, edit output)
+  if heard is some(envelope) {
+    proof no_message_is_too_late(@plan, @workers, envelope)
+    @workers[id].receive(envelope, edit output)
+  } else {
+    proof held_work_stays_open(@plan, @workers, id)
+    @workers[id].step(@now, edit output)
   }
 
   proof agreement_lasts(@plan, before, id, @workers[id], heard)

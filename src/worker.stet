@@ -97,6 +97,7 @@ pub fn Worker.receive(edit self, envelope: Envelope, edit output: Output) {
     may_queue(@plan, @id, shipment.records)
   }
 
+  proved require not @is_too_late(envelope)
   claim @has_acted(old self, envelope, old output, output)
 
   from = envelope.from
@@ -144,6 +145,11 @@ fn Worker.send_missing(edit self, to: Size, answer: Answer, edit output: Output)
 
 // Does all that's due by this tick.
 pub fn Worker.step(edit self, now: Int, edit output: Output) {
+  // This depends on the other workers too, so cluster.stet proves it.
+  proved require every later: Worker {
+    not later.follows(self, none) or later.holds_only_open_work()
+  }
+
   claim @has_acted(old self, none, old output, output)
 
   while @finish(:inputs, now, edit output) {
@@ -197,8 +203,10 @@ pub fn Worker.in_transit_to(self, receiver: Worker) -> List<Records> {
     .map(shipment => shipment.records)
 }
 
-// Every record gets to its operator through here.
+// **No record reaches a closed timestamp.** Every record gets to its operator through here, and
+// each caller has to prove that it's in time.
 fn enqueue(records: Records, tracker: Tracker, edit backlog: Backlog) {
+  proved require tracker.is_closed.get(records.point) != true
   require not tracker.is_closed[records.point]
   proved require may_queue(backlog.plan, backlog.worker, records)
 
@@ -208,6 +216,7 @@ fn enqueue(records: Records, tracker: Tracker, edit backlog: Backlog) {
 // Finishes one unit of work from the source, and passes its records on. Returns false if none is
 // done yet.
 fn Worker.finish(edit self, source: Source, now: Int, edit output: Output) -> Bool {
+  proved require @holds_only_open_work()
   claim @has_acted(old self, none, old output, output)
   claim @made.size == old @made.size + if result { 1 } else { 0 }
 
@@ -260,6 +269,7 @@ fn ship(
     }
   }
 
+  proved require every work in started { tracker.is_closed.get(work.point) != true }
   claim peers.size == old peers.size
     and every id, peer in peers { peer.follows((old peers)[id], none) }
   claim every envelope in output.sent {

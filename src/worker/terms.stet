@@ -128,3 +128,15 @@ proof fn follows_in_turn(first: Worker, second: Worker, third: Worker) {
     prove second.peers[id].follows(first.peers[id], none) and peer.follows(second.peers[id], none)
   }
 }
+
+// Whether the message would bring new records to a point that's closed here.
+pub spec fn Worker.is_too_late(self, envelope: Envelope) -> Bool {
+  envelope.message is :shipment(shipment)
+    and @tracker.is_closed.get(shipment.records.point) == true
+    and @peers.get(envelope.from) is some(peer)
+    and not peer.inbox.numbers.has(shipment.number)
+}
+
+pub spec fn Worker.holds_only_open_work(self) -> Bool {
+  every point, is_closed in @tracker.is_closed { not is_closed or @backlog.held_at(point) == 0 }
+}
