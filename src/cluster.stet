@@ -130,9 +130,9 @@ pub proof fn closed_has_no_work(plan: Frozen<Plan>, workers: [Worker], id: Size)
   }
 }
 
-pub proof fn no_message_is_too_late(plan: Frozen<Plan>, workers: [Worker], envelope: Envelope) {
+pub proof fn genuine_can_be_received(plan: Frozen<Plan>, workers: [Worker], envelope: Envelope) {
   require agree(plan, workers), is_genuine(workers, envelope)
-  claim not workers[envelope.to].is_too_late(envelope)
+  claim workers[envelope.to].can_receive(envelope)
 
   if envelope.message is :shipment(shipment) {
     closed_has_no_work(plan, workers, envelope.to)
@@ -142,6 +142,17 @@ pub proof fn no_message_is_too_late(plan: Frozen<Plan>, workers: [Worker], envel
       <= workers.sum(other => between(from, other, point))
       <= outstanding(workers, point)
     unaccepted_is_in_transit(from.peers[to.id].outbox, to.peers[from.id].inbox, shipment)
+  }
+
+  if envelope.message is :update(update) {
+    spec view = workers[envelope.to].tracker
+    history_is_lawful(plan, workers)
+    each_update_is_made_once(workers)
+    prove history(workers).has(update)
+    if view.is_closed[update.finished] {
+      closed_is_final(view, history(workers), update.finished)
+      prove view.journal.has(update)
+    }
   }
 }
 

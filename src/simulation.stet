@@ -1,6 +1,6 @@
 // Runs the workers on the simulated network, skipping the ticks at which nothing can happen.
 import ./cluster {
-  agree, agreement_lasts, held_work_stays_open, is_genuine, no_message_is_too_late, stays_genuine,
+  agree, agreement_lasts, held_work_stays_open, is_genuine, genuine_can_be_received, stays_genuine,
 }
 import ./network { Network }
 import ./plan { Plan }
@@ -80,7 +80,7 @@ fn Simulation.take_turn(edit self, id: Size, heard: Envelope?) -> List<Event> {
   spec before = @workers
   var output = Output {}
   if heard is some(envelope) {
-    proof no_message_is_too_late(@plan, @workers, envelope)
+    proof genuine_can_be_received(@plan, @workers, envelope)
     @workers[id].receive(envelope, edit output)
   } else {
     proof held_work_stays_open(@plan, @workers, id)

@@ -34,6 +34,13 @@ pub type Tracker {
   claim every update in @journal {
     update.origin < @heard.size and @heard[update.origin].has(update.number)
   }
+  // An update is only taken for a repeat if one with its number was applied.
+  claim every origin, numbers in @heard {
+    every number: Size {
+      not numbers.has(number)
+        or any update in @journal { update.origin == origin and update.number == number }
+    }
+  }
   // A point is closed exactly when its count is zero and all of its predecessors are closed.
   claim every point in 0..@counts.size {
     @is_closed[point] == may_close(@order, @counts, @is_closed, point)
@@ -95,11 +102,18 @@ pub fn follows(order: Order, update: Update) -> Bool {
     and update.started.all(work => order.successors[update.finished].has(work.point))
 }
 
+// Whether the update makes sense here. Unless it's a repeat, it has to be about an open point.
+pub fn Tracker.can_apply(self, update: Update) -> Bool {
+  update.origin < @heard.size
+    and follows(@order, update)
+    and (@heard[update.origin].has(update.number) or not @is_closed[update.finished])
+}
+
 // Applies an update, and returns the points that this closed, each after its predecessors. Returns
 // none for an update that was applied before.
 pub fn Tracker.apply(edit self, update: Frozen<Update>) -> List<Point>? {
-  require update.origin < @heard.size and follows(@order, update)
-  require @heard[update.origin].has(update.number) or not @is_closed[update.finished]
+  proved require @can_apply(update)
+  require @can_apply(update)
 
   // A repeat changes nothing, and any other update is applied.
   claim (result is none) == (old @heard)[update.origin].has(update.number)

@@ -45,12 +45,13 @@ pub type Worker {
   pub readonly peers: List<Peer>,  // For each worker. Its own entry isn't used.
 }
   claim @tracker.order == @plan.order and @tracker.heard.size == @peers.size
-  claim @backlog.plan == @plan and @backlog.worker == @id
+  claim @id < @peers.size and @backlog.plan == @plan and @backlog.worker == @id
   // It uses each number once, and only starts work where the plan allows.
   claim @made.size == @next_update
   claim every number, update in @made {
     update.origin == @id and update.number == number and flows_forward(@plan.order, update)
   }
+  claim every update in @tracker.journal { update.origin != @id or update.number < @next_update }
   claim every to, peer in @peers {
     every shipment in peer.outbox.sent { may_queue(@plan, to, shipment.records) }
   }
@@ -73,6 +74,7 @@ pub data Peer {
 pub data Question { tick: Int, marks: Marks }
 
 pub fn Worker.new(id: Size, plan: Frozen<Plan>) -> Worker {
+  require id < plan.scenario.workers.size
   claim result.id == id and result.plan == plan and result.peers.size == plan.scenario.workers.size
   claim result.made.is_empty() and result.tracker.journal.is_empty()
   claim not result.tracker.is_closed.has(true)
@@ -93,11 +95,7 @@ pub fn Worker.new(id: Size, plan: Frozen<Plan>) -> Worker {
 }
 
 pub fn Worker.receive(edit self, envelope: Envelope, edit output: Output) {
-  proved require if envelope.message is :shipment(shipment) {
-    may_queue(@plan, @id, shipment.records)
-  }
-
-  proved require not @is_too_late(envelope)
+  proved require @can_receive(envelope)
   claim @has_acted(old self, envelope, old output, output)
 
   from = envelope.from
@@ -243,7 +241,9 @@ fn Worker.finish(edit self, source: Source, now: Int, edit output: Output) -> Bo
   @broadcast(update, edit output)
 
   // allow(slow-guard): it only looks through one operator's connections.
-  closed = @tracker.apply(update) else panic("a worker never reuses a number")
+  applied = @tracker.apply(update)
+  prove applied is not none  // So the panic below can't happen.
+  closed = applied else panic("a worker never reuses a number")
   output.events.push(:made(update))
   @announce(closed, edit output)
   true

@@ -129,12 +129,15 @@ proof fn follows_in_turn(first: Worker, second: Worker, third: Worker) {
   }
 }
 
-// Whether the message would bring new records to a point that's closed here.
-pub spec fn Worker.is_too_late(self, envelope: Envelope) -> Bool {
-  envelope.message is :shipment(shipment)
-    and @tracker.is_closed.get(shipment.records.point) == true
-    and @peers.get(envelope.from) is some(peer)
-    and not peer.inbox.numbers.has(shipment.number)
+// Whether the message makes sense here. Unless it's a repeat, it has to be about an open point.
+pub spec fn Worker.can_receive(self, envelope: Envelope) -> Bool {
+  peer = @peers.get(envelope.from) else return false
+  match envelope.message {
+    :shipment(Shipment { number, records }) => may_queue(@plan, @id, records)
+      and (peer.inbox.numbers.has(number) or not @tracker.is_closed[records.point])
+    :update(update) => @tracker.can_apply(update) and (update.origin != @id or @made.has(update))
+    :question(_) | :answer(_) => true
+  }
 }
 
 pub spec fn Worker.holds_only_open_work(self) -> Bool {
