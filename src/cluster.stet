@@ -3,7 +3,7 @@
 // Their updates then form the lawful history that guarantees.stet asks for, and its counts are the
 // work that's really in their queues and on the links between them.
 import ./backlog { held_at_first }
-import ./guarantees { closed_is_final, is_view_of }
+import ./guarantees { closed_is_final, is_view_of, unheard }
 import ./order { Point }
 import ./plan { Plan }
 import ./shipments {
@@ -164,6 +164,38 @@ pub proof fn held_work_stays_open(plan: Frozen<Plan>, workers: [Worker], id: Siz
   } by {
     agreement_lasts(plan, workers, id, later, none)
     closed_has_no_work(plan, workers.with_item_at(id, later), id)
+  }
+}
+
+// No worker finishes any more work at a timestamp that its operator has closed.
+pub proof fn closed_gets_no_more(
+  plan: Frozen<Plan>,
+  workers: [Worker],
+  id: Size,
+  worker: Worker,
+  heard: Envelope?,
+  point: Point,
+) {
+  require agree(plan, workers), id < workers.size, worker.follows(workers[id], heard)
+  require agree(plan, workers.with_item_at(id, worker))
+  require any closer in workers { closer.has_closed(point) }
+  claim worker.finished_at(point) == workers[id].finished_at(point)
+
+  if workers.first_where(closer => closer.has_closed(point)) is some(closer) {
+    spec after = workers.with_item_at(id, worker)
+    spec since = worker.made[workers[id].made.size..]
+    history_is_lawful(plan, after)
+    each_update_is_made_once(after)
+    prove is_view_of(after[id].tracker, history(after))
+    prove every update in closer.tracker.journal { after[update.origin].made.has(update) }
+    closed_is_final(closer.tracker, history(after), point)
+    prove every update in since {
+      after[id].made.has(update) and not closer.tracker.journal.has(update)
+    }
+
+    prove every update in since { unheard(closer.tracker, history(after)).has(update) }
+    prove every update in since { update.finished != point }
+    prove worker.made == workers[id].made + since
   }
 }
 

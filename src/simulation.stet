@@ -1,6 +1,7 @@
 // Runs the workers on the simulated network, skipping the ticks at which nothing can happen.
 import ./cluster {
-  agree, agreement_lasts, held_work_stays_open, is_genuine, genuine_can_be_received, stays_genuine,
+  agree, agreement_lasts, closed_gets_no_more, genuine_can_be_received, held_work_stays_open,
+  is_genuine, stays_genuine,
 }
 import ./network { Network }
 import ./plan { Plan }
@@ -27,6 +28,14 @@ pub type Simulation {
   claim every point, count in @handled {
     count == @workers.sum(worker => worker.finished_at(point))
   }
+  // **Closed is final.** Once a timestamp has closed, neither its tick nor its result ever changes.
+  claim every method { keeps_results(old self, self) }
+
+spec fn keeps_results(was: Simulation, run: Simulation) -> Bool {
+  run.plan == was.plan and every point, tick in was.closed_at {
+    tick is none or (run.closed_at[point] == tick and run.handled[point] == was.handled[point])
+  }
+}
 
 pub data Happening { tick: Int, worker: Size, event: Event }
 
@@ -90,6 +99,14 @@ fn Simulation.take_turn(edit self, id: Size, heard: Envelope?) -> List<Event> {
   proof agreement_lasts(@plan, before, id, @workers[id], heard)
   prove every envelope in @network.messages() { is_genuine(@workers, envelope) } by {
     stays_genuine(before, id, @workers[id], heard, envelope)
+  }
+
+  prove every point, tick in @closed_at {
+    if tick is not none {
+      @workers[id].finished_at(point) == before[id].finished_at(point)
+    }
+  } by {
+    closed_gets_no_more(@plan, before, id, @workers[id], heard, point)
   }
 
   Output { sent, events } = take output

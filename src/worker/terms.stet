@@ -77,7 +77,7 @@ pub spec fn Worker.follows(self, was: Worker, heard: Envelope?) -> Bool {
   @id == was.id
     and @plan == was.plan
     and @peers.size == was.peers.size
-    and (every update in was.made { @made.has(update) })
+    and was.made.is_prefix_of(@made)
     and (every update in was.tracker.journal { @tracker.journal.has(update) })
     and (every update in @tracker.journal {
       was.tracker.journal.has(update)
