@@ -84,7 +84,8 @@ spec fn leads_within(scenario: Scenario, from: Place, to: Stamp, stops: Int) -> 
     })
 }
 
-spec fn leads_to(scenario: Scenario, from: Place, to: Place) -> Bool {
+// Whether the scenario's connections lead from one place to another.
+pub spec fn leads_to(scenario: Scenario, from: Place, to: Place) -> Bool {
   to is :stamp(stamp) and any stops: Size { leads_within(scenario, from, stamp, stops) }
 }
 

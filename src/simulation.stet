@@ -1,10 +1,13 @@
 // Runs the workers on the simulated network, skipping the ticks at which nothing can happen.
 import ./cluster {
-  agree, agreement_lasts, closed_gets_no_more, genuine_can_be_received, held_work_stays_open,
-  is_genuine, stays_genuine,
+  agree, agreement_lasts, closed_gets_no_more, counts_are_true, genuine_can_be_received,
+  held_work_stays_open, history, history_is_lawful, is_genuine, outstanding, stays_genuine,
 }
+import ./guarantees { unaffected_is_closed }
 import ./network { Network }
-import ./plan { Plan }
+import ./order { Point }
+import ./plan { Plan, leads_to }
+import ./tracker { count_after }
 import ./worker { Envelope, Event, Output, Worker, closings, finishes }
 
 pub type Simulation {
@@ -150,4 +153,33 @@ fn Simulation.find_next_tick(self) -> Int? {
   }
 
   ticks.min()
+}
+
+// **Only what could be affected is held back.** Mark each point where work is outstanding, or where
+// this worker hasn't heard that some was finished, and mark all that the connections lead to from
+// those. Then the results show each of its other timestamps as closed, whichever workers are down.
+pub proof fn only_affected_is_open(run: Simulation, id: Size, is_marked: [Bool], point: Point) {
+  require id < run.workers.size, point < is_marked.size, is_marked.size == run.plan.places.size
+  require every other, marked in is_marked { marked or outstanding(run.workers, other) == 0 }
+  require every update in history(run.workers) {
+    run.workers[id].tracker.journal.has(update) or is_marked.get(update.finished) == true
+  }
+
+  require every from, place in run.plan.places {
+    every to, later in run.plan.places {
+      if is_marked[from] and leads_to(run.plan.scenario, place, later) { is_marked[to] }
+    }
+  }
+
+  require run.plan.places[point] is :stamp(_), run.plan.is_owner(id, point), not is_marked[point]
+  claim run.closed_at[point] is not none
+
+  history_is_lawful(run.plan, run.workers)
+  prove every other in 0..is_marked.size {
+    count_after(run.plan.order, history(run.workers), other) == outstanding(run.workers, other)
+  } by {
+    counts_are_true(run.plan, run.workers, other)
+  }
+
+  unaffected_is_closed(run.workers[id].tracker, history(run.workers), is_marked, point)
 }
