@@ -1,6 +1,6 @@
 // A slow, plain model of a dataflow, which shares no code with the plan or the workers.
 import ./plan { Place, Stamp }
-import ./scenario { Connection, Scenario }
+import ./scenario { Connection, Input, Scenario }
 
 // An operator, a batch and a loop count.
 pub data Spot { operator: Int, batch: Int, loop_count: Int }
@@ -95,4 +95,16 @@ fn follow(scenario: Scenario, spot: Spot, loops: Int, edit totals: Map<Spot, Int
       }
     }
   }
+}
+
+pub fn is_down(scenario: Scenario, worker: Size, tick: Int) -> Bool {
+  scenario.outages.any(outage => {
+    outage.broken == :worker(worker) and outage.from <= tick < (outage.until else Size.largest())
+  })
+}
+
+// An input comes in when it's due, or as soon after that as its worker is up.
+pub fn arrives_at(scenario: Scenario, input: Input, tick: Int) -> Bool {
+  worker = scenario.operators[input.operator].worker
+  tick >= input.tick and every earlier in input.tick..tick { is_down(scenario, worker, earlier) }
 }

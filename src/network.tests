@@ -33,6 +33,16 @@ test "a bad link loses, repeats and reorders messages" {
   expect not numbers.is_sorted()
 }
 
+test "a message takes the delay, plus anything up to the jitter" {
+  var network = Network.new(Links { delay: 3, jitter: 2 }, [], 1), ticks = List<Int>()
+  for number in 0..100 { network.send(numbered(number), 10) }
+  for now in 0..30 {
+    while network.receive(now) is not none { ticks.push_unique(now) }
+  }
+
+  expect ticks == [13, 14, 15]
+}
+
 test "a worker misses what arrives while it's down" {
   var network = Network.new(Links {}, [Outage { broken: :worker(1), from: 2, until: 4 }], 1)
   expect [0, 2, 4].map(now => network.next_tick(now)) == [2, 4, none]

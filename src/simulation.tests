@@ -14,15 +14,18 @@ type Referee {
   history: List<Frozen<Update>> = [],
   heard: Set<(Size, Size, Size)> = Set(),  // A worker, and an update's origin and number.
   closed: Set<Point> = Set(),
+  last_finish: Map<Size, Int> = Map(),  // For each operator, when it last finished a record.
 }
 
 fn Referee.watch(edit self, happening: Happening) {
+  expect not model.is_down(@plan.scenario, happening.worker, happening.tick)
   match happening.event {
     :made(update) => {
+      @check_timing(update.finished, happening.tick)
       @hear(happening.worker, update)
       @history.push(update)
       @outstanding[update.finished] -= 1
-      expect @outstanding[update.finished] >= 0  // The proofs take this for granted.
+      expect @outstanding[update.finished] >= 0
       for work in update.started {
         expect not @closed.has(work.point)
         @outstanding[work.point] += work.count
@@ -33,6 +36,16 @@ fn Referee.watch(edit self, happening: Happening) {
     :closed(point) => {
       expect not @closed.has(point) and not @could_affect(@reach(@busy_points()), point)
       @closed.add(point)
+    }
+  }
+}
+
+fn Referee.check_timing(edit self, finished: Point, tick: Int) {
+  scenario = @plan.scenario
+  match @plan.places[finished] {
+    :input(input) => expect model.arrives_at(scenario, scenario.inputs[input], tick)
+    :stamp(stamp) => if @last_finish.put(stamp.operator, tick) is some(last) {
+      expect tick - last >= scenario.operators[stamp.operator].ticks_per_record
     }
   }
 }
@@ -62,7 +75,7 @@ fn refereed_run(seed: u32, all_recover: Bool, until: Int? = none) -> (Simulation
   referee_plan(Frozen.of(Plan.new(faulty_scenario(edit rng, all_recover))), seed, until)
 }
 
-// Every run checks that closing is final, and that no worker applies an update twice.
+// Every run checks that closing is final, that no update is applied twice, and when work is done.
 fn referee_plan(plan: Frozen<Plan>, seed: u32, until: Int? = none) -> (Simulation, Referee) {
   var simulation = Simulation.new(plan, seed)
   var referee = Referee {
