@@ -1,7 +1,7 @@
 // The rules in NOTES.md, tried on random dataflows with random faults.
 import graph
 import random
-import ./holdups
+import ./holdups { Holdup }
 import ./model { Spot }
 import ./order { Point }
 import ./samples { faulty_scenario, plan_of }
@@ -138,6 +138,35 @@ test "a lasting outage holds back exactly what its stuck work could affect" (see
   }
 }
 
+// How much of the work that was finished at a point this worker has yet to hear of.
+fn Referee.unheard(self, worker: Size, point: Point) -> Int {
+  @history.count(update => {
+    update.finished == point and not @heard.has((worker, update.origin, update.number))
+  })
+}
+
+// The points with work that this worker is waiting for, and that no other such work could reach.
+fn Referee.earliest_work(self, worker: Size) -> List<Point> {
+  awaited = List
+    .filled_by(@outstanding.size, point => Point(point))
+    .filter(point => @outstanding[point] + @unheard(worker, point) > 0)
+  awaited.filter(point => not @could_affect(@reach(awaited.filter(other => other != point)), point))
+}
+
+fn Referee.check_whereabouts(self, reason: Holdup) {
+  is_input = @plan.places[reason.point] is :input(_)
+  match reason.whereabouts {
+    :not_arrived => expect is_input
+    :queued => expect not is_input
+    :in_transit(sender) => {
+      sent = @history.filter(update => update.origin == sender).flat_map(update => update.started)
+      expect sender != @plan.owner(reason.point)
+      expect reason.count <= sent.filter(work => work.point == reason.point).sum(work => work.count)
+    }
+    :unreported => {}
+  }
+}
+
 test "whenever a run stops, each open timestamp has a true reason" (seed: u32, until: u8) {
   (simulation, referee) = refereed_run(seed, all_recover: false, until: Int(until))
   found = holdups.find(simulation)
@@ -145,16 +174,17 @@ test "whenever a run stops, each open timestamp has a true reason" (seed: u32, u
     expect found.has(point) == (place is :stamp(_) and simulation.closed_at[point] is none)
   }
 
+  earliest = List.filled_by(simulation.workers.size, worker => referee.earliest_work(worker))
   for point, reasons in found {
     expect not reasons.is_empty()
     waiter = simulation.plan.owner(point)
+    expect Set.of(reasons.map(reason => reason.point))
+      == Set.of(earliest[waiter].filter(work => referee.could_affect(referee.reach([work]), point)))
     for reason in reasons {
       expect reason.count > 0 and referee.could_affect(referee.reach([reason.point]), point)
-      unheard = referee.history.count(update => {
-        update.finished == reason.point
-          and not referee.heard.has((waiter, update.origin, update.number))
-      })
+      referee.check_whereabouts(reason)
 
+      unheard = referee.unheard(waiter, reason.point)
       here = reasons.filter(other => other.point == reason.point)
       expect here.sum(other => other.count) == referee.outstanding[reason.point] + unheard
       expect here.sum(other => if other.whereabouts == :unreported { other.count } else { 0 })
