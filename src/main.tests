@@ -42,7 +42,9 @@ test "the report says when each timestamp closed" with scenarios {
 
 test "a run that stops with a timestamp open exits with 1" with scenarios {
   with_tool(() => {
-    expect run_command("--until 5", input: one_loop).exit_code == 1
+    stopped = run_command("--until 5", input: one_loop)
+    expect stopped.exit_code == 1
+    expect stopped.stdout.contains("3 of 4 timestamps closed. The run was stopped at tick 5.")
     expect run_command("--until 6", input: one_loop).exit_code == 0
     expect run_command("", input: one_loop + "down b").exit_code == 1
   })
@@ -72,10 +74,22 @@ test "a worker that's down doesn't hold back other batches or other branches" wi
     write_file("outage", outage)
     result = run_command("outage")
     expect result.exit_code == 1
-    expect result.stdout.lines().filter(line => line.contains(" is open on ")) == [
-      "score [batch 1, loop 0] is open on south (down), held up by",
-      "total [batch 1, loop 0] is open on west, held up by",
-    ]
+    expect result.stdout == """
+      closed at  operator  batch  loop  records
+              3  read          1  0           3
+              5  archive       1  0           3
+             11  backfill      2  0           1
+             13  total         2  0           1
+
+      score [batch 1, loop 0] is open on south (down), held up by
+        2 records for score [batch 1, loop 0]: queued on south (down)
+      total [batch 1, loop 0] is open on west, held up by
+        2 records for score [batch 1, loop 0]: queued on south (down)
+
+      4 of 6 timestamps closed. The run settled at tick 16.
+      Messages: 88 sent, 14 lost, 0 repeated. Repeated updates ignored: 0.
+
+      """
   })
 }
 
@@ -90,6 +104,7 @@ test "a trace shows each update, and that its repeat is ignored" with scenarios 
       "tick 1: a makes a#1: -1 step [batch 7, loop 0], +1 step [batch 7, loop 1]",
       "tick 1: a closes step [batch 7, loop 0]",
     ]
+    expect traced.ends_with("Repeated updates ignored: {traced.count("ignores a repeat")}.\n")
     expect traced.ends_with(run_command("", input: scenario).stdout)
   })
 }

@@ -1,5 +1,5 @@
 #!/bin/sh
-# Runs the built program, $PROGRAM, on large scenarios.
+# Runs the built program, $PROGRAM, on large scenarios and with a full disk.
 set -eu
 
 # Runs the scenario on standard input, and checks the exit code. The report is left in the file out.
@@ -52,3 +52,11 @@ expect_line '^70,000 of 70,000 timestamps closed'
 } | run 1
 expect_line '^10,000 of 70,000 timestamps closed'
 expect_line 'check \[batch 10000, loop 0\]: in transit from a to b \(down\)'
+
+# Output that can't be written.
+if [ -w /dev/full ]; then
+  code=0
+  dataflow | "$PROGRAM" > /dev/full 2> out || code=$?
+  [ "$code" = 3 ] || { echo "expected exit code 3, but got $code"; exit 1; }
+  expect_line '^progress: the output is incomplete'
+fi
