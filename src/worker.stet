@@ -52,6 +52,8 @@ pub type Worker {
     update.origin == @id and update.number == number and flows_forward(@plan.order, update)
   }
   claim every update in @tracker.journal { update.origin != @id or update.number < @next_update }
+  claim every update in @made { @tracker.journal.has(update) }
+  // It only ships records that the other worker can queue.
   claim every to, peer in @peers {
     every shipment in peer.outbox.sent { may_queue(@plan, to, shipment.records) }
   }
@@ -97,6 +99,15 @@ pub fn Worker.new(id: Size, plan: Frozen<Plan>) -> Worker {
 pub fn Worker.receive(edit self, envelope: Envelope, edit output: Output) {
   proved require @can_receive(envelope)
   claim @has_acted(old self, envelope, old output, output)
+
+  // An update is never passed over, and a shipment's records are queued the first time only.
+  claim if envelope.message is :update(update) { @tracker.heard[update.origin].has(update.number) }
+  claim if envelope.message is :shipment(Shipment { number, records }) {
+    is_repeat = (old @peers)[envelope.from].inbox.numbers.has(number)
+    @peers[envelope.from].inbox.numbers.has(number)
+      and @backlog.held_at(records.point)
+        == (old @backlog).held_at(records.point) + if is_repeat { 0 } else { records.count }
+  }
 
   from = envelope.from
   match envelope.message {
@@ -204,9 +215,9 @@ pub fn Worker.in_transit_to(self, receiver: Worker) -> List<Records> {
 // **No record reaches a closed timestamp.** Every record gets to its operator through here, and
 // each caller has to prove that it's in time.
 fn enqueue(records: Records, tracker: Tracker, edit backlog: Backlog) {
+  proved require may_queue(backlog.plan, backlog.worker, records)
   proved require tracker.is_closed.get(records.point) != true
   require not tracker.is_closed[records.point]
-  proved require may_queue(backlog.plan, backlog.worker, records)
 
   backlog.push(records)
 }
@@ -238,12 +249,12 @@ fn Worker.finish(edit self, source: Source, now: Int, edit output: Output) -> Bo
   @next_update += 1
   @made = proof_only(@made + [update])
   ship(update.started, records.loops, @tracker, edit @backlog, edit @peers, edit output)
-  @broadcast(update, edit output)
 
   // allow(slow-guard): it only looks through one operator's connections.
   applied = @tracker.apply(update)
   prove applied is not none  // So the panic below can't happen.
   closed = applied else panic("a worker never reuses a number")
+  @broadcast(update, edit output)
   output.events.push(:made(update))
   @announce(closed, edit output)
   true
@@ -261,15 +272,16 @@ fn ship(
   proved require every work in started {
     backlog.plan.places.get(work.point) is some(:stamp(_))
       and backlog.plan.can_hold(work.point, loops)
+      and tracker.is_closed.get(work.point) != true
   }
 
+  // It only adds shipments, and keeps each one that it sends.
   claim every to, peer in peers {
     every shipment in peer.outbox.sent {
       (old peers)[to].outbox.sent.has(shipment) or may_queue(backlog.plan, to, shipment.records)
     }
   }
 
-  proved require every work in started { tracker.is_closed.get(work.point) != true }
   claim peers.size == old peers.size
     and every id, peer in peers { peer.follows((old peers)[id], none) }
   claim every envelope in output.sent {
@@ -281,6 +293,8 @@ fn ship(
   }
 
   claim output.events == old output.events
+
+  // Each record is queued or sent, and not both.
   claim every point: Point {
     backlog.held_at(point) - gained_at(peers, point)
       == (old backlog).held_at(point) - gained_at(old peers, point) + started_at(started, point)
