@@ -59,11 +59,6 @@ pub fn Backlog.new(worker: Size, plan: Frozen<Plan>) -> Backlog {
 
   var arrivals = List<Arrival>()
   for point, place in plan.places {
-    invariant every other: Point {
-      arrivals.count(arrival => arrival.point == other)
-        == if other < point { held_at_first(plan, worker, other) } else { 0 }
-    }
-
     if place is :input(input) and plan.owner(point) == worker {
       arrivals.push(Arrival { tick: plan.scenario.inputs[input].tick, input, point })
     }

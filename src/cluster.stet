@@ -147,12 +147,8 @@ pub proof fn genuine_can_be_received(plan: Frozen<Plan>, workers: [Worker], enve
   if envelope.message is :update(update) {
     spec view = workers[envelope.to].tracker
     history_is_lawful(plan, workers)
-    each_update_is_made_once(workers)
     prove history(workers).has(update)
-    if view.is_closed[update.finished] {
-      closed_is_final(view, history(workers), update.finished)
-      prove view.journal.has(update)
-    }
+    if view.is_closed[update.finished] { closed_is_final(view, history(workers), update.finished) }
   }
 }
 
@@ -214,7 +210,6 @@ proof fn each_update_is_made_once(workers: [Worker]) {
   if workers.last() is some(last) {
     spec others = workers[..workers.size - 1]
     each_update_is_made_once(others)
-    prove history(workers) == history(others) + last.made
   }
 }
 
@@ -230,7 +225,6 @@ proof fn updates_account_for_backlogs(plan: Frozen<Plan>, workers: [Worker], poi
   if workers.last() is some(last) {
     spec others = workers[..workers.size - 1]
     updates_account_for_backlogs(plan, others, point)
-    prove history(workers) == history(others) + last.made
   }
 }
 

@@ -50,8 +50,9 @@ pub proof fn closed_is_final(view: Tracker, history: [Frozen<Update>], point: Po
     starts_nothing(view.order, update, point)
   }
 
-  // The true count can't be negative, so they don't lower it either.
   view_lags_by_unheard(view, history, point)
+
+  // The true count can't be negative, so they don't lower it either.
   prove rest.sum(update => change_at(update, point)) >= 0
 }
 

@@ -34,7 +34,6 @@ pub fn Order.of_successors(successors: [List<Point>]) -> Order {
 
   var predecessors = List.filled(successors.size, List<Point>())
   for point, points in successors {
-    invariant predecessors.size == successors.size
     invariant every later in 0..successors.size {
       every earlier in 0..successors.size {
         predecessors[later].has(earlier) == (earlier < point and successors[earlier].has(later))
@@ -43,7 +42,6 @@ pub fn Order.of_successors(successors: [List<Point>]) -> Order {
 
     spec before = predecessors
     for at, later in points {
-      invariant predecessors.size == successors.size
       invariant every other in 0..successors.size {
         every earlier in 0..successors.size {
           predecessors[other].has(earlier)

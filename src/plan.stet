@@ -326,9 +326,6 @@ fn Unroller.successors(self, place: Place) -> List<Place> {
 
   next = @hops(place).map(hop => hop.to)
   onward = graph.reachable(next, stamp => @past(stamp)).keys()
-  prove every at, stamp in onward {
-    next.has(stamp) or any earlier in 0..at { @past(onward[earlier]).has(stamp) }
-  }
 
   prove every at, stamp in onward { leads_within(@scenario, place, stamp, at) } by {
     search_leads_to(@scenario, place, onward, at, at)

@@ -16,11 +16,7 @@ pub proof fn sum_splits<T: Exact + Equal>(whole: [T], part: [T], amount: fn(T) -
     spec front = whole[..whole.size - 1]
     if part.find(last) is some(at) {
       spec others = part.without(at)
-      prove has_no_repeats(others)
-      prove every item in others { item != last and front.has(item) }
       sum_splits(front, others, amount)
-      sum_without(part, at, amount)
-      prove every item in front { part.has(item) == others.has(item) }
       filter_same(front, item => not part.has(item), item => not others.has(item))
     } else {
       sum_splits(front, part, amount)

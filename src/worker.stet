@@ -161,9 +161,7 @@ pub fn Worker.step(edit self, now: Int, edit output: Output) {
 
   claim @has_acted(old self, none, old output, output)
 
-  while @finish(:inputs, now, edit output) {
-    invariant @has_acted(old self, none, old output, output)
-  }
+  while @finish(:inputs, now, edit output) {}
 
   for operator in @backlog.operators() {
     invariant @has_acted(old self, none, old output, output)
@@ -173,8 +171,6 @@ pub fn Worker.step(edit self, now: Int, edit output: Output) {
 
   @backlog.start_idle(now)
   for peer in 0..@peers.size {
-    invariant @has_acted(old self, none, old output, output)
-
     if peer != @id { @follow_up(peer, now, edit output) }
   }
 }

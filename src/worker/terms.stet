@@ -124,9 +124,7 @@ proof fn follows_in_turn(first: Worker, second: Worker, third: Worker) {
   about second.follows(first, none), third.follows(second, none)
   claim third.follows(first, none)
 
-  prove every id, peer in third.peers { peer.follows(first.peers[id], none) } by {
-    prove second.peers[id].follows(first.peers[id], none) and peer.follows(second.peers[id], none)
-  }
+  prove every id, peer in third.peers { peer.follows(first.peers[id], none) }
 }
 
 // Whether the message makes sense here. Unless it's a repeat, it has to be about an open point.
