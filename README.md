@@ -66,36 +66,55 @@ there. They apply each update once, in whatever order it comes. An operator clos
 the counts are zero there and everywhere that leads to it. Workers ask each other what has arrived,
 and resend or relay what hasn't.
 
-A worker's rules are in src/worker.stet and src/tracker.stet, and src/plan.stet works out what
-leads to what.
+A worker's rules are in src/worker.stet, which keeps its counts in src/tracker.stet, its work in
+src/backlog.stet and its links in src/shipments.stet. src/plan.stet works out what leads to what.
 
 ## What's proved
 
-These hold for any number of workers, and whichever updates a worker has heard, in any order.
+These are proved of the workers and the simulation that really run. They hold for any scenario,
+whichever messages are lost, repeated or reordered, and whichever workers are down.
 
-- **Nothing counts twice.** A worker's counts are the sum of the updates that it has applied, no
-  numbered update is applied twice, and a repeat changes nothing (src/tracker.stet).
-- **Closed is final.** Once a worker's tracker has closed a timestamp, no work is outstanding there,
-  and no update that's still to come adds any (src/guarantees.stet).
-- **Only what could be affected is held back.** A worker's tracker has closed every timestamp that
-  can't be reached from outstanding work, or from finished work that it hasn't yet heard about
-  (src/guarantees.stet).
+- **Closed is final.** No record is ever queued at a timestamp that its operator has closed
+  (src/worker.stet). From then on, none for it is waiting or in transit anywhere (src/cluster.stet),
+  and its closing tick and its number of records never change (src/simulation.stet).
+- **Nothing counts twice.** A worker's counts are the sum of the updates that it has applied. It
+  applies each update that it makes or receives exactly once, and a repeat changes no count
+  (src/tracker.stet, src/worker.stet).
+- **Only what could be affected is held back.** An operator has closed every timestamp that the
+  connections don't lead to from outstanding work, or from finished work that its worker hasn't yet
+  heard about (src/simulation.stet). That it does get to hear is only tested.
+- **No record is lost or copied on its way.** At each timestamp, the updates that have been made add
+  up to exactly the records that are queued there, or that a sender still keeps because they haven't
+  arrived (src/cluster.stet). That they do arrive is only tested.
 
-The last two assume that workers report truthfully: each update is made once, starts work only
-where the plan allows, and finishes only work that exists. They also take the plan's word for what
-can reach what.
+They rest on these, which are proved too:
+
+- A worker uses each number once, finishes only work that it holds, and queues or sends exactly the
+  records that its update announces. It queues a repeated shipment once. It announces exactly those
+  of its operators' timestamps that its tracker closes, once each (src/worker.stet).
+- In the plan, a record only goes to a successor of its point, only inputs have no predecessors, no
+  record gets to a count such as `3+`, and one point only holds up another if the connections lead
+  there (src/plan.stet).
+- The network only delivers messages that were sent (src/network.stet).
+
+The proofs begin with the parsed scenario and end with the run's results, so they don't cover
+reading the one or printing the other. They don't say that a run ends, or that it never panics.
 
 ## What's only tested, or checked at run time
 
 Random dataflows with random faults are compared with a plain model, and watched by a referee that
-sees every worker. That tests:
+sees every worker. They have up to four workers, eight operators joined in any valid way, and
+records that need up to six loops. That tests:
 
-- the two assumptions above: that workers report truthfully, and that the plan has exactly the paths
-  that the connections allow;
-- that every record is handled once, and that every timestamp closes if everything recovers;
+- that exactly the invalid dataflows are refused, and that the plan leaves out no connection;
+- that each record takes the right connections, so that each result is right;
+- that every timestamp closes if everything recovers, and that a run ends;
 - that resending and relaying get each update to every worker that's still in touch;
-- that each open timestamp is given a true reason.
+- that inputs arrive on time, no operator is faster than its `takes`, and a worker that's down does
+  nothing;
+- that each open timestamp is shown exactly the earliest work that holds it up.
 
-The parser, the simulated network and the wording of the report are tested by examples. Every
-delivery of a record is also checked at run time, and one at a closed timestamp would stop the
-program.
+The parser, the network's faults and delays, and the wording of the report are tested by examples.
+
+As a plan is built, it's checked that each input has an operator and each operator a worker, and
+that the unrolled dataflow has no cycle. A failure there would be a bug, and stops the program.
