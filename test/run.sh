@@ -3,9 +3,10 @@
 set -eu
 
 # Runs the scenario on standard input, and checks the exit code. The report is left in the file out.
+# Each of these takes a few seconds at most, and the exit code is 124 for one that's far too slow.
 run() {
   code=0
-  "$PROGRAM" > out || code=$?
+  timeout 40 "$PROGRAM" > out || code=$?
   [ "$code" = "$1" ] || { echo "expected exit code $1, but got $code"; exit 1; }
 }
 
@@ -52,6 +53,26 @@ expect_line '^70,000 of 70,000 timestamps closed'
 } | run 1
 expect_line '^10,000 of 70,000 timestamps closed'
 expect_line 'check \[batch 10000, loop 0\]: in transit from a to b \(down\)'
+
+# A link that keeps failing.
+{
+  dataflow
+  seq 20000 | sed 's/.*/batch & into refine at &0 loops 1\ncut a and b from &3 until &6/'
+} | run 0
+expect_line '^140,000 of 140,000 timestamps closed'
+
+# A worker that has a lot to catch up on.
+{ dataflow; echo 'batch 1 into refine records 300000 loops 2'; echo 'down b until 300000'; } | run 0
+expect_line ' total +1 +0 +300000$'
+
+# A worker that dies with many of its updates lost, while the others carry on.
+{
+  dataflow
+  printf 'worker d\noperator source on d\ndown d from 1\n'
+  seq 100000 | sed 's/.*/batch & into source/'
+  echo 'batch 0 into refine records 100000 loops 2'
+} | run 1
+expect_line ' total +0 +0 +100000$'
 
 # Output that can't be written.
 if [ -w /dev/full ]; then
