@@ -1,13 +1,14 @@
 // The simulated links between workers, and the outages of both. A seed decides every fault.
 import random
-import ./scenario { Broken, Links, Outage }
+import ./outages { Outages }
+import ./scenario { Links, Outage }
 import ./worker { Envelope }
 
 pub data Traffic { sent: Size = 0, lost: Size = 0, repeated: Size = 0 }
 
 pub type Network {
   links: Links,
-  outages: List<Outage>,
+  outages: Outages,
   rng: random.Rng,
   in_flight: Heap<Packet>,
   next_serial: Size,
@@ -33,7 +34,7 @@ pub fn Network.new(links: Links, outages: [Outage], seed: u64) -> Network {
 
   Network {
     links,
-    outages,
+    outages: Outages.new(outages),
     rng: random.new(seed),
     in_flight: Heap(),
     next_serial: 0,
@@ -41,18 +42,12 @@ pub fn Network.new(links: Links, outages: [Outage], seed: u64) -> Network {
   }
 }
 
-fn Network.is_broken(self, broken: Broken, now: Int) -> Bool {
-  @outages.any(outage => {
-    outage.broken == broken
-      and outage.from <= now
-      and not (outage.until is some(end) and end <= now)
-  })
+pub fn Network.is_up(self, worker: Size, now: Int) -> Bool {
+  not @outages.is_broken(:worker(worker), now)
 }
 
-pub fn Network.is_up(self, worker: Size, now: Int) -> Bool { not @is_broken(:worker(worker), now) }
-
 pub fn Network.is_cut(self, one: Size, other: Size, now: Int) -> Bool {
-  @is_broken(:link(one, other), now) or @is_broken(:link(other, one), now)
+  @outages.is_broken(:link(one, other), now)
 }
 
 // Whether a message that arrived now would get through. It doesn't matter if its sender is down.
@@ -114,10 +109,6 @@ pub fn Network.receive(edit self, now: Int) -> Envelope? {
 pub fn Network.next_tick(self, now: Int) -> Int? {
   var ticks = List<Int>()
   if @in_flight.peek() is some(first) { ticks.push(first.tick) }
-  for outage in @outages {
-    if outage.from > now { ticks.push(outage.from) }
-    if outage.until is some(end) and end > now { ticks.push(end) }
-  }
-
+  if @outages.next_change(now) is some(tick) { ticks.push(tick) }
   ticks.min()
 }

@@ -1,3 +1,4 @@
+import ./scenario { Broken }
 import ./worker { Marks }
 
 fn numbered(number: Size) -> Envelope {
