@@ -1,8 +1,13 @@
 // Remembers which of a sender's numbered messages have arrived, so that a repeat can be ignored.
 
 // A set of message numbers. It stays small as long as the gaps get filled, since an unbroken run
-// from 0 is kept as a single number.
-pub type Numbers { first_missing: Size = 0, after_gap: Set<Size> = Set() }
+// from 0 is kept as a single number. Every answer to a peer has a copy, so copying has to be cheap.
+pub type Numbers {
+  first_missing: Size = 0,
+  // Copies share this, since it stays large for good if the sender dies with gaps unfilled.
+  after_gap: Frozen<Set<Size>> = Frozen.of(Set()),
+  room: Size = 0,  // The most that after_gap has held since it was last shrunk.
+}
 
 pub fn Numbers.new() -> Numbers {
   claim every number: Size { not result.has(number) }
@@ -18,11 +23,20 @@ pub fn Numbers.add(edit self, number: Size) -> Bool {
   claim every other: Size { @has(other) == (other == number or (old self).has(other)) }
 
   if @has(number) { return false }
-  @after_gap.add(number)
-  while @after_gap.has(@first_missing) {
-    @after_gap.swap_remove(@first_missing)
-    @first_missing += 1
-  }
+  @after_gap.edit_value(after_gap => {
+    after_gap.add(number)
+    @room = max(@room, after_gap.size)
+    while after_gap.has(@first_missing) {
+      after_gap.swap_remove(@first_missing)
+      @first_missing += 1
+    }
+
+    // Copying a set takes time for its spare room too.
+    if after_gap.size < @room / 4 {
+      after_gap.shrink_to_fit()
+      @room = after_gap.size
+    }
+  })
 
   true
 }
