@@ -93,6 +93,29 @@ test "a worker that's down doesn't hold back other batches or other branches" wi
   })
 }
 
+// a asks b what has arrived at every 200th tick. The question at 1000 is the first to get through,
+// so the record is sent again at 1200, arrives at 1300 and is done at 1301.
+const slow_link = """
+  worker a
+  worker b
+  worker idle
+  operator x on a
+  operator y on b
+  connect x to y
+  batch 1 into x
+  network delay 100
+  down b until 1000
+
+  """
+
+test "a worker that has no work doesn't move a result by going down" with scenarios {
+  fault = each("", "down idle from 899", "down idle from 901", "down idle from 899 until 900")
+  with_tool(() => {
+    report = run_command("", input: slow_link + fault).stdout
+    expect report.lines()[2] == "     1301  y             1  0           1"
+  })
+}
+
 test "a trace shows each update, and that its repeat is ignored" with scenarios {
   with_tool(() => {
     scenario = one_loop + "network repeat 100"
