@@ -5,6 +5,7 @@ import ./holdups { Holdup }
 import ./model { Spot }
 import ./order { Point }
 import ./samples { faulty_scenario, plan_of }
+import ./scenario { Links }
 import ./tracker { Update }
 
 // Sees every worker at once, and works out the true counts from what they do.
@@ -191,6 +192,64 @@ test "whenever a run stops, each open timestamp has a true reason" (seed: u32, u
         == unheard
     }
   }
+}
+
+// A run with no shortcuts, in which every worker that's up has a turn at every tick.
+type SlowRun {
+  network: Network,
+  workers: List<Worker>,
+  next_tick: Int = 0,
+  happenings: List<Happening> = [],
+}
+
+fn SlowRun.new(plan: Frozen<Plan>, seed: u64) -> SlowRun {
+  SlowRun {
+    network: Network.new(plan.scenario.links, plan.scenario.outages, seed),
+    workers: List.filled_by(plan.scenario.workers.size, id => Worker.new(id, plan)),
+  }
+}
+
+fn SlowRun.run(edit self, until: Int) {
+  for tick in @next_tick..=until {
+    while @network.receive(tick) is some(envelope) { @take_turn(envelope.to, envelope, tick) }
+    for id in 0..@workers.size {
+      if @network.is_up(id, tick) { @take_turn(id, none, tick) }
+    }
+  }
+
+  @next_tick = until + 1
+}
+
+fn SlowRun.take_turn(edit self, id: Size, heard: Envelope?, tick: Int) {
+  var output = Output {}
+  if heard is some(envelope) {
+    @workers[id].receive(envelope, edit output)
+  } else {
+    @workers[id].step(tick, edit output)
+  }
+
+  @network.send_all(output.sent, tick)
+  for event in output.events { @happenings.push(Happening { tick, worker: id, event }) }
+}
+
+test "skipping ticks changes nothing that a run shows" (seed: u32, pause: u8, is_steady: Bool) {
+  var rng = random.new(seed)
+  var scenario = faulty_scenario(edit rng, all_recover: false)
+  if is_steady { scenario.links = Links { delay: scenario.links.delay } }
+  plan = Frozen.of(Plan.new(scenario))
+  var simulation = Simulation.new(plan, seed), slow = SlowRun.new(plan, seed)
+  var happenings = List<Happening>()
+  stops: List<Int?> = [Int(pause), none]
+  for until in stops {
+    simulation.run(until, happening => happenings.push(happening))
+    slow.run(simulation.now)
+    expect happenings == slow.happenings
+    expect simulation.network.traffic == slow.network.traffic
+  }
+
+  // Nothing more would have happened after it settled.
+  slow.run(simulation.now + 200)
+  expect happenings == slow.happenings
 }
 
 test "a run skips a long wait, and can stop and resume" {
