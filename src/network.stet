@@ -4,7 +4,7 @@ import ./outages { Outages }
 import ./scenario { Links, Outage }
 import ./worker { Envelope }
 
-pub data Traffic { sent: Size = 0, lost: Size = 0, repeated: Size = 0 }
+pub data Traffic { sent: Int = 0, lost: Int = 0, repeated: Int = 0 }
 
 pub type Network {
   links: Links,
@@ -68,7 +68,7 @@ fn Network.send(edit self, take envelope: Envelope, now: Int) {
   claim every other in @messages() { identical(other, envelope) or (old self).carries(other) }
 
   @traffic.sent += 1
-  if @is_cut(envelope.from, envelope.to, now) or @rng.below(100) < @links.loss_percent {
+  if @is_hopeless(envelope, now) or @rng.below(100) < @links.loss_percent {
     @traffic.lost += 1
     return
   }
@@ -79,6 +79,21 @@ fn Network.send(edit self, take envelope: Envelope, now: Int) {
   }
 
   @launch(envelope, now)
+}
+
+// Whether an outage is sure to lose this message. Then it draws no random numbers, so it makes no
+// difference to later faults whether it's really sent or only counted.
+fn Network.is_hopeless(self, envelope: Envelope, now: Int) -> Bool {
+  @is_cut(envelope.from, envelope.to, now)
+    or @outages.stays_broken(:worker(envelope.to), now, now + @links.longest_delay())
+}
+
+// Counts hopeless messages as sent and lost.
+pub fn Network.count_hopeless(edit self, count: Int) {
+  claim identical(@messages(), (old self).messages())
+
+  @traffic.sent += count
+  @traffic.lost += count
 }
 
 fn Network.launch(edit self, take envelope: Envelope, now: Int) {

@@ -37,10 +37,13 @@ fn either_way(broken: Broken) -> Broken {
   if broken is :link(one, other) { :link(min(one, other), max(one, other)) } else { broken }
 }
 
-pub fn Outages.is_broken(self, broken: Broken, now: Int) -> Bool {
+pub fn Outages.is_broken(self, broken: Broken, now: Int) -> Bool { @stays_broken(broken, now, now) }
+
+// Whether it's broken at every tick from `now` to `last`.
+pub fn Outages.stays_broken(self, broken: Broken, now: Int, last: Int) -> Bool {
   spans = @spans.get(either_way(broken)) else return false
   begun = spans[..spans.partition_point(span => span.from <= now)]
-  begun.last() is some(span) and now < span.until
+  begun.last() is some(span) and last < span.until
 }
 
 // The first tick after this one at which an outage begins or ends.

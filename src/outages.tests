@@ -29,6 +29,16 @@ test "something is broken exactly when one of its outages says so" (seed: u32) {
   }
 }
 
+test "something stays broken only if its outages leave no gap" (seed: u32) {
+  outages = Outages.new(random_outages(seed))
+  for broken in parts {
+    for now in 0..30 {
+      expect outages.stays_broken(broken, now, now + 5)
+        == every tick in now..now + 6 { outages.is_broken(broken, tick) }
+    }
+  }
+}
+
 test "the next change is the soonest beginning or end of an outage" (seed: u32) {
   listed = random_outages(seed)
   outages = Outages.new(listed)

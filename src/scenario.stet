@@ -40,6 +40,8 @@ pub data Links {
   jitter: Size = 0,  // The most that's added to a message's delay.
 }
 
+pub fn Links.longest_delay(self) -> Int { @delay + @jitter }
+
 pub type Broken = worker(Size) | link(Size, Size)
 
 // It lasts from the tick `from` to just before `until`, or else for good.

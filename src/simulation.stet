@@ -75,7 +75,7 @@ pub fn Simulation.run<E>(edit self, until: Int?, observe: fn(Happening) fails E)
       for event in @take_turn(worker, none) { observe(Happening { tick, worker, event }) }
     }
 
-    @next_tick = @find_next_tick()
+    @skip_ahead(until)
   }
 }
 
@@ -136,6 +136,37 @@ fn record(events: [Event], now: Int, edit closed_at: List<Int?>, edit handled: L
   }
 }
 
+// Sets the next tick. Until then, workers go on asking the peers that they can't reach. Most of
+// those questions are only counted, but each has to keep to its time, or the first that gets
+// through would depend on what else happened in the run.
+fn Simulation.skip_ahead(edit self, until: Int?) {
+  @next_tick = @find_next_tick()
+  var next = @next_tick else return
+  end = if until is some(last) { min(next, last + 1) } else { next }
+  for id in 0..@workers.size {
+    if not @network.is_up(id, @now) { continue }
+    for peer in 0..@workers.size {
+      if @workers[id].next_question_tick(peer) is none { continue }
+      if @network.can_deliver(id, peer, @now) { continue }
+      @skip_questions(id, peer, end)
+      if @workers[id].next_question_tick(peer) is some(tick) { next = min(next, tick) }
+    }
+  }
+
+  @next_tick = next
+}
+
+fn Simulation.skip_questions(edit self, id: Size, peer: Size, end: Int) {
+  spec before = @workers
+  @network.count_hopeless(@workers[id].skip_questions(peer, end))
+
+  proof agreement_lasts(@plan, before, id, @workers[id], none)
+  prove every envelope in @network.messages() { is_genuine(@workers, envelope) } by {
+    stays_genuine(before, id, @workers[id], none, envelope)
+  }
+}
+
+// The next tick at which there's anything to do, besides asking peers that can't be reached.
 fn Simulation.find_next_tick(self) -> Int? {
   var ticks = List<Int>()
   if @network.next_tick(@now) is some(tick) { ticks.push(tick) }

@@ -261,6 +261,16 @@ test "a run skips a long wait, and can stop and resume" {
   expect simulation.closed_at == [none, 1_000_000_000] and simulation.next_tick is none
 }
 
+test "a run skips a long outage, and counts the questions that were lost in it" {
+  plan = plan_of("worker a\nworker b\noperator x on a\nbatch 1 into x\ndown b until 1000000000")
+  var simulation = Simulation.new(Frozen.of(plan), 1)
+  simulation.run(none, _ => {})
+
+  // Two updates, and a question at each even tick from 2 to 999,999,998.
+  expect simulation.network.traffic.lost == 2 + 499_999_999
+  expect simulation.workers[1].tracker.journal.size == 2
+}
+
 test "a run ends even if workers take turns to ask one that's down" {
   plan = plan_of("""
     worker a

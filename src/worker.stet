@@ -190,11 +190,24 @@ fn Worker.follow_up(edit self, to: Size, now: Int, edit output: Output) {
     output.sent.push(Envelope { from: @id, to, message: :question(question.marks) })
   }
 
-  links = @plan.scenario.links
   peer.question = Question {
-    tick: now + 2 * (links.delay + links.jitter),
+    tick: now + round_trip(@plan),
     marks: Marks { updates: @tracker.journal.size, shipments: peer.outbox.next_number },
   }
+}
+
+fn round_trip(plan: Plan) -> Int { 2 * plan.scenario.links.longest_delay() }
+
+// For a simulation that skips a wait in which the peer can't be reached. Passes over the questions
+// that would be lost, and returns how many. The last one whose round trip is over by `end` is left
+// to be asked, since that sets the marks for the next.
+pub fn Worker.skip_questions(edit self, peer: Size, end: Int) -> Int {
+  claim @follows(old self, none) and @tracker == old @tracker and @made == old @made
+
+  edit question = @peers[peer].question else return 0
+  count = max((end - question.tick) / round_trip(@plan) - 1, 0)
+  question.tick += count * round_trip(@plan)
+  count
 }
 
 // When the next question to a peer is due, if there's anything to ask about.
