@@ -157,13 +157,9 @@ fn Simulation.skip_ahead(edit self, until: Int?) {
 }
 
 fn Simulation.skip_questions(edit self, id: Size, peer: Size, end: Int) {
-  spec before = @workers
   @network.count_hopeless(@workers[id].skip_questions(peer, end))
 
-  proof agreement_lasts(@plan, before, id, @workers[id], none)
-  prove every envelope in @network.messages() { is_genuine(@workers, envelope) } by {
-    stays_genuine(before, id, @workers[id], none, envelope)
-  }
+  prove every envelope in @network.messages() { is_genuine(@workers, envelope) }
 }
 
 // The next tick at which there's anything to do, besides asking peers that can't be reached.
