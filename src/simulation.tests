@@ -264,9 +264,11 @@ test "a run skips a long wait, and can stop and resume" {
 test "a run skips a long outage, and counts the questions that were lost in it" {
   plan = plan_of("worker a\nworker b\noperator x on a\nbatch 1 into x\ndown b until 1000000000")
   var simulation = Simulation.new(Frozen.of(plan), 1)
-  simulation.run(none, _ => {})
 
-  // Two updates, and a question at each even tick from 2 to 999,999,998.
+  // It loses two updates, and a question at each even tick after 0.
+  simulation.run(1000, _ => {})
+  expect simulation.network.traffic.lost == 2 + 500
+  simulation.run(none, _ => {})
   expect simulation.network.traffic.lost == 2 + 499_999_999
   expect simulation.workers[1].tracker.journal.size == 2
 }
