@@ -90,7 +90,9 @@ pub fn Backlog.push(edit self, records: Records) {
 // Takes out one unit of work that's done by this tick, which is a record or a whole input.
 pub fn Backlog.pop_done(edit self, source: Source, now: Int) -> Records? {
   claim if result is some(records) {
-    @plan.is_owner(@worker, records.point) and @plan.can_hold(records.point, records.loops)
+    @plan.is_owner(@worker, records.point)
+      and @plan.can_hold(records.point, records.loops)
+      and records.count == @plan.records_in_unit(records.point)
   }
 
   claim every point: Point {

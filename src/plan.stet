@@ -100,6 +100,11 @@ pub spec fn Plan.can_hold(self, point: Int, loops: Int) -> Bool {
   }
 }
 
+// How many records one unit of work at this point is: all of an input's, or else one.
+pub spec fn Plan.records_in_unit(self, point: Int) -> Int {
+  if @places.get(point) is some(:input(index)) { @scenario.inputs[index].records } else { 1 }
+}
+
 // Dataflows in which a record could come back to a timestamp, which could then never close.
 pub type BadDataflow = uncounted_cycle(List<Text>) | exit_on_cycle(from: Text, to: Text)
 

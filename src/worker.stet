@@ -51,6 +51,10 @@ pub type Worker {
   claim every number, update in @made {
     update.origin == @id and update.number == number and flows_forward(@plan.order, update)
   }
+  // Wherever it passes records on, it passes on as many as it had.
+  claim every update in @made {
+    every work in update.started { work.count == @plan.records_in_unit(update.finished) }
+  }
   claim every update in @tracker.journal { update.origin != @id or update.number < @next_update }
   claim every update in @made { @tracker.journal.has(update) }
   // It only ships records that the other worker can queue.
