@@ -8,7 +8,18 @@
   that arrive meanwhile, and resumes with what it had. No other worker takes over its operators.
 - **Is work that's finished but not reported still outstanding?** Here it is. If a worker goes down
   before any other has heard that it handled a record, nobody can tell that it did, so that record
-  goes on holding up what it could affect.
+  goes on holding up what it could affect, even if all its copies have arrived.
+- **Could a record affect loop counts that it won't reach?** Here it could. Workers don't look at how
+  many loops a record has left, so one that's stuck in a loop holds up all the later counts, even if
+  it's about to leave. Likewise, an input with `records 0` holds things up until it arrives. Tracking
+  those numbers would close more timestamps during an outage.
+- **Should records be relayed round a cut link?** Here only updates are. A record waits for its own
+  link, even if a third worker can reach both ends.
+- **Does time on a record pass while its worker is down?** Here it does. The record finishes on time,
+  or as soon as the worker is back. If the work paused, it would finish later by the outage's length.
+- **Should a scenario that's too big be refused?** Here it isn't. Every loop count is planned before
+  the first tick, even with `--until`, at about 1.4 GB for a million loops on three workers. So
+  `loops` in the tens of millions exhausts memory. A limit would need a number from the owner.
 
 ## Rules that must always hold
 1. **Closed is final.** No record reaches an operator at a timestamp that it has already closed.
@@ -22,14 +33,15 @@
 ## Other rules that a user would notice
 - Every worker knows from the start which operators each batch will come into. A timestamp that none
   of its batch's inputs could reach is closed from the start, and isn't listed.
-- Workers don't look at how many loops a record has left. Work in a loop holds up all its later
-  counts, even if the record is about to leave.
 - A batch's loop counts are listed one by one up to the highest `loops` on its lines.
 - A record has one loop count. Loops that follow one another each get its full `loops` if there's an
   `exit` between them, and nested loops share the count.
 - An operator on a worker that's down closes nothing until the worker is back. An input that's due
-  there waits, and a record that it was handling finishes on time or as soon as it's back.
-- Updates are relayed round a cut link, but records aren't.
+  there waits.
+- A cut link loses the messages that are sent or would arrive during the cut, and not one that's in
+  flight for the whole of it.
+- A worker asks a peer what has arrived once in each round trip, `2 * (delay + jitter)` ticks, until
+  all is confirmed. It goes on asking through an outage, and those questions count as sent and lost.
 - Only the earliest work on each path to an open timestamp is shown as holding it up.
 - A run settles when nothing more can happen, and after every outage has begun and any that ends has
   ended.

@@ -56,7 +56,8 @@ Every cycle needs a `loop`, and no `exit` may be part of a cycle.
 
 A run is kept in memory, including every update and a count on each worker for every timestamp that
 it lists. With three workers, half a million records that loop twice took 7 s and 0.4 GB, and one
-record that loops a million times took 11 s and 1.4 GB.
+record that loops a million times took 11 s and 1.4 GB. Every worker talks to every other, so one
+record that passes through 100 workers takes a second or two, and through 200 about 30 s.
 
 ## How it works
 
@@ -85,7 +86,8 @@ whichever messages are lost, repeated or reordered, and whichever workers are do
   heard about (src/simulation.stet). That it does get to hear is only tested.
 - **No record is lost or copied on its way.** At each timestamp, the updates that have been made add
   up to exactly the records that are queued there, or that a sender still keeps because they haven't
-  arrived (src/cluster.stet). That they do arrive is only tested.
+  arrived (src/cluster.stet). Each connection that's taken gets as many records as the worker had
+  (src/worker.stet). Which ones are taken, and that the records do arrive, is only tested.
 
 They rest on these, which are proved too:
 
@@ -98,7 +100,8 @@ They rest on these, which are proved too:
 - The network only delivers messages that were sent (src/network.stet).
 
 The proofs begin with the parsed scenario and end with the run's results, so they don't cover
-reading the one or printing the other. They don't say that a run ends, or that it never panics.
+reading the one or printing the other. They don't say at which tick anything happens, that a run
+ends, or that it never panics.
 
 ## What's only tested, or checked at run time
 
@@ -112,9 +115,11 @@ records that need up to six loops. That tests:
 - that resending and relaying get each update to every worker that's still in touch;
 - that inputs arrive on time, no operator is faster than its `takes`, and a worker that's down does
   nothing;
+- that the ticks and the counts of messages are the same as in a run that skips no ticks;
 - that each open timestamp is shown exactly the earliest work that holds it up.
 
 The parser, the network's faults and delays, and the wording of the report are tested by examples.
+A script tests that a run's time grows in step with its records, loops, batches and outages.
 
 As a plan is built, it's checked that each input has an operator and each operator a worker, and
 that the unrolled dataflow has no cycle. A failure there would be a bug, and stops the program.
