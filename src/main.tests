@@ -164,3 +164,120 @@ test "a bad scenario is refused before anything runs" with scenarios {
     expect run_command("refine --until -1").exit_code == 2
   })
 }
+
+fn success(stdout: Str) -> CommandResult { CommandResult { exit_code: 0, stdout } }
+
+test "an outage pauses a record, which keeps the ticks that it has had" with scenarios {
+  with_tool(() => {
+    scenario = """
+      worker a
+      operator x on a takes 100
+      batch 1 into x
+      down a from 1 until 100
+      """
+    expect run_command("", input: scenario) == success("""
+      closed at  operator  batch  loop  records
+            199  x             1  0           1
+
+      1 of 1 timestamp closed. The run settled at tick 199.
+      Messages: 0 sent, 0 lost, 0 repeated. Repeated updates ignored: 0.
+
+      """)
+    expect run_command("--until 99", input: scenario).stdout.lines()[1]
+      == "  1 record for x [batch 1, loop 0]: queued on a (down)"
+    expect run_command("--until 198", input: scenario).stdout.lines()[1]
+      == "  1 record for x [batch 1, loop 0]: queued on a"
+  })
+}
+
+test "the records behind a paused one wait for it" with scenarios {
+  with_tool(() => {
+    scenario = """
+      worker a
+      operator x on a takes 10
+      batch 1 into x records 3
+      down a from 15 until 115
+      """
+    expect run_command("--trace", input: scenario) == success("""
+      tick 0: a makes a#0: -1 input to x [batch 1, due at 0], +3 x [batch 1, loop 0]
+      tick 10: a makes a#1: -1 x [batch 1, loop 0]
+      tick 120: a makes a#2: -1 x [batch 1, loop 0]
+      tick 130: a makes a#3: -1 x [batch 1, loop 0]
+      tick 130: a closes x [batch 1, loop 0]
+      closed at  operator  batch  loop  records
+            130  x             1  0           3
+
+      1 of 1 timestamp closed. The run settled at tick 130.
+      Messages: 0 sent, 0 lost, 0 repeated. Repeated updates ignored: 0.
+
+      """)
+  })
+}
+
+test "a tick that several outages cover is lost once" with scenarios {
+  with_tool(() => {
+    scenario = """
+      worker a
+      operator x on a takes 10
+      batch 1 into x
+      down a from 2 until 8
+      down a from 5 until 12
+      down a from 14 until 20
+      """
+    expect run_command("", input: scenario) == success("""
+      closed at  operator  batch  loop  records
+             26  x             1  0           1
+
+      1 of 1 timestamp closed. The run settled at tick 26.
+      Messages: 0 sent, 0 lost, 0 repeated. Repeated updates ignored: 0.
+
+      """)
+  })
+}
+
+test "a record that has had all its ticks is finished as soon as its worker is back"
+    with scenarios {
+  with_tool(() => {
+    scenario = """
+      worker a
+      operator x on a takes 10
+      operator y on a takes 11
+      batch 1 into x
+      batch 1 into y
+      down a from 10 until 1000000000
+      """
+    expect run_command("", input: scenario) == success("""
+       closed at  operator  batch  loop  records
+      1000000000  x             1  0           1
+      1000000001  y             1  0           1
+
+      2 of 2 timestamps closed. The run settled at tick 1000000001.
+      Messages: 0 sent, 0 lost, 0 repeated. Repeated updates ignored: 0.
+
+      """)
+  })
+}
+
+test "a cut link pauses nothing" with scenarios {
+  with_tool(() => {
+    scenario = """
+      worker a
+      worker b
+      operator x on a takes 10
+      operator y on b takes 20
+      connect x to y
+      batch 1 into x
+      down a from 3 until 23
+      cut a and b from 36 until 45
+      """
+    expect run_command("", input: scenario) == success("""
+      closed at  operator  batch  loop  records
+             30  x             1  0           1
+             51  y             1  0           1
+
+      2 of 2 timestamps closed. The run settled at tick 56.
+      Messages: 28 sent, 11 lost, 0 repeated. Repeated updates ignored: 0.
+
+      """)
+  })
+}
