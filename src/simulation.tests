@@ -4,8 +4,8 @@ import random
 import ./holdups { Holdup }
 import ./model { Spot }
 import ./order { Point }
-import ./samples { faulty_scenario, plan_of }
-import ./scenario { Links }
+import ./samples { below, faulty_scenario, plan_of }
+import ./scenario { Links, Outage, Scenario }
 import ./tracker { Update }
 
 // Sees every worker at once, and works out the true counts from what they do.
@@ -249,6 +249,57 @@ test "skipping ticks changes nothing that a run shows" (seed: u32, pause: u8, is
 
   // Nothing more would have happened after it settled.
   slow.run(simulation.now + 200)
+  expect happenings == slow.happenings
+}
+
+// Slow operators, with many short outages that often overlap, touch or hit the same record.
+fn interrupted_scenario(edit rng: random.Rng) -> Scenario {
+  var scenario = faulty_scenario(edit rng, all_recover: false)
+  for edit operator in scenario.operators { operator.ticks_per_record = below(edit rng, 12) + 1 }
+  for _ in 0..below(edit rng, 20) {
+    worker = below(edit rng, scenario.workers.size)
+    from = below(edit rng, 80)
+    until = from + below(edit rng, 8) + 1
+    scenario.outages.push(Outage { broken: :worker(worker), from, until })
+  }
+
+  scenario
+}
+
+// Whether the operator finished a record at the last tick that was run.
+fn SlowRun.has_just_finished(self, plan: Plan, operator: Size) -> Bool {
+  latest = @happenings[@happenings.partition_point(each => each.tick < @next_tick - 1)..]
+  latest.any(each => {
+    each.event is :made(update)
+      and plan.places[update.finished] is :stamp(stamp)
+      and stamp.operator == operator
+  })
+}
+
+test "a record is finished as soon as its worker has been up for all its ticks" (seed: u32) {
+  var rng = random.new(seed)
+  scenario = interrupted_scenario(edit rng)
+  plan = Frozen.of(Plan.new(scenario))
+  var slow = SlowRun.new(plan, seed)
+  var ticks_had = List.filled(scenario.operators.size, 0)  // By each operator's first record.
+  last = 150
+  for tick in 0..=last {
+    slow.run(tick)
+    for index, operator in scenario.operators {
+      is_up = not model.is_down(scenario, operator.worker, tick)
+      is_due = is_up and ticks_had[index] == operator.ticks_per_record
+      expect slow.has_just_finished(plan, index) == is_due
+      if is_due { ticks_had[index] = 0 }
+
+      queued = slow.workers[operator.worker].backlog.queued()
+      if is_up and queued.any(records => plan.operator(records.point) == index) {
+        ticks_had[index] += 1
+      }
+    }
+  }
+
+  var simulation = Simulation.new(plan, seed), happenings = List<Happening>()
+  simulation.run(last, happening => happenings.push(happening))
   expect happenings == slow.happenings
 }
 
