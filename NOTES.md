@@ -15,8 +15,6 @@
   those numbers would close more timestamps during an outage.
 - **Should records be relayed round a cut link?** Here only updates are. A record waits for its own
   link, even if a third worker can reach both ends.
-- **Does time on a record pass while its worker is down?** Here it does. The record finishes on time,
-  or as soon as the worker is back. If the work paused, it would finish later by the outage's length.
 - **Should a scenario that's too big be refused?** Here it isn't. Every loop count is planned before
   the first tick, even with `--until`, at about 1.4 GB for a million loops on three workers. So
   `loops` in the tens of millions exhausts memory. A limit would need a number from the owner.
@@ -29,6 +27,8 @@
 4. **Every record is handled once,** however often the links lose, repeat or reorder it. If every
    worker and link comes back, every timestamp closes with the same result as on a perfect network.
 5. **Every open timestamp has a reason,** and the reason that's shown is work that could reach it.
+6. **An outage pauses work.** No record is finished before its worker has been up for `takes` ticks
+   since it was begun, and an outage never takes away ticks that it has had.
 
 ## Other rules that a user would notice
 - Every worker knows from the start which operators each batch will come into. A timestamp that none
@@ -38,6 +38,7 @@
   `exit` between them, and nested loops share the count.
 - An operator on a worker that's down closes nothing until the worker is back. An input that's due
   there waits.
+- A paused record is shown as queued.
 - A cut link loses the messages that are sent or would arrive during the cut, and not one that's in
   flight for the whole of it.
 - A worker asks a peer what has arrived once in each round trip, `2 * (delay + jitter)` ticks, until

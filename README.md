@@ -54,6 +54,12 @@ parts in brackets are optional, may come in any order, and are shown with their 
 
 Every cycle needs a `loop`, and no `exit` may be part of a cycle.
 
+A record needs `takes` ticks in which its worker is up, counting the one at which it's begun, and is
+finished at the next tick at which the worker is up. So `down` pauses it, and it keeps the ticks that
+it has had. With `down a from 10 until 50`, a record that's begun at 0 finishes at 50 if it takes 10,
+and at 51 if it takes 11. A tick that several outages cover is lost once. A cut link pauses nothing,
+and inputs and messages keep their own times.
+
 A run is kept in memory, including every update and a count on each worker for every timestamp that
 it lists. With three workers, half a million records that loop twice took 7 s and 0.4 GB, and one
 record that loops a million times took 11 s and 1.4 GB. Every worker talks to every other, so one
@@ -113,8 +119,8 @@ records that need up to six loops. That tests:
 - that each record takes the right connections, so that each result is right;
 - that every timestamp closes if everything recovers, and that a run ends;
 - that resending and relaying get each update to every worker that's still in touch;
-- that inputs arrive on time, no operator is faster than its `takes`, and a worker that's down does
-  nothing;
+- that inputs arrive on time, and a worker that's down does nothing;
+- that each record is finished as soon as its worker has been up for `takes` ticks, and no sooner;
 - that the ticks and the counts of messages are the same as in a run that skips no ticks;
 - that each open timestamp is shown exactly the earliest work that holds it up.
 

@@ -14,10 +14,14 @@ pub type Backlog {
     every records in queue.waiting { may_queue(@plan, @worker, records) }
   }
 
+// A worker's two clocks. Inputs and messages go by the tick. Work on a record goes by the uptime,
+// which is how many of the earlier ticks the worker was up for, so an outage pauses it.
+pub data Time { tick: Int, uptime: Int }
+
 data Arrival { tick: Int, input: Size, point: Point }
 
 // An operator handles one record at a time, which stays first in the queue until it's done.
-data Queue { waiting: Deque<Records> = Deque(), done_at: Int? = none }
+data Queue { waiting: Deque<Records> = Deque(), done_at_uptime: Int? = none }
 
 // Where a unit of work comes from: the next input, or an operator's queue.
 pub type Source = inputs | operator(Size)
@@ -88,7 +92,7 @@ pub fn Backlog.push(edit self, records: Records) {
 }
 
 // Takes out one unit of work that's done by this tick, which is a record or a whole input.
-pub fn Backlog.pop_done(edit self, source: Source, now: Int) -> Records? {
+pub fn Backlog.pop_done(edit self, source: Source, now: Time) -> Records? {
   claim if result is some(records) {
     @plan.is_owner(@worker, records.point)
       and @plan.can_hold(records.point, records.loops)
@@ -101,7 +105,7 @@ pub fn Backlog.pop_done(edit self, source: Source, now: Int) -> Records? {
 
   match source {
     :inputs => {
-      if (try @arrivals.first()).tick > now { return none }
+      if (try @arrivals.first()).tick > now.tick { return none }
       arrival = try @arrivals.pop_front()
       input = @plan.scenario.inputs[arrival.input]
       Records { point: arrival.point, loops: input.loops, count: input.records }
@@ -110,13 +114,13 @@ pub fn Backlog.pop_done(edit self, source: Source, now: Int) -> Records? {
   }
 }
 
-fn Queue.pop_done(edit self, now: Int) -> Records? {
+fn Queue.pop_done(edit self, now: Time) -> Records? {
   claim every point: Point {
     @held_at(point) == (old self).held_at(point) - if result?.point == point { 1 } else { 0 }
   }
 
-  if (try @done_at) > now { return none }
-  @done_at = none
+  if (try @done_at_uptime) > now.uptime { return none }
+  @done_at_uptime = none
   first = @waiting.pop_front() else panic("a busy operator has a record")
   if first.count != 1 {
     @waiting.push_front(Records { ..first, count: first.count - 1 })
@@ -126,19 +130,20 @@ fn Queue.pop_done(edit self, now: Int) -> Records? {
 }
 
 // Has each idle operator begin its next record.
-pub fn Backlog.start_idle(edit self, now: Int) {
+pub fn Backlog.start_idle(edit self, now: Time) {
   claim every point: Point { @held_at(point) == (old self).held_at(point) }
 
   for operator, edit queue in @queues {
-    if queue.done_at is none and not queue.waiting.is_empty() {
-      queue.done_at = now + @plan.scenario.operators[operator].ticks_per_record
+    if queue.done_at_uptime is none and not queue.waiting.is_empty() {
+      queue.done_at_uptime = now.uptime + @plan.scenario.operators[operator].ticks_per_record
     }
   }
 }
 
-// The first tick at which an input arrives or an operator finishes a record.
-pub fn Backlog.next_tick(self) -> Int? {
-  var ticks = @queues.filter_map((_, queue) => queue.done_at)
+// The first tick at which an input arrives or an operator finishes a record, if the worker stays
+// up.
+pub fn Backlog.next_tick(self, now: Time) -> Int? {
+  var ticks = @queues.filter_map((_, queue) => now.tick + (try queue.done_at_uptime) - now.uptime)
   if @arrivals.first() is some(arrival) { ticks.push(arrival.tick) }
   ticks.min()
 }

@@ -1,5 +1,6 @@
 // The simulated links between workers, and the outages of both. A seed decides every fault.
 import random
+import ./backlog { Time }
 import ./outages { Outages }
 import ./scenario { Links, Outage }
 import ./worker { Envelope }
@@ -44,6 +45,10 @@ pub fn Network.new(links: Links, outages: [Outage], seed: u64) -> Network {
 
 pub fn Network.is_up(self, worker: Size, now: Int) -> Bool {
   not @outages.is_broken(:worker(worker), now)
+}
+
+pub fn Network.time_on(self, worker: Size, now: Int) -> Time {
+  Time { tick: now, uptime: @outages.uptime(worker, now) }
 }
 
 pub fn Network.is_cut(self, one: Size, other: Size, now: Int) -> Bool {

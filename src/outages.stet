@@ -7,15 +7,19 @@ pub type Outages {
   changes: List<Size>,             // Each tick at which an outage begins or ends, in order.
 }
 
-data Span { from: Int, until: Int }
+data Span {
+  from: Int,
+  until: Int,
+  lost_before: Int,  // The total length of the earlier spans.
+}
 
 const for_good = Int.max_value()
 
 pub fn Outages.new(outages: [Outage]) -> Outages {
   var spans = Map<Broken, List<Span>>(), changes = List<Size>()
   for outage in outages.sorted_by(outage => outage.from) {
-    span = Span { from: outage.from, until: outage.until else for_good }
-    add_span(edit spans.get_or_insert(either_way(outage.broken), []), span)
+    until = outage.until else for_good
+    add_span(edit spans.get_or_insert(either_way(outage.broken), []), outage.from, until)
     changes.push(outage.from)
     if outage.until is some(end) { changes.push(end) }
   }
@@ -24,13 +28,16 @@ pub fn Outages.new(outages: [Outage]) -> Outages {
   Outages { spans, changes }
 }
 
-fn add_span(edit spans: List<Span>, span: Span) {
-  if edit spans.last() is some(last) and span.from <= last.until {
-    last.until = max(last.until, span.until)
+fn add_span(edit spans: List<Span>, from: Int, until: Int) {
+  if edit spans.last() is some(last) and from <= last.until {
+    last.until = max(last.until, until)
   } else {
-    spans.push(span)
+    spans.push(Span { from, until, lost_before: spans.last()?.lost_by(from) else 0 })
   }
 }
+
+// How many ticks before `now` were lost to this span and the earlier ones. It has begun by then.
+fn Span.lost_by(self, now: Int) -> Int { @lost_before + min(now, @until) - @from }
 
 // A link is the same link from both of its ends.
 fn either_way(broken: Broken) -> Broken {
@@ -41,9 +48,18 @@ pub fn Outages.is_broken(self, broken: Broken, now: Int) -> Bool { @stays_broken
 
 // Whether it's broken at every tick from `now` to `last`.
 pub fn Outages.stays_broken(self, broken: Broken, now: Int, last: Int) -> Bool {
-  spans = @spans.get(either_way(broken)) else return false
-  begun = spans[..spans.partition_point(span => span.from <= now)]
-  begun.last() is some(span) and last < span.until
+  @latest_span(broken, now) is some(span) and last < span.until
+}
+
+// How many of the ticks before this one the worker was up for.
+pub fn Outages.uptime(self, worker: Size, now: Int) -> Int {
+  now - (@latest_span(:worker(worker), now)?.lost_by(now) else 0)
+}
+
+// The last span that has begun by this tick.
+fn Outages.latest_span(self, broken: Broken, now: Int) -> Span? {
+  spans = try @spans.get(either_way(broken))
+  spans[..spans.partition_point(span => span.from <= now)].last()
 }
 
 // The first tick after this one at which an outage begins or ends.

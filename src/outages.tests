@@ -39,6 +39,18 @@ test "something stays broken only if its outages leave no gap" (seed: u32) {
   }
 }
 
+test "a worker's uptime counts the earlier ticks that none of its outages covers" (seed: u32) {
+  listed = random_outages(seed)
+  outages = Outages.new(listed)
+  for worker in 0..3 {
+    var uptime = 0
+    for tick in 0..30 {
+      expect outages.uptime(worker, tick) == uptime
+      if not listed.any(outage => breaks(outage, :worker(worker), tick)) { uptime += 1 }
+    }
+  }
+}
+
 test "the next change is the soonest beginning or end of an outage" (seed: u32) {
   listed = random_outages(seed)
   outages = Outages.new(listed)

@@ -96,7 +96,7 @@ fn Simulation.take_turn(edit self, id: Size, heard: Envelope?) -> List<Event> {
     @workers[id].receive(envelope, edit output)
   } else {
     proof held_work_stays_open(@plan, @workers, id)
-    @workers[id].step(@now, edit output)
+    @workers[id].step(@network.time_on(id, @now), edit output)
   }
 
   proof agreement_lasts(@plan, before, id, @workers[id], heard)
@@ -168,7 +168,7 @@ fn Simulation.find_next_tick(self) -> Int? {
   if @network.next_tick(@now) is some(tick) { ticks.push(tick) }
   for id, worker in @workers {
     if not @network.is_up(id, @now) { continue }
-    if worker.backlog.next_tick() is some(tick) { ticks.push(tick) }
+    if worker.backlog.next_tick(@network.time_on(id, @now)) is some(tick) { ticks.push(tick) }
 
     // A worker never gives up on a peer. Questions that can't get through mustn't keep the run
     // going.

@@ -225,7 +225,7 @@ fn SlowRun.take_turn(edit self, id: Size, heard: Envelope?, tick: Int) {
   if heard is some(envelope) {
     @workers[id].receive(envelope, edit output)
   } else {
-    @workers[id].step(tick, edit output)
+    @workers[id].step(@network.time_on(id, tick), edit output)
   }
 
   @network.send_all(output.sent, tick)

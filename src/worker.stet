@@ -7,7 +7,7 @@
 // an update that reached anyone still spreads after its origin has gone down.
 part worker/terms
 
-import ./backlog { Backlog, Source, held_at_first, may_queue }
+import ./backlog { Backlog, Source, Time, held_at_first, may_queue }
 import ./guarantees { flows_forward }
 import ./numbers { Numbers }
 import ./order { Point }
@@ -157,7 +157,7 @@ fn Worker.send_missing(edit self, to: Size, answer: Answer, edit output: Output)
 }
 
 // Does all that's due by this tick.
-pub fn Worker.step(edit self, now: Int, edit output: Output) {
+pub fn Worker.step(edit self, now: Time, edit output: Output) {
   // This depends on the other workers too, so cluster.stet proves it.
   proved require every later: Worker {
     not later.follows(self, none) or later.holds_only_open_work()
@@ -175,7 +175,7 @@ pub fn Worker.step(edit self, now: Int, edit output: Output) {
 
   @backlog.start_idle(now)
   for peer in 0..@peers.size {
-    if peer != @id { @follow_up(peer, now, edit output) }
+    if peer != @id { @follow_up(peer, now.tick, edit output) }
   }
 }
 
@@ -237,7 +237,7 @@ fn enqueue(records: Records, tracker: Tracker, edit backlog: Backlog) {
 
 // Finishes one unit of work from the source, and passes its records on. Returns false if none is
 // done yet.
-fn Worker.finish(edit self, source: Source, now: Int, edit output: Output) -> Bool {
+fn Worker.finish(edit self, source: Source, now: Time, edit output: Output) -> Bool {
   proved require @holds_only_open_work()
   claim @has_acted(old self, none, old output, output)
   claim @made.size == old @made.size + if result { 1 } else { 0 }

@@ -14,9 +14,11 @@ fn three_workers() -> List<Worker> {
   List.filled_by(3, id => Worker.new(id, plan))
 }
 
+fn never_down(tick: Int) -> Time { Time { tick, uptime: tick } }
+
 fn Worker.run(edit self, ticks: [Int]) -> Output {
   var output = Output {}
-  for tick in ticks { @step(tick, edit output) }
+  for tick in ticks { @step(never_down(tick), edit output) }
   output
 }
 
@@ -38,7 +40,7 @@ test "an operator closes a timestamp once it has handled the last record" {
   expect first.closings() == 1
   expect workers[1].deliver(first.sent).closings() == 0
   expect workers[1].run([2, 6]).closings() == 0
-  expect workers[1].backlog.next_tick() == 7
+  expect workers[1].backlog.next_tick(never_down(6)) == 7
   expect workers[1].run([7]).closings() == 1
 }
 
@@ -57,7 +59,7 @@ test "repeated messages bring one record and change each count once" {
   expect heard.events.count(event => event is :ignored(_)) == 2
   expect workers[1].tracker.counts == workers[0].tracker.counts
   expect workers[1].run([2, 7]).closings() == 1
-  expect workers[1].backlog.next_tick() is none
+  expect workers[1].backlog.next_tick(never_down(7)) is none
 }
 
 // The asker's next question gets to the peer, which answers. Returns what the asker then sends.
