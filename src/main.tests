@@ -165,6 +165,46 @@ test "a bad scenario is refused before anything runs" with scenarios {
   })
 }
 
+const self_loop = "worker a\noperator x on a\nloop x to x\n"
+
+test "a scenario with more than 1,000,000 timestamps is refused" with scenarios {
+  with_tool(() => {
+    too_big = refusal("the scenario has more than 1,000,000 timestamps")
+
+    // These have 500,000 and 500,001, counting `0` and the last, such as `499999+`.
+    batches = "batch 1 into x loops 499998\nbatch 2 into x loops 499999\n"
+    expect run_command("--trace", input: self_loop + batches) == too_big
+    expect run_command("--until 5", input: self_loop + "batch 1 into x loops 1000000000") == too_big
+  })
+}
+
+test "a bad line or an invalid dataflow is reported before a scenario's size" with scenarios {
+  with_tool(() => {
+    huge = self_loop + "batch 1 into x loops 1000000000\n"
+    expect run_command("", input: huge + "down c")
+      == refusal("line 5: no earlier line declares the worker c")
+    expect run_command("", input: huge + "connect x to x")
+      == refusal("the cycle through x has no loop connection")
+  })
+}
+
+test "many records, and many loops that meet no loop, still run" with scenarios {
+  with_tool(() => {
+    scenario = "worker a\noperator x on a\nbatch 1 into x records 1000000000 loops 1000000000\n"
+    expect run_command("--until 5", input: scenario) == CommandResult {
+      exit_code: 1,
+      stdout: """
+        x [batch 1, loop 0] is open on a, held up by
+          999,999,995 records for x [batch 1, loop 0]: queued on a
+
+        0 of 1 timestamp closed. The run was stopped at tick 5.
+        Messages: 0 sent, 0 lost, 0 repeated. Repeated updates ignored: 0.
+
+        """,
+    }
+  })
+}
+
 fn success(stdout: Str) -> CommandResult { CommandResult { exit_code: 0, stdout } }
 
 test "an outage pauses a record, which keeps the ticks that it has had" with scenarios {
