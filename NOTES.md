@@ -15,9 +15,10 @@
   those numbers would close more timestamps during an outage.
 - **Should records be relayed round a cut link?** Here only updates are. A record waits for its own
   link, even if a third worker can reach both ends.
-- **Should a scenario that's too big be refused?** Here it isn't. Every loop count is planned before
-  the first tick, even with `--until`, at about 1.4 GB for a million loops on three workers. So
-  `loops` in the tens of millions exhausts memory. A limit would need a number from the owner.
+- **Should a scenario's file have a size limit too?** Here it doesn't. A bad line has to be reported
+  first, so the whole file is read before its timestamps are counted, and that takes time and memory
+  in step with its length. Refusing 20 million `batch` lines (430 MB) took 3 s and 1.5 GB, which is
+  more than the 0.9 GB that a million batches take to run.
 
 ## Rules that must always hold
 1. **Closed is final.** No record reaches an operator at a timestamp that it has already closed.
@@ -29,6 +30,8 @@
 5. **Every open timestamp has a reason,** and the reason that's shown is work that could reach it.
 6. **An outage pauses work.** No record is finished before its worker has been up for `takes` ticks
    since it was begun, and an outage never takes away ticks that it has had.
+7. **The limit is exact.** A valid scenario is refused as too big exactly when it has more than
+   1,000,000 timestamps.
 
 ## Other rules that a user would notice
 - Every worker knows from the start which operators each batch will come into. A timestamp that none
@@ -46,5 +49,7 @@
 - Only the earliest work on each path to an open timestamp is shown as holding it up.
 - A run settles when nothing more can happen, and after every outage has begun and any that ends has
   ended.
+- Once a scenario has been read, refusing it as too big takes a few seconds at most, and no more
+  memory than a scenario at the limit, however far over it is.
 - `loss` is at most 99, `takes` and `delay` are at least 1, and ticks and amounts in a scenario are at
   most a billion.

@@ -60,10 +60,17 @@ it has had. With `down a from 10 until 50`, a record that's begun at 0 finishes 
 and at 51 if it takes 11. A tick that several outages cover is lost once. A cut link pauses nothing,
 and inputs and messages keep their own times.
 
+A scenario may have up to 1,000,000 timestamps, counted over all operators and batches as in the
+report's "N of M timestamps closed". One with more is refused with exit code 2, whatever the options.
+A bad line or an invalid dataflow is reported first. A large `loops` that meets no loop adds no
+timestamps.
+
 A run is kept in memory, including every update and a count on each worker for every timestamp that
-it lists. With three workers, half a million records that loop twice took 7 s and 0.4 GB, and one
-record that loops a million times took 11 s and 1.4 GB. Every worker talks to every other, so one
-record that passes through 100 workers takes a second or two, and through 200 about 30 s.
+it lists. So a run with very many records can still exhaust memory, unless `--until` stops it, and so
+can one with many timestamps and very many workers. With three workers, half a million records that
+loop twice took 7 s and 0.4 GB, and one record that loops through a million timestamps took 9 s and
+0.7 GB. Every worker talks to every other, so one record that passes through 100 workers takes a
+second or two, and through 200 about 30 s.
 
 ## How it works
 
@@ -74,7 +81,8 @@ the counts are zero there and everywhere that leads to it. Workers ask each othe
 and resend or relay what hasn't.
 
 A worker's rules are in src/worker.stet, which keeps its counts in src/tracker.stet, its work in
-src/backlog.stet and its links in src/shipments.stet. src/plan.stet works out what leads to what.
+src/backlog.stet and its links in src/shipments.stet. src/plan.stet works out what leads to what,
+once src/timestamps.stet has found that the scenario isn't too big.
 
 ## What's proved
 
@@ -116,6 +124,8 @@ sees every worker. They have up to four workers, eight operators joined in any v
 records that need up to six loops. That tests:
 
 - that exactly the invalid dataflows are refused, and that the plan leaves out no connection;
+- that a valid scenario is refused as too big exactly when it has more timestamps than the limit,
+  which is set low for this;
 - that each record takes the right connections, so that each result is right;
 - that every timestamp closes if everything recovers, and that a run ends;
 - that resending and relaying get each update to every worker that's still in touch;
@@ -126,6 +136,7 @@ records that need up to six loops. That tests:
 
 The parser, the network's faults and delays, and the wording of the report are tested by examples.
 A script tests that a run's time grows in step with its records, loops, batches and outages.
+Another tests the real limit on timestamps, and that scenarios far over it are refused quickly.
 
 As a plan is built, it's checked that each input has an operator and each operator a worker, and
 that the unrolled dataflow has no cycle. A failure there would be a bug, and stops the program.

@@ -5,7 +5,7 @@ import cli
 import io
 import system
 import ./parser { BadLine }
-import ./plan { BadDataflow, Plan }
+import ./plan { BadDataflow, Plan, TooBig }
 import ./report
 import ./simulation { Simulation }
 
@@ -40,6 +40,7 @@ fn main() -> u8 {
       NotText(_) => complain(2, "the scenario isn't UTF-8")
       BadLine(line) => complain(2, "line {line.number}: {line.message}")
       BadDataflow(problem) => complain(2, problem.message())
+      TooBig(big) => complain(2, "the scenario has more than {big.limit.with_commas()} timestamps")
     }
   }
 

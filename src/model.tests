@@ -68,6 +68,19 @@ pub fn covers(stamp: Stamp, spot: Spot) -> Bool {
       or (stamp.and_later and stamp.loop_count < spot.loop_count))
 }
 
+// How many timestamps a report lists. A batch's loop counts above its highest `loops` make one.
+pub fn timestamp_count(scenario: Scenario) -> Size {
+  var listed = Set<Spot>()
+  starts = List.filled_by(scenario.inputs.size, input => spot_of(scenario, :input(input)))
+  for spot in reach(scenario, starts) {
+    loops = scenario.inputs.filter(input => input.batch == spot.batch).map(input => input.loops)
+    highest = loops.max() else panic("a batch has an input")
+    listed.add(Spot { ..spot, loop_count: min(spot.loop_count, highest + 1) })
+  }
+
+  listed.size
+}
+
 // How many records each operator handles at each timestamp, if nothing goes wrong.
 pub fn results(scenario: Scenario) -> Map<Spot, Int> {
   var totals = Map<Spot, Int>()

@@ -6,7 +6,8 @@
 // at the last listed count still holds up everything that it could reach by going round again.
 import graph { Graph }
 import ./order { Order, Point }
-import ./scenario { Connection, Kind, Scenario }
+import ./scenario { Connection, Kind, Scenario, max_timestamps }
+import ./timestamps
 
 // An operator at a timestamp. With `and_later`, it stands for every higher loop count too.
 pub data Stamp { operator: Size, batch: Size, loop_count: Size, and_later: Bool = false }
@@ -115,11 +116,16 @@ pub fn BadDataflow.message(self) -> Text {
   }
 }
 
-pub fn Plan.new(scenario: Scenario) -> Plan {
+// A valid scenario that has more timestamps than the limit.
+pub data TooBig { limit: Size }
+
+pub fn Plan.new(scenario: Scenario, limit: Size = max_timestamps) -> Plan {
   require scenario.is_staffed()
   claim if succeeds { result.scenario == scenario }
 
   check_cycles(scenario)
+  if timestamps.are_more_than(limit, scenario) { fail TooBig { limit } }
+
   unroller = Unroller.new(scenario)
   places = unroller.places_in_order()
   points = positions(places)
@@ -186,22 +192,16 @@ table is_taken(kind: Kind, goes_round: Bool) -> Bool {
 }
 
 fn check_cycles(scenario: Scenario) {
-  plain = scenario.connections.filter(connection => connection.kind == :plain)
-  _ = operator_graph(scenario, plain).reverse_toposort() catch cycle {
+  _ = scenario.operator_graph([:plain]).reverse_toposort() catch cycle {
     fail BadDataflow.uncounted_cycle(cycle.nodes.map(node => scenario.operators[node].name))
   }
 
-  components = operator_graph(scenario, scenario.connections).strongly_connected_components()
+  components = scenario.operator_graph(Kind.all).strongly_connected_components()
   for Connection { from, to, kind } in scenario.connections {
     if kind == :exit and components.root_of(from) == components.root_of(to) {
       fail BadDataflow.exit_on_cycle(scenario.operators[from].name, scenario.operators[to].name)
     }
   }
-}
-
-fn operator_graph(scenario: Scenario, connections: [Connection]) -> Graph {
-  edges = connections.map(connection => (Int(connection.from), Int(connection.to)))
-  Graph.from_edges(scenario.operators.size, edges) else panic("connections join known operators")
 }
 
 fn positions(places: [Place]) -> Map<Place, Size> {

@@ -37,7 +37,16 @@ test "exactly the valid dataflows get a plan" (seed: u32) {
     expect Plan.new(scenario) succeeds
   } else {
     expect Plan.new(scenario) fails
+    expect Plan.new(scenario, limit: 0) fails BadDataflow
   }
+}
+
+test "a scenario is too big exactly when it has more timestamps than the limit" (seed: u32) {
+  var rng = random.new(seed)
+  scenario = random_scenario(edit rng)
+  count = model.timestamp_count(scenario)
+  expect Plan.new(scenario, limit: count).places.count(place => place is :stamp(_)) == count
+  for limit in 0..count { expect Plan.new(scenario, limit) fails TooBig { limit } }
 }
 
 test "a point leads to exactly the timestamps that its work could reach" (seed: u32) {

@@ -1,7 +1,11 @@
 // What the user describes: a dataflow, its input batches, and what goes wrong in the run.
+import graph { Graph }
 
 // Ticks and amounts have a limit so that a run's sums of them can't overflow.
 pub const max_amount = 1_000_000_000
+
+// Over all operators and batches. Every one is kept in memory from the first tick.
+pub const max_timestamps = 1_000_000
 
 // Workers and operators are known by their positions in the scenario's lists.
 pub data Scenario {
@@ -17,6 +21,14 @@ pub data Scenario {
 pub fn Scenario.is_staffed(self) -> Bool {
   @inputs.all(input => input.operator < @operators.size)
     and @operators.all(operator => operator.worker < @workers.size)
+}
+
+// The operators, joined by the connections of these kinds.
+pub fn Scenario.operator_graph(self, kinds: [Kind]) -> Graph {
+  edges = @connections
+    .filter(connection => kinds.has(connection.kind))
+    .map(connection => (Int(connection.from), Int(connection.to)))
+  Graph.from_edges(@operators.size, edges) else panic("connections join known operators")
 }
 
 pub data Operator { name: Text, worker: Size, ticks_per_record: Size }
