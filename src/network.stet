@@ -47,8 +47,9 @@ pub fn Network.is_up(self, worker: Size, now: Int) -> Bool {
   not @outages.is_broken(:worker(worker), now)
 }
 
-pub fn Network.time_on(self, worker: Size, now: Int) -> Time {
-  Time { tick: now, uptime: @outages.uptime(worker, now) }
+// What a worker's clocks show, or none if it's down.
+pub fn Network.time_on(self, worker: Size, now: Int) -> Time? {
+  Time { tick: now, uptime: try @outages.uptime(worker, now) }
 }
 
 pub fn Network.is_cut(self, one: Size, other: Size, now: Int) -> Bool {

@@ -32,12 +32,11 @@ fn add_span(edit spans: List<Span>, from: Int, until: Int) {
   if edit spans.last() is some(last) and from <= last.until {
     last.until = max(last.until, until)
   } else {
-    spans.push(Span { from, until, lost_before: spans.last()?.lost_by(from) else 0 })
+    spans.push(Span { from, until, lost_before: spans.last()?.lost_by_end() else 0 })
   }
 }
 
-// How many ticks before `now` were lost to this span and the earlier ones. It has begun by then.
-fn Span.lost_by(self, now: Int) -> Int { @lost_before + min(now, @until) - @from }
+fn Span.lost_by_end(self) -> Int { @lost_before + (@until - @from) }
 
 // A link is the same link from both of its ends.
 fn either_way(broken: Broken) -> Broken {
@@ -51,9 +50,10 @@ pub fn Outages.stays_broken(self, broken: Broken, now: Int, last: Int) -> Bool {
   @latest_span(broken, now) is some(span) and last < span.until
 }
 
-// How many of the ticks before this one the worker was up for.
-pub fn Outages.uptime(self, worker: Size, now: Int) -> Int {
-  now - (@latest_span(:worker(worker), now)?.lost_by(now) else 0)
+// How many of the ticks before this one the worker was up for, or none if it's down now.
+pub fn Outages.uptime(self, worker: Size, now: Int) -> Int? {
+  span = @latest_span(:worker(worker), now) else return now
+  if now < span.until { none } else { now - span.lost_by_end() }
 }
 
 // The last span that has begun by this tick.

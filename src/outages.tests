@@ -45,8 +45,12 @@ test "a worker's uptime counts the earlier ticks that none of its outages covers
   for worker in 0..3 {
     var uptime = 0
     for tick in 0..30 {
-      expect outages.uptime(worker, tick) == uptime
-      if not listed.any(outage => breaks(outage, :worker(worker), tick)) { uptime += 1 }
+      if listed.any(outage => breaks(outage, :worker(worker), tick)) {
+        expect outages.uptime(worker, tick) is none
+      } else {
+        expect outages.uptime(worker, tick) == uptime
+        uptime += 1
+      }
     }
   }
 }

@@ -71,7 +71,6 @@ pub fn Simulation.run<E>(edit self, until: Int?, observe: fn(Happening) fails E)
     }
 
     for worker in 0..@workers.size {
-      if not @network.is_up(worker, tick) { continue }
       for event in @take_turn(worker, none) { observe(Happening { tick, worker, event }) }
     }
 
@@ -84,7 +83,7 @@ pub fn Simulation.is_finished(self) -> Bool {
   every point, place in @plan.places { place is :input(_) or @closed_at[point] is not none }
 }
 
-// Has a worker take in a message, or with none, do what's due. Returns what it did.
+// Has a worker take in a message, or with none, do what's due if it's up. Returns what it did.
 fn Simulation.take_turn(edit self, id: Size, heard: Envelope?) -> List<Event> {
   require id < @workers.size
   proved require if heard is some(envelope) { envelope.to == id and is_genuine(@workers, envelope) }
@@ -95,8 +94,9 @@ fn Simulation.take_turn(edit self, id: Size, heard: Envelope?) -> List<Event> {
     proof genuine_can_be_received(@plan, @workers, envelope)
     @workers[id].receive(envelope, edit output)
   } else {
+    time = @network.time_on(id, @now) else return []
     proof held_work_stays_open(@plan, @workers, id)
-    @workers[id].step(@network.time_on(id, @now), edit output)
+    @workers[id].step(time, edit output)
   }
 
   proof agreement_lasts(@plan, before, id, @workers[id], heard)
@@ -167,8 +167,8 @@ fn Simulation.find_next_tick(self) -> Int? {
   var ticks = List<Int>()
   if @network.next_tick(@now) is some(tick) { ticks.push(tick) }
   for id, worker in @workers {
-    if not @network.is_up(id, @now) { continue }
-    if worker.backlog.next_tick(@network.time_on(id, @now)) is some(tick) { ticks.push(tick) }
+    time = @network.time_on(id, @now) else continue
+    if worker.backlog.next_tick(time) is some(tick) { ticks.push(tick) }
 
     // A worker never gives up on a peer. Questions that can't get through mustn't keep the run
     // going.

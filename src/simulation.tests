@@ -1,6 +1,7 @@
 // The rules in NOTES.md, tried on random dataflows with random faults.
 import graph
 import random
+import ./backlog { Time }
 import ./holdups { Holdup }
 import ./model { Spot }
 import ./order { Point }
@@ -198,6 +199,7 @@ test "whenever a run stops, each open timestamp has a true reason" (seed: u32, u
 type SlowRun {
   network: Network,
   workers: List<Worker>,
+  uptimes: List<Int>,
   next_tick: Int = 0,
   happenings: List<Happening> = [],
 }
@@ -206,6 +208,7 @@ fn SlowRun.new(plan: Frozen<Plan>, seed: u64) -> SlowRun {
   SlowRun {
     network: Network.new(plan.scenario.links, plan.scenario.outages, seed),
     workers: List.filled_by(plan.scenario.workers.size, id => Worker.new(id, plan)),
+    uptimes: List.filled(plan.scenario.workers.size, 0),
   }
 }
 
@@ -225,7 +228,8 @@ fn SlowRun.take_turn(edit self, id: Size, heard: Envelope?, tick: Int) {
   if heard is some(envelope) {
     @workers[id].receive(envelope, edit output)
   } else {
-    @workers[id].step(@network.time_on(id, tick), edit output)
+    @workers[id].step(Time { tick, uptime: @uptimes[id] }, edit output)
+    @uptimes[id] += 1
   }
 
   @network.send_all(output.sent, tick)
