@@ -1,20 +1,6 @@
 # Notes
 
 ## Open questions about the spec
-- **Can one batch hold up a later one?** Here it can't. A record keeps its batch number, so stalled
-  work in batch 1 can't affect batch 2, and batch 2 may close first. Operators that carry state
-  from one batch to the next would need batches to close in order.
-- **Does a worker lose its memory when it goes down?** Here it doesn't. It stops, misses the messages
-  that arrive meanwhile, and resumes with what it had. No other worker takes over its operators.
-- **Is work that's finished but not reported still outstanding?** Here it is. If a worker goes down
-  before any other has heard that it handled a record, nobody can tell that it did, so that record
-  goes on holding up what it could affect, even if all its copies have arrived.
-- **Could a record affect loop counts that it won't reach?** Here it could. Workers don't look at how
-  many loops a record has left, so one that's stuck in a loop holds up all the later counts, even if
-  it's about to leave. Likewise, an input with `records 0` holds things up until it arrives. Tracking
-  those numbers would close more timestamps during an outage.
-- **Should records be relayed round a cut link?** Here only updates are. A record waits for its own
-  link, even if a third worker can reach both ends.
 - **Should a scenario's file have a size limit too?** Here it doesn't. A bad line has to be reported
   first, so the whole file is read before its timestamps are counted, and that takes time and memory
   in step with its length. Refusing 20 million `batch` lines (430 MB) took 3 s and 1.5 GB, which is
@@ -34,6 +20,16 @@
    1,000,000 timestamps.
 
 ## Other rules that a user would notice
+- Batches don't hold each other up. A record keeps its batch number, so batch 2 may close before
+  batch 1.
+- A worker that's down misses the messages that arrive meanwhile, and resumes with what it had.
+  Nobody takes over its operators.
+- Work that's finished but not reported is still outstanding, since nobody else can tell. It holds up
+  what it could affect, even if all its copies have arrived.
+- A record in a loop holds up all the later counts, even if it's about to leave, and an input holds
+  things up until it arrives, even with `records 0`. Real workers don't know those numbers in advance.
+- Only updates are relayed round a cut link. A record waits for its own link, even if a third worker
+  can reach both ends.
 - Every worker knows from the start which operators each batch will come into. A timestamp that none
   of its batch's inputs could reach is closed from the start, and isn't listed.
 - A batch's loop counts are listed one by one up to the highest `loops` on its lines.
