@@ -55,10 +55,10 @@ parts in brackets are optional, may come in any order, and are shown with their 
 Every cycle needs a `loop`, and no `exit` may be part of a cycle.
 
 A record needs `takes` ticks in which its worker is up, counting the one at which it's begun, and is
-finished at the next tick at which the worker is up. So `down` pauses it, and it keeps the ticks that
-it has had. With `down a from 10 until 50`, a record that's begun at 0 finishes at 50 if it takes 10,
-and at 51 if it takes 11. A tick that several outages cover is lost once. A cut link pauses nothing,
-and inputs and messages keep their own times.
+finished at the first tick after those at which the worker is up. So `down` pauses it, and it keeps
+the ticks that it has had. With `down a from 10 until 50`, a record that's begun at 0 finishes at 50
+if it takes 10, and at 51 if it takes 11. A tick that several outages cover is lost once. A cut link
+pauses nothing, and inputs and messages keep their own times.
 
 A scenario may have up to 1,000,000 timestamps, counted over all operators and batches as in the
 report's "N of M timestamps closed". One with more is refused with exit code 2, whatever the options.
@@ -67,10 +67,11 @@ timestamps.
 
 A run is kept in memory, including every update and a count on each worker for every timestamp that
 it lists. So a run with very many records can still exhaust memory, unless `--until` stops it, and so
-can one with many timestamps and very many workers. With three workers, half a million records that
-loop twice took 7 s and 0.4 GB, and one record that loops through a million timestamps took 9 s and
-0.7 GB. Every worker talks to every other, so one record that passes through 100 workers takes a
-second or two, and through 200 about 30 s.
+can one that's near the limit and has very many workers or connections. With three workers, half a
+million records that loop twice took 7 s and 0.4 GB, and one record that loops through a million
+timestamps took 9 s and 0.7 GB. On one worker, such a loop with 50 exits took 16 s and 2 GB. Every
+worker talks to every other, so one record that passes through 100 workers takes a second or two, and
+through 200 about 30 s.
 
 ## How it works
 
