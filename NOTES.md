@@ -1,10 +1,7 @@
 # Notes
 
 ## Open questions about the spec
-- **Should a scenario's file have a size limit too?** Here it doesn't. A bad line has to be reported
-  first, so the whole file is read before its timestamps are counted, and that takes time and memory
-  in step with its length. Refusing 20 million `batch` lines (430 MB) took 3 s and 1.5 GB, which is
-  more than the 0.9 GB that a million batches take to run.
+None.
 
 ## Rules that must always hold
 1. **Closed is final.** No record reaches an operator at a timestamp that it has already closed.
@@ -13,15 +10,29 @@
    still affect.
 4. **Every record is handled once,** however often the links lose, repeat or reorder it. If every
    worker and link comes back, every timestamp closes with the same result as on a perfect network.
-5. **Every open timestamp has a reason,** and the reason that's shown is work that could reach it.
+5. **Every open timestamp has a reason,** and the reason that's shown is work that could reach it. At a
+   running total and after it, that includes work that could reach a lower batch of the running total.
 6. **An outage pauses work.** No record is finished before its worker has been up for `takes` ticks
    since it was begun, and an outage never takes away ticks that it has had.
 7. **The limit is exact.** A valid scenario is refused as too big exactly when it has more than
    1,000,000 timestamps.
+8. **A result is sent once, and never early.** Each is sent at most once, and never before every
+   record that it counts has been handled, whatever the links and workers do. If they all come back,
+   it is sent.
+9. **Results are records too.** Rules 1 to 7 hold for them, and one that's owed is outstanding work.
 
 ## Other rules that a user would notice
-- Batches don't hold each other up. A record keeps its batch number, so batch 2 may close before
-  batch 1.
+- Batches don't hold each other up, except at a running total and after it. A record keeps its batch
+  number, so batch 2 may close before batch 1.
+- A running total's batch waits for the lower ones to close, and not for their results to be heard of.
+  So a result that's owed, or sent but not reported, holds up other batches only at a later running
+  total.
+- A worker sends the results that are due at a tick after its inputs and records of that tick, in the
+  order that their timestamps closed.
+- A result is sent, as a numbered update, even if no connection takes it.
+- In `--trace`, the update for a total's first record at a timestamp has `+1 result of …`, and those
+  for its later records don't. A running total's never do, since it owes its results from the start.
+- A running total that a `loop` leads to is refused even if no batch could reach it.
 - A worker that's down misses the messages that arrive meanwhile, and resumes with what it had.
   Nobody takes over its operators.
 - Work that's finished but not reported is still outstanding, since nobody else can tell. It holds up
@@ -42,7 +53,9 @@
   flight for the whole of it.
 - A worker asks a peer what has arrived once in each round trip, `2 * (delay + jitter)` ticks, until
   all is confirmed. It goes on asking through an outage, and those questions count as sent and lost.
-- Only the earliest work on each path to an open timestamp is shown as holding it up.
+- Only the earliest work on each path to an open timestamp is shown as holding it up. While
+  several batches are open at a running total, as far as the waiting worker knows, each is given just
+  the holdups of the lowest, and what lies after it inherits those.
 - A run settles when nothing more can happen, and after every outage has begun and any that ends has
   ended.
 - Once a scenario has been read, refusing it as too big takes a few seconds at most, and no more

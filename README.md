@@ -65,6 +65,10 @@ report's "N of M timestamps closed". One with more is refused with exit code 2, 
 A bad line or an invalid dataflow is reported first. A large `loops` that meets no loop adds no
 timestamps.
 
+A scenario's file has no size limit. It's read whole before its timestamps are counted, which takes
+time and memory in step with its length. Refusing 20 million `batch` lines (430 MB) took 3 s and
+1.5 GB.
+
 A run is kept in memory, including every update and a count on each worker for every timestamp that
 it lists. So a run with very many records can still exhaust memory, unless `--until` stops it, and so
 can one that's near the limit and has very many workers or connections. With three workers, half a
