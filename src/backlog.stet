@@ -1,4 +1,5 @@
-// The work that one worker holds: its inputs that have yet to arrive, and its operators' queues.
+// The work that one worker holds: its inputs that have yet to arrive, its operators' queues, and
+// the results that its totals owe.
 import ./order { Point }
 import ./plan { Plan }
 import ./shipments { Records }
@@ -6,8 +7,9 @@ import ./shipments { Records }
 pub type Backlog {
   pub readonly worker: Size,
   pub readonly plan: Frozen<Plan>,
-  arrivals: Deque<Arrival>,  // Soonest first.
-  queues: Map<Size, Queue>,  // For each operator that runs here.
+  arrivals: Deque<Arrival>,             // Soonest first.
+  queues: Map<Size, Queue>,             // For each operator that runs here.
+  pub readonly owed: Map<Point, Size>,  // For each result, how many loops it needs so far.
 }
   claim every arrival in @arrivals { arrival.is_for(@plan, @worker) }
   claim every _, queue in @queues {
@@ -23,8 +25,8 @@ data Arrival { tick: Int, input: Size, point: Point }
 // An operator handles one record at a time, which stays first in the queue until it's done.
 data Queue { waiting: Deque<Records> = Deque(), done_at_uptime: Int? = none }
 
-// Where a unit of work comes from: the next input, or an operator's queue.
-pub type Source = inputs | operator(Size)
+// Where a unit of work comes from: the next input, an operator's queue, or a result that's due.
+pub type Source = inputs | operator(Size) | result(Point)
 
 spec fn Arrival.is_for(self, plan: Plan, worker: Int) -> Bool {
   plan.places.get(@point) == :input(@input) and plan.is_owner(worker, @point)
@@ -44,6 +46,7 @@ pub spec fn Backlog.held_at(self, point: Int) -> Int {
 
   @arrivals.items().count(arrival => arrival.point == point)
     + @queues.entry_list().sum(entry => entry.value.held_at(point))
+    + if point >= 0 and point <= Size.largest() and @owed.has(Point(point)) { 1 } else { 0 }
 }
 
 spec fn Queue.held_at(self, point: Int) -> Int {
@@ -77,7 +80,7 @@ pub fn Backlog.new(worker: Size, plan: Frozen<Plan>) -> Backlog {
     if operator.worker == worker { queues[index] = Queue {} }
   }
 
-  Backlog { worker, plan, arrivals: Deque.of(arrivals), queues }
+  Backlog { worker, plan, arrivals: Deque.of(arrivals), queues, owed: Map() }
 }
 
 pub fn Backlog.operators(self) -> List<Size> { @queues.keys() }
@@ -91,7 +94,14 @@ pub fn Backlog.push(edit self, records: Records) {
   @queues[@plan.operator(records.point)].waiting.push_back(records)
 }
 
-// Takes out one unit of work that's done by this tick, which is a record or a whole input.
+// Counts a record that needed this many loops toward a result. Returns whether that's newly owed.
+pub fn Backlog.owe(edit self, point: Point, loops: Size) -> Bool {
+  so_far = @owed.get(point)
+  @owed[point] = max(so_far else 0, loops)
+  so_far is none
+}
+
+// Takes out one unit of work that's done by this tick: a record, a whole input or a result.
 pub fn Backlog.pop_done(edit self, source: Source, now: Time) -> Records? {
   claim if result is some(records) {
     @plan.is_owner(@worker, records.point)
@@ -111,6 +121,7 @@ pub fn Backlog.pop_done(edit self, source: Source, now: Time) -> Records? {
       Records { point: arrival.point, loops: input.loops, count: input.records }
     }
     :operator(operator) => @queues[operator].pop_done(now)
+    :result(point) => Records { point, loops: try @owed.swap_remove(point), count: 1 }
   }
 }
 

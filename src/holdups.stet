@@ -10,6 +10,7 @@ pub type Whereabouts =
   | not_arrived       // It's an input that's still to come.
   | queued            // It's with its operator.
   | in_transit(Size)  // This worker sent it, and it hasn't arrived.
+  | unsent            // It's a result that its total still owes.
   | unreported        // It's finished, but the waiting worker hasn't heard.
 
 pub data Holdup { point: Point, count: Size, whereabouts: Whereabouts }
@@ -70,6 +71,8 @@ fn outstanding_work(run: Simulation) -> Map<Point, List<Holdup>> {
     for records in worker.backlog.queued() {
       counts.get_or_insert((records.point, :queued), 0) += records.count
     }
+
+    for point, _ in worker.backlog.owed { counts[(point, :unsent)] = 1 }
 
     for receiver in run.workers {
       for records in worker.in_transit_to(receiver) {

@@ -35,7 +35,7 @@ pub fn spot_of(scenario: Scenario, place: Place) -> Spot {
       input = scenario.inputs[index]
       Spot { operator: input.operator, batch: input.batch, loop_count: 0 }
     }
-    :stamp(stamp) => Spot {
+    :stamp(stamp) | :result(stamp) => Spot {
       operator: stamp.operator,
       batch: stamp.batch,
       loop_count: stamp.loop_count,

@@ -1,5 +1,7 @@
 // Reads a scenario from text. README.md describes the format.
-import ./scenario { Broken, Connection, Input, Kind, Links, Operator, Outage, Scenario, max_amount }
+import ./scenario {
+  Broken, Connection, Input, Kind, Links, Operator, Outage, Role, Scenario, max_amount,
+}
 
 pub data BadLine { number: Size, message: Text }
 
@@ -29,7 +31,8 @@ fn Parser.read(edit self, words: [Str]) {
   match words {
     [] => {}
     ["worker", name] => @add_worker(name)
-    ["operator", name, "on", worker, ..] => @add_operator(name, worker, words[4..])
+    ["operator", name, "on", worker, ..] => @add_operator(:ordinary, name, worker, words[4..])
+    ["total", name, "on", worker, ..] => @add_operator(:total, name, worker, words[4..])
     ["connect", from, "to", to] => @add_connection(from, to, :plain)
     ["loop", from, "to", to] => @add_connection(from, to, :feedback)
     ["exit", from, "to", to] => @add_connection(from, to, :exit)
@@ -44,13 +47,14 @@ fn Parser.read(edit self, words: [Str]) {
 table usage(keyword: Str) -> Str {
   "worker"   => "worker NAME"
   "operator" => "operator NAME on WORKER [takes TICKS]"
+  "total"    => "total NAME on WORKER [takes TICKS]"
   "connect"  => "connect OPERATOR to OPERATOR"
   "loop"     => "loop OPERATOR to OPERATOR"
   "exit"     => "exit OPERATOR to OPERATOR"
   "batch"    => "batch NUMBER into OPERATOR [at TICK] [records N] [loops N]"
   "down"     => "down WORKER [from TICK] [until TICK]"
   "cut"      => "cut WORKER and WORKER [from TICK] [until TICK]"
-  else       => "worker, operator, connect, loop, exit, batch, network, down or cut"
+  else       => "worker, operator, total, connect, loop, exit, batch, network, down or cut"
 }
 
 fn Parser.worker(self, name: Str) -> Size {
@@ -75,11 +79,11 @@ fn Parser.add_worker(edit self, name: Str) {
   @scenario.workers.push(name)
 }
 
-fn Parser.add_operator(edit self, name: Str, worker: Str, words: [Str]) {
+fn Parser.add_operator(edit self, role: Role, name: Str, worker: Str, words: [Str]) {
   options = Options.read(words, ["takes"])
   ticks_per_record = options.number("takes", low: 1) else 1
   declare(edit @operators, name)
-  @scenario.operators.push(Operator { name, worker: @worker(worker), ticks_per_record })
+  @scenario.operators.push(Operator { name, worker: @worker(worker), ticks_per_record, role })
 }
 
 fn Parser.add_connection(edit self, from: Str, to: Str, kind: Kind) {

@@ -41,8 +41,10 @@ fn complaint(lines: Str) -> Text {
 }
 
 test complaint {
-  "go"                       => "5: expected worker, operator, connect, loop, exit, batch, network, down or cut"
+  "go"                       => "5: expected worker, operator, total, connect, loop, exit, batch, network, down or cut"
   "connect x y"              => "5: expected connect OPERATOR to OPERATOR"
+  "total z"                  => "5: expected total NAME on WORKER [takes TICKS]"
+  "total x on a"             => "5: x is already declared"
   "worker a"                 => "5: a is already declared"
   "worker \u{1b}"            => "5: a name can't have a control character in it"
   "operator x on b"          => "5: x is already declared"

@@ -1,6 +1,8 @@
 // Unrolls a dataflow's loops into an order of points, one for each input and for each timestamp
 // that could reach each operator. Every worker starts with the same plan.
 //
+// A total's timestamp is followed by a point for its result, and its connections leave from there.
+//
 // A loop has no bound, so each batch's loop counts are listed one by one only as far as the highest
 // that its inputs ask for, and all the later ones share a point. That only limits the detail. Work
 // at the last listed count still holds up everything that it could reach by going round again.
@@ -12,7 +14,7 @@ import ./timestamps
 // An operator at a timestamp. With `and_later`, it stands for every higher loop count too.
 pub data Stamp { operator: Size, batch: Size, loop_count: Size, and_later: Bool = false }
 
-pub type Place = input(Size) | stamp(Stamp)
+pub type Place = input(Size) | stamp(Stamp) | result(Stamp)
 
 pub type Plan {
   pub readonly scenario: Scenario,
@@ -54,7 +56,7 @@ spec fn is_hop(scenario: Scenario, from: Place, kind: Kind, to: Stamp) -> Bool {
   match from {
     :input(index) => scenario.inputs.get(index) is some(input)
       and to == Stamp { operator: input.operator, batch: input.batch, loop_count: 0 }
-    :stamp(stamp) => {
+    :stamp(stamp) | :result(stamp) => {
       count = match kind {
         :plain => stamp.loop_count
         :feedback => stamp.loop_count + 1
@@ -85,9 +87,14 @@ spec fn leads_within(scenario: Scenario, from: Place, to: Stamp, stops: Int) -> 
     })
 }
 
-// Whether the scenario's connections lead from one place to another.
+// Whether the scenario's connections lead from one place to another, or it's a total's timestamp
+// and its result.
 pub spec fn leads_to(scenario: Scenario, from: Place, to: Place) -> Bool {
-  to is :stamp(stamp) and any stops: Size { leads_within(scenario, from, stamp, stops) }
+  match to {
+    :input(_) => false
+    :stamp(stamp) => any stops: Size { leads_within(scenario, from, stamp, stops) }
+    :result(stamp) => from == :stamp(stamp)
+  }
 }
 
 // Whether a record that needs this many loops can be at this point. It's never at a shared point
@@ -96,7 +103,7 @@ pub spec fn Plan.can_hold(self, point: Int, loops: Int) -> Bool {
   place = @places.get(point) else return false
   match place {
     :input(index) => @scenario.inputs.get(index) is some(input) and loops == input.loops
-    :stamp(stamp) =>
+    :stamp(stamp) | :result(stamp) =>
       not stamp.and_later and stamp.loop_count <= loops and is_listed(@scenario, stamp.batch, loops)
   }
 }
@@ -136,7 +143,7 @@ pub fn Plan.new(scenario: Scenario, limit: Size = max_timestamps) -> Plan {
 
   prove every point, place in places {
     every earlier in order.predecessors[point] {
-      unroller.successors(places[earlier]).has(place) and place is :stamp(_)
+      unroller.successors(places[earlier]).has(place) and place is not :input(_)
     }
   }
 
@@ -151,7 +158,7 @@ pub fn Plan.new(scenario: Scenario, limit: Size = max_timestamps) -> Plan {
 pub fn Plan.operator(self, point: Point) -> Size {
   match @places[point] {
     :input(input) => @scenario.inputs[input].operator
-    :stamp(stamp) => stamp.operator
+    :stamp(stamp) | :result(stamp) => stamp.operator
   }
 }
 
@@ -164,11 +171,22 @@ pub fn Plan.owner(self, point: Point) -> Size {
 pub spec fn Plan.is_owner(self, worker: Int, point: Int) -> Bool {
   operator = match @places.get(point) {
     some(:input(input)) if input < @scenario.inputs.size => @scenario.inputs[input].operator
-    some(:stamp(stamp)) => stamp.operator
+    some(:stamp(stamp)) | some(:result(stamp)) => stamp.operator
     else => return false
   }
 
   @scenario.operators.get(operator) is some(found) and found.worker == worker
+}
+
+// The point for the result, if this is a timestamp at which a total can get records.
+pub fn Plan.result_of(self, point: Point) -> Point? {
+  :stamp(stamp) = @places[point] else return none
+  if not has_result(@scenario, stamp) { return none }
+  @order.successors[point].first_where(later => @places[later] == :result(stamp))
+}
+
+fn has_result(scenario: Scenario, stamp: Stamp) -> Bool {
+  scenario.operators[stamp.operator].role != :ordinary and not stamp.and_later
 }
 
 // Where copies of a record go from this point, if it needs to go round `loops` times.
@@ -178,7 +196,7 @@ pub fn Plan.destinations(self, point: Point, loops: Size) -> List<Point> {
     every to in result { @can_hold(to, loops) }
   }
 
-  goes_round = @places[point] is :stamp(stamp)
+  goes_round = @places[point] is :stamp(stamp) | :result(stamp)
     and stamp.loop_count < loops
     and @routes[point].any(route => route.kind == :feedback)
   @routes[point].filter(route => is_taken(route.kind, goes_round)).map(route => route.to)
@@ -296,8 +314,8 @@ fn Unroller.hops(self, place: Place) -> List<Hop> {
       first = Stamp { operator: input.operator, batch: input.batch, loop_count: 0 }
       [Hop { kind: :plain, to: first }]
     }
-    :stamp(stamp) if stamp.and_later => []
-    :stamp(stamp) => @outgoing[stamp.operator].map(connection => {
+    :stamp(stamp) if stamp.and_later or has_result(@scenario, stamp) => []
+    :stamp(stamp) | :result(stamp) => @outgoing[stamp.operator].map(connection => {
       Hop { kind: connection.kind, to: @after(stamp, connection) }
     })
   }
@@ -328,6 +346,8 @@ fn Unroller.after(self, stamp: Stamp, connection: Connection) -> Stamp {
 fn Unroller.successors(self, place: Place) -> List<Place> {
   claim every later in result { leads_to(@scenario, place, later) }
   claim every hop in @hops(place) { result.has(:stamp(hop.to)) }
+
+  if place is :stamp(stamp) and has_result(@scenario, stamp) { return [:result(stamp)] }
 
   next = @hops(place).map(hop => hop.to)
   onward = graph.reachable(next, stamp => @past(stamp)).keys()

@@ -87,7 +87,7 @@ fn holdup_text(run: Simulation, holdup: Holdup, waiter: Size) -> Text {
   owner = run.plan.owner(holdup.point)
   place = place_text(run.plan, holdup.point)
   work = match run.plan.places[holdup.point] {
-    :input(_) => place
+    :input(_) | :result(_) => place
     :stamp(_) => "{holdup.count.with_noun("record", "records")} for {place}"
   }
 
@@ -95,6 +95,7 @@ fn holdup_text(run: Simulation, holdup: Holdup, waiter: Size) -> Text {
     :not_arrived => "yet to arrive on {worker_text(run, owner)}"
     :queued => "queued on {worker_text(run, owner)}"
     :in_transit(sender) => "in transit {link_text(run, sender, owner)}"
+    :unsent => "yet to be sent on {worker_text(run, owner)}"
     :unreported => "handled, but not yet reported {link_text(run, owner, waiter)}"
   }
 
@@ -119,6 +120,7 @@ fn place_text(plan: Plan, point: Point) -> Text {
       "input to {name} [batch {input.batch}, due at {input.tick}]"
     }
     :stamp(stamp) => "{name} [batch {stamp.batch}, loop {loop_text(stamp)}]"
+    :result(stamp) => "result of {name} [batch {stamp.batch}, loop {loop_text(stamp)}]"
   }
 }
 

@@ -31,7 +31,12 @@ pub fn Scenario.operator_graph(self, kinds: [Kind]) -> Graph {
   Graph.from_edges(@operators.size, edges) else panic("connections join known operators")
 }
 
-pub data Operator { name: Text, worker: Size, ticks_per_record: Size }
+pub data Operator { name: Text, worker: Size, ticks_per_record: Size, role: Role = :ordinary }
+
+// What an operator does with the records that it handles.
+pub type Role =
+  | ordinary  // passes each one on
+  | total     // sends one result when it closes a timestamp at which it had any
 
 // What a connection does to a record's loop count.
 pub type Kind =

@@ -49,6 +49,7 @@ fn Referee.check_timing(edit self, finished: Point, tick: Int) {
     :stamp(stamp) => if @last_finish.put(stamp.operator, tick) is some(last) {
       expect tick - last >= scenario.operators[stamp.operator].ticks_per_record
     }
+    :result(_) => {}
   }
 }
 
@@ -165,6 +166,7 @@ fn Referee.check_whereabouts(self, reason: Holdup) {
       expect sender != @plan.owner(reason.point)
       expect reason.count <= sent.filter(work => work.point == reason.point).sum(work => work.count)
     }
+    :unsent => expect @plan.places[reason.point] is :result(_)
     :unreported => {}
   }
 }

@@ -5,6 +5,9 @@
 // workers, and a numbered update to every worker. Any message may be lost, so it then keeps asking
 // each peer what has arrived, and sends what's missing. That includes other workers' updates, so
 // an update that reached anyone still spreads after its origin has gone down.
+//
+// A total passes no record on. Its first at a timestamp starts one unit of work, the result, which
+// the worker finishes once it has closed that timestamp.
 part worker/terms
 
 import ./backlog { Backlog, Source, Time, held_at_first, may_queue }
@@ -42,6 +45,7 @@ pub type Worker {
   next_update: Size,
   pub readonly made: ProofOnly<List<Frozen<Update>>>,  // Its own updates, oldest first.
   pub readonly backlog: Backlog,
+  due: Deque<Point>,  // The results of the timestamps that have closed since the last step ended.
   pub readonly peers: List<Peer>,  // For each worker. Its own entry isn't used.
 }
   claim @tracker.order == @plan.order and @tracker.heard.size == @peers.size
@@ -96,6 +100,7 @@ pub fn Worker.new(id: Size, plan: Frozen<Plan>) -> Worker {
     next_update: 0,
     made: proof_only([]),
     backlog: Backlog.new(id, plan),
+    due: Deque(),
     peers: List.filled(worker_count, Peer {}),
   }
 }
@@ -173,6 +178,9 @@ pub fn Worker.step(edit self, now: Time, edit output: Output) {
     _ = @finish(:operator(operator), now, edit output)
   }
 
+  // Sending one result may close another total's timestamp. One that had no records owes nothing.
+  while @due.pop_front() is some(point) { _ = @finish(:result(point), now, edit output) }
+
   @backlog.start_idle(now)
   for peer in 0..@peers.size {
     if peer != @id { @follow_up(peer, now.tick, edit output) }
@@ -235,8 +243,8 @@ fn enqueue(records: Records, tracker: Tracker, edit backlog: Backlog) {
   backlog.push(records)
 }
 
-// Finishes one unit of work from the source, and passes its records on. Returns false if none is
-// done yet.
+// Finishes one unit of work from the source, and passes its records on or counts them toward a
+// result. Returns false if none is done yet.
 fn Worker.finish(edit self, source: Source, now: Time, edit output: Output) -> Bool {
   proved require @holds_only_open_work()
   claim @has_acted(old self, none, old output, output)
@@ -252,16 +260,15 @@ fn Worker.finish(edit self, source: Source, now: Time, edit output: Output) -> B
 
   records = @backlog.pop_done(source, now) else return false
   destinations = @plan.destinations(records.point, records.loops)
-  update = Frozen.of(Update {
-    origin: @id,
-    number: @next_update,
-    finished: records.point,
-    started: destinations.map(point => Work { point, count: records.count }),
-  })
+  var started = destinations.map(point => Work { point, count: records.count })
+  ship(started, records.loops, @tracker, edit @backlog, edit @peers, edit output)
+  if @plan.result_of(records.point) is some(point) and @backlog.owe(point, records.loops) {
+    started.push(Work { point, count: 1 })
+  }
 
+  update = Frozen.of(Update { origin: @id, number: @next_update, finished: records.point, started })
   @next_update += 1
   @made = proof_only(@made + [update])
-  ship(update.started, records.loops, @tracker, edit @backlog, edit @peers, edit output)
 
   // allow(slow-guard): it only looks through one operator's connections.
   applied = @tracker.apply(update)
@@ -345,7 +352,8 @@ fn Worker.send(self, to: Size, take message: Message, edit output: Output) {
   output.sent.push(Envelope { from: @id, to, message })
 }
 
-fn Worker.announce(self, closed: [Point], edit output: Output) {
+// Tells of its own operators' timestamps that have closed, and makes their results due.
+fn Worker.announce(edit self, closed: [Point], edit output: Output) {
   proved require closed.all_distinct(point => point)
   claim identical(output.sent, old output.sent)
   claim every point: Point {
@@ -358,6 +366,7 @@ fn Worker.announce(self, closed: [Point], edit output: Output) {
   for point in closed {
     if @plan.places[point] is :stamp(_) and @plan.owner(point) == @id {
       output.events.push(:closed(point))
+      if @plan.result_of(point) is some(due) { @due.push_back(due) }
     }
   }
 }
