@@ -2,8 +2,8 @@
 import ./plan { Place, Stamp }
 import ./scenario { Connection, Input, Scenario }
 
-// An operator, a batch and a loop count.
-pub data Spot { operator: Int, batch: Int, loop_count: Int }
+// An operator, a batch and a loop count, or the result that a total sends for those.
+pub data Spot { operator: Int, batch: Int, loop_count: Int, is_result: Bool = false }
 
 // This stands in for no bound. It's above a sample's most loops plus its number of operators.
 const horizon = 16
@@ -39,8 +39,14 @@ pub fn spot_of(scenario: Scenario, place: Place) -> Spot {
       operator: stamp.operator,
       batch: stamp.batch,
       loop_count: stamp.loop_count,
+      is_result: place is :result(_),
     }
   }
+}
+
+// Whether the records that are handled here go into a result, and no further.
+fn is_gathered(scenario: Scenario, spot: Spot) -> Bool {
+  scenario.operators[spot.operator].role != :ordinary and not spot.is_result
 }
 
 // Everywhere that records at these spots could get to, if they went round any number of times.
@@ -49,9 +55,14 @@ pub fn reach(scenario: Scenario, starts: [Spot]) -> Set<Spot> {
   while pending.pop() is some(spot) {
     if spot.loop_count > horizon or reached.has(spot) { continue }
     reached.add(spot)
+    if is_gathered(scenario, spot) {
+      pending.push(Spot { ..spot, is_result: true })
+      continue
+    }
+
     for connection in scenario.connections {
       if connection.from != spot.operator { continue }
-      var next = Spot { ..spot, operator: connection.to }
+      var next = Spot { ..spot, operator: connection.to, is_result: false }
       if connection.kind == :feedback { next.loop_count += 1 }
       if connection.kind == :exit { next.loop_count = 0 }
       pending.push(next)
@@ -61,11 +72,18 @@ pub fn reach(scenario: Scenario, starts: [Spot]) -> Set<Spot> {
   reached
 }
 
-pub fn covers(stamp: Stamp, spot: Spot) -> Bool {
-  stamp.operator == spot.operator
+pub fn covers(place: Place, spot: Spot) -> Bool {
+  :stamp(stamp) | :result(stamp) = place else return false
+  spot.is_result == (place is :result(_))
+    and stamp.operator == spot.operator
     and stamp.batch == spot.batch
     and (stamp.loop_count == spot.loop_count
       or (stamp.and_later and stamp.loop_count < spot.loop_count))
+}
+
+pub fn highest_loops(scenario: Scenario, batch: Int) -> Int {
+  loops = scenario.inputs.filter(input => input.batch == batch).map(input => input.loops)
+  loops.max() else panic("a batch has an input")
 }
 
 // How many timestamps a report lists. A batch's loop counts above its highest `loops` make one.
@@ -73,38 +91,60 @@ pub fn timestamp_count(scenario: Scenario) -> Size {
   var listed = Set<Spot>()
   starts = List.filled_by(scenario.inputs.size, input => spot_of(scenario, :input(input)))
   for spot in reach(scenario, starts) {
-    loops = scenario.inputs.filter(input => input.batch == spot.batch).map(input => input.loops)
-    highest = loops.max() else panic("a batch has an input")
+    if spot.is_result { continue }
+    highest = highest_loops(scenario, spot.batch)
     listed.add(Spot { ..spot, loop_count: min(spot.loop_count, highest + 1) })
   }
 
   listed.size
 }
 
-// How many records each operator handles at each timestamp, if nothing goes wrong.
+// The records that have been handled at each spot, and the loops that each owed result needs.
+data Tally { handled: Map<Spot, Int> = Map(), owed: Map<Spot, Int> = Map() }
+
+// How many records each operator handles at each timestamp, if nothing goes wrong. Each result
+// that's sent counts as one at its own spot.
 pub fn results(scenario: Scenario) -> Map<Spot, Int> {
-  var totals = Map<Spot, Int>()
+  var tally = Tally {}
   for input in scenario.inputs {
     first = Spot { operator: input.operator, batch: input.batch, loop_count: 0 }
-    for _ in 0..input.records { follow(scenario, first, input.loops, edit totals) }
+    for _ in 0..input.records { follow(scenario, first, input.loops, edit tally) }
   }
 
-  totals
+  while not tally.owed.is_empty() {
+    spot = first_due(scenario, tally.owed.keys())
+    loops = tally.owed.swap_remove(spot) else panic("it's owed")
+    follow(scenario, spot, loops, edit tally)
+  }
+
+  tally.handled
 }
 
-fn follow(scenario: Scenario, spot: Spot, loops: Int, edit totals: Map<Spot, Int>) {
-  totals.increment(spot)
+// One of these results that none of the others could add to.
+fn first_due(scenario: Scenario, owed: [Spot]) -> Spot {
+  due = owed.first_where(spot => not reach(scenario, owed.filter(other => other != spot)).has(spot))
+  due else panic("results never wait for each other")
+}
+
+fn follow(scenario: Scenario, spot: Spot, loops: Int, edit tally: Tally) {
+  tally.handled.increment(spot)
+  if is_gathered(scenario, spot) {
+    edit most = tally.owed.get_or_insert(Spot { ..spot, is_result: true }, loops)
+    most = max(most, loops)
+    return
+  }
+
   outgoing = scenario.connections.filter(connection => connection.from == spot.operator)
   goes_round = spot.loop_count < loops and outgoing.any(connection => connection.kind == :feedback)
   for connection in outgoing {
-    next = Spot { ..spot, operator: connection.to }
+    next = Spot { ..spot, operator: connection.to, is_result: false }
     match connection.kind {
-      :plain => follow(scenario, next, loops, edit totals)
+      :plain => follow(scenario, next, loops, edit tally)
       :feedback => if goes_round {
-        follow(scenario, Spot { ..next, loop_count: spot.loop_count + 1 }, loops, edit totals)
+        follow(scenario, Spot { ..next, loop_count: spot.loop_count + 1 }, loops, edit tally)
       }
       :exit => if not goes_round {
-        follow(scenario, Spot { ..next, loop_count: 0 }, loops, edit totals)
+        follow(scenario, Spot { ..next, loop_count: 0 }, loops, edit tally)
       }
     }
   }

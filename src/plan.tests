@@ -49,16 +49,20 @@ test "a scenario is too big exactly when it has more timestamps than the limit" 
   for limit in 0..count { expect Plan.new(scenario, limit) fails TooBig { limit } }
 }
 
-test "a point leads to exactly the timestamps that its work could reach" (seed: u32) {
+test "a point leads to exactly the timestamps and results that its work could reach" (seed: u32) {
   var rng = random.new(seed)
   scenario = random_scenario(edit rng)
   plan = Plan.new(scenario)
   for point, place in plan.places {
     if place is :stamp(stamp) and stamp.and_later { continue }
     points = graph.reachable([point], each => copy plan.order.successors[each])
-    stamps = points.filter_map(each => if plan.places[each] is :stamp(s) { s } else { none })
+    places = points.map(each => plan.places[each]).filter(each => each is not :input(_))
     spots = model.reach(scenario, [model.spot_of(scenario, place)])
-    expect stamps.all(stamp => spots.any(spot => model.covers(stamp, spot)))
-    expect spots.all(spot => stamps.count(stamp => model.covers(stamp, spot)) == 1)
+    expect places.all(each => spots.any(spot => model.covers(each, spot)))
+    for spot in spots {
+      // No record gets to a count such as `3+`, so it has no result.
+      is_left_out = spot.is_result and spot.loop_count > model.highest_loops(scenario, spot.batch)
+      expect places.count(each => model.covers(each, spot)) == if is_left_out { 0 } else { 1 }
+    }
   }
 }

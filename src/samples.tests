@@ -2,7 +2,7 @@
 import random
 import ./parser
 import ./plan { Plan }
-import ./scenario { Broken, Connection, Input, Kind, Links, Operator, Outage, Scenario }
+import ./scenario { Broken, Connection, Input, Kind, Links, Operator, Outage, Role, Scenario }
 import ./model
 
 pub fn plan_of(text: Str) -> Plan { Plan.new(parser.parse(text)) }
@@ -11,13 +11,15 @@ pub fn plan_of(text: Str) -> Plan { Plan.new(parser.parse(text)) }
 const max_handled = 400
 
 // Up to four workers and eight operators, joined in any valid way that isn't too much work. It has
-// perfect links and no outages.
+// perfect links and no outages. A third of the samples have only ordinary operators.
 pub fn random_scenario(edit rng: random.Rng) -> Scenario {
   workers = List.filled_by(below(edit rng, 4) + 1, worker => "w{worker}")
+  role_count = if rng.below(3) == 0 { 1 } else { Role.all.size }
   operators = List.filled_by(below(edit rng, 8) + 1, operator => Operator {
     name: "op{operator}",
     worker: below(edit rng, workers.size),
     ticks_per_record: below(edit rng, 3) + 1,
+    role: Role.all[below(edit rng, role_count)],
   })
 
   inputs = List.filled_by(below(edit rng, 4) + 1, _ => Input {
@@ -97,7 +99,13 @@ test "the samples often have each of the shapes that are easy to get wrong" {
     if exits.any(exit => exit.to < exit.from) { seen.increment("a backward exit") }
     if plain.any(each => each.to < each.from) { seen.increment("a backward connection") }
     if spots.any(spot => spot.loop_count > 2) { seen.increment("more than two loops") }
+
+    sent = spots.filter(spot => spot.is_result)
+    if sent.any(spot => spot.loop_count > 0) { seen.increment("a total in a loop") }
+    if used.any(each => [each.from, each.to].all(end => sent.any(spot => spot.operator == end))) {
+      seen.increment("a total of totals")
+    }
   }
 
-  expect seen.size == 4 and seen.all((_, count) => count >= 20)
+  expect seen.size == 6 and seen.all((_, count) => count >= 20)
 }

@@ -16,6 +16,7 @@ type Referee {
   history: List<Frozen<Update>> = [],
   heard: Set<(Size, Size, Size)> = Set(),  // A worker, and an update's origin and number.
   closed: Set<Point> = Set(),
+  due: Map<Point, Int> = Map(),  // For each result that's to be sent, when its timestamp closed.
   last_finish: Map<Size, Int> = Map(),  // For each operator, when it last finished a record.
 }
 
@@ -38,6 +39,9 @@ fn Referee.watch(edit self, happening: Happening) {
     :closed(point) => {
       expect not @closed.has(point) and not @could_affect(@reach(@busy_points()), point)
       @closed.add(point)
+      if @result_for(point) is some(result) and @outstanding[result] > 0 {
+        @due[result] = happening.tick
+      }
     }
   }
 }
@@ -49,8 +53,14 @@ fn Referee.check_timing(edit self, finished: Point, tick: Int) {
     :stamp(stamp) => if @last_finish.put(stamp.operator, tick) is some(last) {
       expect tick - last >= scenario.operators[stamp.operator].ticks_per_record
     }
-    :result(_) => {}
+    // A timestamp closes once, so its result can't be sent early or twice.
+    :result(_) => expect @due.swap_remove(finished) == tick
   }
+}
+
+fn Referee.result_for(self, point: Point) -> Point? {
+  :stamp(stamp) = @plan.places[point] else return none
+  @plan.places.find(:result(stamp))
 }
 
 fn Referee.hear(edit self, worker: Size, update: Update) {
@@ -70,7 +80,7 @@ fn Referee.reach(self, points: [Point]) -> Set<Spot> {
 }
 
 fn Referee.could_affect(self, reach: Set<Spot>, point: Point) -> Bool {
-  @plan.places[point] is :stamp(stamp) and reach.any(spot => model.covers(stamp, spot))
+  reach.any(spot => model.covers(@plan.places[point], spot))
 }
 
 fn refereed_run(seed: u32, all_recover: Bool, until: Int? = none) -> (Simulation, Referee) {
@@ -87,6 +97,7 @@ fn referee_plan(plan: Frozen<Plan>, seed: u32, until: Int? = none) -> (Simulatio
   }
 
   simulation.run(until, happening => referee.watch(happening))
+  expect referee.due.is_empty()
   (simulation, referee)
 }
 
@@ -95,8 +106,8 @@ test "if everything recovers, every timestamp closes with the right result" (see
   scenario = simulation.plan.scenario
   var results = Map<Spot, Int>()
   for point, place in simulation.plan.places {
-    if place is not :stamp(_) { continue }
-    expect simulation.closed_at[point] is not none
+    if place is :input(_) { continue }
+    expect place is :result(_) or simulation.closed_at[point] is not none
     handled = simulation.handled[point]
     if handled > 0 { results[model.spot_of(scenario, place)] = handled }
   }
@@ -117,8 +128,14 @@ test "a lasting outage holds back exactly what its stuck work could affect" (see
   is_up =
     List.filled_by(simulation.workers.size, id => simulation.network.is_up(id, simulation.now))
 
-  // Work is only left over at a worker that's down, or that a sender can't get through to.
+  // Work is only left over at a worker that's down, or that a sender can't get through to, unless
+  // it's a result whose timestamp is open.
   for point in referee.busy_points() {
+    if plan.places[point] is :result(stamp) {
+      expect not referee.closed.any(closed => plan.places[closed] == :stamp(stamp))
+      continue
+    }
+
     owner = plan.owner(point)
     expect not is_up[owner] or plan.order.predecessors[point].any(earlier => {
       not simulation.network.can_deliver(owner, plan.owner(earlier), simulation.now)
@@ -157,16 +174,16 @@ fn Referee.earliest_work(self, worker: Size) -> List<Point> {
 }
 
 fn Referee.check_whereabouts(self, reason: Holdup) {
-  is_input = @plan.places[reason.point] is :input(_)
+  place = @plan.places[reason.point]
   match reason.whereabouts {
-    :not_arrived => expect is_input
-    :queued => expect not is_input
+    :not_arrived => expect place is :input(_)
+    :queued => expect place is :stamp(_)
     :in_transit(sender) => {
       sent = @history.filter(update => update.origin == sender).flat_map(update => update.started)
       expect sender != @plan.owner(reason.point)
       expect reason.count <= sent.filter(work => work.point == reason.point).sum(work => work.count)
     }
-    :unsent => expect @plan.places[reason.point] is :result(_)
+    :unsent => expect place is :result(_)
     :unreported => {}
   }
 }
