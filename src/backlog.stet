@@ -1,7 +1,7 @@
 // The work that one worker holds: its inputs that have yet to arrive, its operators' queues, and
 // the results that its totals owe.
 import ./order { Point }
-import ./plan { Plan }
+import ./plan { Plan, is_owed_at_first }
 import ./shipments { Records }
 
 pub type Backlog {
@@ -55,9 +55,13 @@ spec fn Queue.held_at(self, point: Int) -> Int {
   @waiting.items().sum(records => records.count_at(point))
 }
 
-// A worker starts with one unit of work for each of its inputs.
+// A worker starts with one unit of work for each of its inputs and its running totals' results.
 pub spec fn held_at_first(plan: Plan, worker: Int, point: Int) -> Int {
-  if plan.places.get(point) is some(:input(_)) and plan.is_owner(worker, point) { 1 } else { 0 }
+  if plan.order.begins_with_work.get(point) == true and plan.is_owner(worker, point) {
+    1
+  } else {
+    0
+  }
 }
 
 pub fn Backlog.new(worker: Size, plan: Frozen<Plan>) -> Backlog {
@@ -73,6 +77,11 @@ pub fn Backlog.new(worker: Size, plan: Frozen<Plan>) -> Backlog {
 
   arrivals.sort_by(arrival => (arrival.tick, arrival.input))
 
+  var owed = Map<Point, Size>()
+  for point, place in plan.places {
+    if is_owed_at_first(plan.scenario, place) and plan.owner(point) == worker { owed[point] = 0 }
+  }
+
   var queues = Map<Size, Queue>()
   for index, operator in plan.scenario.operators {
     invariant every _, queue in queues { queue.waiting.is_empty() }
@@ -80,7 +89,7 @@ pub fn Backlog.new(worker: Size, plan: Frozen<Plan>) -> Backlog {
     if operator.worker == worker { queues[index] = Queue {} }
   }
 
-  Backlog { worker, plan, arrivals: Deque.of(arrivals), queues, owed: Map() }
+  Backlog { worker, plan, arrivals: Deque.of(arrivals), queues, owed }
 }
 
 pub fn Backlog.operators(self) -> List<Size> { @queues.keys() }

@@ -231,7 +231,7 @@ proof fn updates_account_for_backlogs(plan: Frozen<Plan>, workers: [Worker], poi
 proof fn one_worker_has_each_input(plan: Frozen<Plan>, workers: [Worker], point: Point) {
   require agree(plan, workers), point < plan.places.size
   claim workers.sum(worker => held_at_first(plan, worker.id, point))
-    == if plan.order.predecessors[point].is_empty() { 1 } else { 0 }
+    == if plan.order.begins_with_work[point] { 1 } else { 0 }
 
   if plan.places[point] is :input(input) {
     spec owner = plan.scenario.operators[plan.scenario.inputs[input].operator].worker

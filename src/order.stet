@@ -2,15 +2,17 @@
 //
 // A point is a place where work can be outstanding, such as one operator at one timestamp.
 // Finishing work at a point can only start work at its successors. A point with no predecessors is
-// an input.
+// an input, and begins with one unit of work. Other points may too.
 
 pub type Point = Size
 
 pub type Order {
   pub readonly predecessors: List<List<Point>> = [],
   pub readonly successors: List<List<Point>> = [],
+  pub readonly begins_with_work: List<Bool> = [],
 }
-  claim @successors.size == @predecessors.size
+  claim @successors.size == @predecessors.size and @begins_with_work.size == @predecessors.size
+  claim every point, earlier in @predecessors { @begins_with_work[point] or not earlier.is_empty() }
   // Work only flows to points with higher numbers, and both lists have the same edges.
   claim every point in 0..@predecessors.size {
     every earlier in @predecessors[point] { earlier < point and @successors[earlier].has(point) }
@@ -24,8 +26,13 @@ pub type Order {
 pub fn Order.new() -> Order { Order {} }
 
 // The order that has exactly these edges. Each has to lead to a point with a higher number.
-pub fn Order.of_successors(successors: [List<Point>]) -> Order {
+pub fn Order.of_successors(successors: [List<Point>], has_work: [Bool]) -> Order {
+  require has_work.size == successors.size
   claim result.predecessors.size == successors.size
+  claim every point, earlier in result.predecessors {
+    result.begins_with_work[point] == (has_work[point] or earlier.is_empty())
+  }
+
   claim every earlier in 0..successors.size {
     every later in 0..successors.size {
       result.predecessors[later].has(earlier) == successors[earlier].has(later)
@@ -56,8 +63,11 @@ pub fn Order.of_successors(successors: [List<Point>]) -> Order {
   var order = Order.new()
   for point, earlier in predecessors {
     invariant order.predecessors == predecessors[..point]
+    invariant every other in 0..point {
+      order.begins_with_work[other] == (has_work[other] or predecessors[other].is_empty())
+    }
 
-    order.add(earlier)
+    order.add(earlier, has_work[point])
   }
 
   order
@@ -65,24 +75,24 @@ pub fn Order.of_successors(successors: [List<Point>]) -> Order {
 
 pub fn Order.point_count(self) -> Size { @predecessors.size }
 
-pub fn Order.is_input(self, point: Point) -> Bool { @predecessors[point].is_empty() }
-
 // Adds a point, which is numbered after all the others.
-pub fn Order.add(edit self, predecessors: [Point]) {
+pub fn Order.add(edit self, predecessors: [Point], has_work: Bool = false) {
   require every earlier in predecessors { earlier < @predecessors.size }
   claim @predecessors == old @predecessors + [predecessors]
+  claim @begins_with_work == old @begins_with_work + [has_work or predecessors.is_empty()]
 
   point = @predecessors.size
   for earlier in predecessors { @successors[earlier].push(point) }
   @predecessors.push(predecessors)
   @successors.push([])
+  @begins_with_work.push(has_work or predecessors.is_empty())
 }
 
 test "each edge is listed at both of its ends" {
   var order = Order.new()
   order.add([])
   order.add([0])
-  order.add([0, 1])
+  order.add([0, 1], has_work: true)
   expect order.successors == [[1, 2], [2], []]
-  expect order.is_input(0) and not order.is_input(2)
+  expect order.begins_with_work == [true, false, true]
 }

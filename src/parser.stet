@@ -33,6 +33,7 @@ fn Parser.read(edit self, words: [Str]) {
     ["worker", name] => @add_worker(name)
     ["operator", name, "on", worker, ..] => @add_operator(:ordinary, name, worker, words[4..])
     ["total", name, "on", worker, ..] => @add_operator(:total, name, worker, words[4..])
+    ["running", name, "on", worker, ..] => @add_operator(:running, name, worker, words[4..])
     ["connect", from, "to", to] => @add_connection(from, to, :plain)
     ["loop", from, "to", to] => @add_connection(from, to, :feedback)
     ["exit", from, "to", to] => @add_connection(from, to, :exit)
@@ -48,13 +49,14 @@ table usage(keyword: Str) -> Str {
   "worker"   => "worker NAME"
   "operator" => "operator NAME on WORKER [takes TICKS]"
   "total"    => "total NAME on WORKER [takes TICKS]"
+  "running"  => "running NAME on WORKER [takes TICKS]"
   "connect"  => "connect OPERATOR to OPERATOR"
   "loop"     => "loop OPERATOR to OPERATOR"
   "exit"     => "exit OPERATOR to OPERATOR"
   "batch"    => "batch NUMBER into OPERATOR [at TICK] [records N] [loops N]"
   "down"     => "down WORKER [from TICK] [until TICK]"
   "cut"      => "cut WORKER and WORKER [from TICK] [until TICK]"
-  else       => "worker, operator, total, connect, loop, exit, batch, network, down or cut"
+  else       => "worker, operator, total, running, connect, loop, exit, batch, network, down or cut"
 }
 
 fn Parser.worker(self, name: Str) -> Size {

@@ -35,15 +35,31 @@ test "every kind of line is read" {
   }
 }
 
+test "the words for totals are still names" {
+  scenario = parse("""
+    worker total
+    worker running
+    total running on total takes 2
+    running total on running
+    connect total to running
+    """)
+  expect scenario.operators == [
+    Operator { name: "running", worker: 0, ticks_per_record: 2, role: :total },
+    Operator { name: "total", worker: 1, ticks_per_record: 1, role: :running },
+  ]
+  expect scenario.connections == [Connection { from: 1, to: 0, kind: :plain }]
+}
+
 fn complaint(lines: Str) -> Text {
   _ = parse(header + lines) catch e { return "{e.number}: {e.message}" }
   "none"
 }
 
 test complaint {
-  "go"                       => "5: expected worker, operator, total, connect, loop, exit, batch, network, down or cut"
+  "go"                       => "5: expected worker, operator, total, running, connect, loop, exit, batch, network, down or cut"
   "connect x y"              => "5: expected connect OPERATOR to OPERATOR"
   "total z"                  => "5: expected total NAME on WORKER [takes TICKS]"
+  "running z on"             => "5: expected running NAME on WORKER [takes TICKS]"
   "total x on a"             => "5: x is already declared"
   "worker a"                 => "5: a is already declared"
   "worker \u{1b}"            => "5: a name can't have a control character in it"

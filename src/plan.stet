@@ -2,11 +2,13 @@
 // that could reach each operator. Every worker starts with the same plan.
 //
 // A total's timestamp is followed by a point for its result, and its connections leave from there.
+// A running total's timestamp is also followed by the one for its next batch.
 //
 // A loop has no bound, so each batch's loop counts are listed one by one only as far as the highest
 // that its inputs ask for, and all the later ones share a point. That only limits the detail. Work
 // at the last listed count still holds up everything that it could reach by going round again.
 import graph { Graph }
+import ./batch_order { BatchOrder }
 import ./order { Order, Point }
 import ./scenario { Connection, Kind, Scenario, max_timestamps }
 import ./timestamps
@@ -27,9 +29,11 @@ pub type Plan {
   claim @scenario.is_staffed() and every place in @places {
     if place is :input(input) { input < @scenario.inputs.size }
   }
-  // A tracker takes each point that has no predecessors for an input.
+  // Only inputs have no predecessors, and trackers begin with the work that workers begin with.
   claim every point, place in @places {
     @order.predecessors[point].is_empty() == (place is :input(_))
+      and @order.begins_with_work[point]
+        == (place is :input(_) or is_owed_at_first(@scenario, place))
   }
   // One point only holds up another if the scenario's connections lead there.
   claim every point, place in @places {
@@ -88,13 +92,20 @@ spec fn leads_within(scenario: Scenario, from: Place, to: Stamp, stops: Int) -> 
 }
 
 // Whether the scenario's connections lead from one place to another, or it's a total's timestamp
-// and its result.
+// and its result, or a running total's timestamp and that of a higher batch.
 pub spec fn leads_to(scenario: Scenario, from: Place, to: Place) -> Bool {
   match to {
     :input(_) => false
-    :stamp(stamp) => any stops: Size { leads_within(scenario, from, stamp, stops) }
+    :stamp(stamp) => (from is :stamp(lower) and is_lower_batch(scenario, lower, stamp))
+      or any stops: Size { leads_within(scenario, from, stamp, stops) }
     :result(stamp) => from == :stamp(stamp)
   }
+}
+
+pub spec fn is_lower_batch(scenario: Scenario, lower: Stamp, higher: Stamp) -> Bool {
+  scenario.is_running(lower.operator)
+    and higher.operator == lower.operator
+    and lower.batch < higher.batch
 }
 
 // Whether a record that needs this many loops can be at this point. It's never at a shared point
@@ -113,13 +124,23 @@ pub spec fn Plan.records_in_unit(self, point: Int) -> Int {
   if @places.get(point) is some(:input(index)) { @scenario.inputs[index].records } else { 1 }
 }
 
-// Dataflows in which a record could come back to a timestamp, which could then never close.
-pub type BadDataflow = uncounted_cycle(List<Text>) | exit_on_cycle(from: Text, to: Text)
+// Whether this is a running total's result, which is owed from the start.
+pub fn is_owed_at_first(scenario: Scenario, place: Place) -> Bool {
+  place is :result(stamp) and scenario.is_running(stamp.operator)
+}
+
+pub type BadDataflow =
+  // With these, a record could come back to a timestamp, which could then never close.
+  | uncounted_cycle(List<Text>)
+  | exit_on_cycle(from: Text, to: Text)
+  // A running total only has loop count 0.
+  | running_after_loop(Text)
 
 pub fn BadDataflow.message(self) -> Text {
   match self {
     :uncounted_cycle(names) => "the cycle through {names.join(", ")} has no loop connection"
     :exit_on_cycle(from, to) => "the exit from {from} to {to} leads back to {from}"
+    :running_after_loop(name) => "a loop leads to the running total {name} with no exit on the way"
   }
 }
 
@@ -131,19 +152,22 @@ pub fn Plan.new(scenario: Scenario, limit: Size = max_timestamps) -> Plan {
   claim if succeeds { result.scenario == scenario }
 
   check_cycles(scenario)
+  check_running_totals(scenario)
   if timestamps.are_more_than(limit, scenario) { fail TooBig { limit } }
 
   unroller = Unroller.new(scenario)
-  places = unroller.places_in_order()
+  reached = unroller.reached()
+  batches = BatchOrder.new(scenario, reached)
+  places = unroller.in_order(reached, batches)
   points = positions(places)
-  order = unroller.order(places, points)
+  order = unroller.order(places, points, batches)
   prove every point, place in places {
     place is :input(_) or any earlier in 0..places.size { order.predecessors[point].has(earlier) }
   }
 
   prove every point, place in places {
     every earlier in order.predecessors[point] {
-      unroller.successors(places[earlier]).has(place) and place is not :input(_)
+      unroller.held_up_by(places[earlier], batches).has(place) and place is not :input(_)
     }
   }
 
@@ -222,6 +246,17 @@ fn check_cycles(scenario: Scenario) {
   }
 }
 
+fn check_running_totals(scenario: Scenario) {
+  loops = scenario.connections.filter(connection => connection.kind == :feedback)
+  is_after_loop =
+    scenario.operator_graph([:plain]).reached(loops.map(connection => Int(connection.to)))
+  for index, operator in scenario.operators {
+    if operator.role == :running and is_after_loop[index] {
+      fail BadDataflow.running_after_loop(operator.name)
+    }
+  }
+}
+
 fn positions(places: [Place]) -> Map<Place, Size> {
   claim every place, position in result { places.get(position) == place }
 
@@ -262,8 +297,8 @@ fn Unroller.new(scenario: Scenario) -> Unroller {
   Unroller { scenario, outgoing, last_count }
 }
 
-// Every place that an input could lead to, each before its successors.
-fn Unroller.places_in_order(self) -> List<Place> {
+// Every place that an input could lead to.
+fn Unroller.reached(self) -> List<Place> {
   claim result.all_distinct(place => place)
   claim every place in result {
     (place is :input(input) and input < @scenario.inputs.size)
@@ -271,10 +306,19 @@ fn Unroller.places_in_order(self) -> List<Place> {
   }
 
   inputs = List.filled_by(@scenario.inputs.size, input => Place.input(input))
-  places = graph.reachable(inputs, place => @successors(place)).keys()
+  graph.reachable(inputs, place => @successors(place)).keys()
+}
+
+// The same places, each before those that it holds up.
+fn Unroller.in_order(self, places: [Place], batches: BatchOrder) -> List<Place> {
+  proved require places.all_distinct(place => place)
+  claim result.all_distinct(place => place)
+  claim (every place in result { places.has(place) })
+    and every place in places { result.has(place) }
+
   found = positions(places)
   flow = Graph.of(places, (edit edges, place) => {
-    for later in @successors(place) { edges.add(found[later]) }
+    for later in @held_up_by(place, batches) { edges.add(found[later]) }
   })
 
   backwards = flow.reverse_toposort() catch _ { panic("every cycle raises the loop count") }
@@ -282,17 +326,33 @@ fn Unroller.places_in_order(self) -> List<Place> {
   backwards.reversed().map(position => places[position])
 }
 
-fn Unroller.order(self, places: [Place], points: Map<Place, Size>) -> Order {
+fn Unroller.order(self, places: [Place], points: Map<Place, Size>, batches: BatchOrder) -> Order {
   proved require every place, point in points { places.get(point) == place }
   proved require places.all_distinct(place => place)
   claim result.predecessors.size == places.size
   claim every earlier in 0..places.size {
     every later in 0..places.size {
-      result.predecessors[later].has(earlier) == @successors(places[earlier]).has(places[later])
+      result.predecessors[later].has(earlier)
+        == @held_up_by(places[earlier], batches).has(places[later])
     }
   }
 
-  Order.of_successors(places.map(place => points_of(@successors(place), points)))
+  claim every point, place in places {
+    result.begins_with_work[point]
+      == (is_owed_at_first(@scenario, place) or result.predecessors[point].is_empty())
+  }
+
+  Order.of_successors(
+    places.map(place => points_of(@held_up_by(place, batches), points)),
+    places.map(place => is_owed_at_first(@scenario, place)),
+  )
+}
+
+// The places that wait for this one to close, with no other in between.
+fn Unroller.held_up_by(self, place: Place, batches: BatchOrder) -> List<Place> {
+  var later = @successors(place)
+  if batches.after(place) is some(next) { later.push(next) }
+  later
 }
 
 fn points_of(places: [Place], points: Map<Place, Size>) -> List<Point> {

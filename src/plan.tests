@@ -29,6 +29,15 @@ test "a record mustn't be able to come back to the same timestamp" {
   expect plan_of(operators + "exit a to b\nloop b to a") fails BadDataflow.exit_on_cycle("a", "b")
 }
 
+test "a running total can only follow a loop by way of an exit" {
+  dataflow = operators + "running sum on w\nloop a to b\nconnect b to c\n"
+  expect plan_of(dataflow + "connect c to sum") fails BadDataflow.running_after_loop("sum")
+  expect plan_of(dataflow + "loop a to sum") fails BadDataflow.running_after_loop("sum")
+  expect plan_of(dataflow + "loop sum to sum") fails BadDataflow.running_after_loop("sum")
+  expect plan_of(dataflow + "exit c to sum\nconnect a to sum") succeeds
+  expect plan_of(dataflow + "loop sum to a") succeeds
+}
+
 test "exactly the valid dataflows get a plan" (seed: u32) {
   var rng = random.new(seed)
   var scenario = random_scenario(edit rng)

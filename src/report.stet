@@ -6,8 +6,8 @@ import ./plan { Plan, Stamp }
 import ./simulation { Happening, Simulation }
 import ./tracker { Update }
 
-// An operator's timestamp.
-data Row { point: Point, stamp: Stamp }
+// An operator's timestamp, and how many records it counts so far.
+data Row { point: Point, stamp: Stamp, records: Size }
 
 pub fn summary(run: Simulation) -> Text {
   var closed = List<(Int, Row)>(), open = List<Row>()
@@ -50,19 +50,30 @@ fn changes_text(plan: Plan, update: Update) -> Text {
 fn rows(run: Simulation) -> List<Row> {
   var found = List<Row>()
   for point, place in run.plan.places {
-    if place is :stamp(stamp) { found.push(Row { point, stamp }) }
+    if place is :stamp(stamp) {
+      found.push(Row { point, stamp, records: run.handled[point] })
+    }
   }
 
   found.sort_by(row => (row.stamp.batch, row.stamp.loop_count, row.stamp.operator))
+
+  // A running total also counts the records of its lower batches.
+  var so_far = List.filled(run.plan.scenario.operators.size, Size(0))
+  for edit row in found {
+    if not run.plan.scenario.is_running(row.stamp.operator) { continue }
+    so_far[row.stamp.operator] += row.records
+    row.records = so_far[row.stamp.operator]
+  }
+
   found
 }
 
 fn closings(run: Simulation, closed: [(Int, Row)]) -> Text {
   if closed.is_empty() { return "" }
   var cells: List<List<Text>> = [["closed at", "operator", "batch", "loop", "records"]]
-  for (tick, Row { point, stamp }) in closed {
+  for (tick, Row { stamp, records, .. }) in closed {
     name = run.plan.scenario.operators[stamp.operator].name
-    cells.push(["{tick}", name, "{stamp.batch}", loop_text(stamp), "{run.handled[point]}"])
+    cells.push(["{tick}", name, "{stamp.batch}", loop_text(stamp), "{records}"])
   }
 
   unicode.format_table(cells, [:right, :left, :right, :left, :right]) + "\n"

@@ -14,7 +14,7 @@ const max_handled = 400
 // perfect links and no outages. A third of the samples have only ordinary operators.
 pub fn random_scenario(edit rng: random.Rng) -> Scenario {
   workers = List.filled_by(below(edit rng, 4) + 1, worker => "w{worker}")
-  role_count = if rng.below(3) == 0 { 1 } else { Role.all.size }
+  role_count = if rng.below(3) == 0 { 1 } else { 2 }
   operators = List.filled_by(below(edit rng, 8) + 1, operator => Operator {
     name: "op{operator}",
     worker: below(edit rng, workers.size),

@@ -23,6 +23,10 @@ pub fn Scenario.is_staffed(self) -> Bool {
     and @operators.all(operator => operator.worker < @workers.size)
 }
 
+pub fn Scenario.is_running(self, operator: Size) -> Bool {
+  @operators.get(operator)?.role == :running
+}
+
 // The operators, joined by the connections of these kinds.
 pub fn Scenario.operator_graph(self, kinds: [Kind]) -> Graph {
   edges = @connections
@@ -37,6 +41,7 @@ pub data Operator { name: Text, worker: Size, ticks_per_record: Size, role: Role
 pub type Role =
   | ordinary  // passes each one on
   | total     // sends one result when it closes a timestamp at which it had any
+  | running   // closes its batches in order, and sends one result for each
 
 // What a connection does to a record's loop count.
 pub type Kind =

@@ -5,7 +5,8 @@
 import ./numbers { Numbers }
 import ./order { Order, Point }
 
-// Some units of work at one point. A unit is a record, or an input that has yet to arrive.
+// Some units of work at one point. A unit is a record, an input that has yet to arrive, or a result
+// that has yet to be sent.
 pub data Work { point: Point, count: Size }
 
 // A numbered change to the counts: worker `origin` finished one unit of work, and that started
@@ -56,11 +57,11 @@ pub spec fn started_at(started: [Work], point: Int) -> Int {
   started.sum(work => if work.point == point { work.count } else { 0 })
 }
 
-// The work that's outstanding at a point after these updates. Each input begins as one unit.
+// The work that's outstanding at a point after these updates.
 pub spec fn count_after(order: Order, updates: [Frozen<Update>], point: Int) -> Int {
   require 0 <= point < order.predecessors.size
 
-  at_first = if order.predecessors[point].is_empty() { 1 } else { 0 }
+  at_first = if order.begins_with_work[point] { 1 } else { 0 }
   at_first + updates.sum(update => change_at(update, point))
 }
 
@@ -90,7 +91,7 @@ pub fn Tracker.new(order: Frozen<Order>, worker_count: Size) -> Tracker {
     order,
     journal: [],
     heard: List.filled(worker_count, Numbers.new()),
-    counts: List.filled_by(size, point => if order.is_input(point) { 1 } else { 0 }),
+    counts: List.filled_by(size, point => if order.begins_with_work[point] { 1 } else { 0 }),
     is_closed: List.filled(size, false),
     checked: List.filled(size, 0),
   }

@@ -7,7 +7,8 @@
 // an update that reached anyone still spreads after its origin has gone down.
 //
 // A total passes no record on. Its first at a timestamp starts one unit of work, the result, which
-// the worker finishes once it has closed that timestamp.
+// the worker finishes once it has closed that timestamp. A running total's are there from the
+// start.
 part worker/terms
 
 import ./backlog { Backlog, Source, Time, held_at_first, may_queue }
