@@ -3,6 +3,7 @@
 // A worker's own counts say which work it's waiting for. The simulation, which sees every worker,
 // adds where that work really is.
 import ./order { Point }
+import ./plan { Plan }
 import ./simulation { Simulation }
 import ./tracker { Tracker }
 
@@ -20,7 +21,7 @@ pub fn find(run: Simulation) -> Map<Point, List<Holdup>> {
   outstanding = outstanding_work(run)
   var found = Map<Point, List<Holdup>>()
   for id, worker in run.workers {
-    for point, causes in earliest_causes(worker.tracker) {
+    for point, causes in earliest_causes(run.plan, worker.tracker) {
       if run.plan.places[point] is :stamp(_) and run.plan.owner(point) == id {
         found[point] = causes.flat_map(cause => {
           explain(cause, worker.tracker.counts[cause], outstanding.get(cause) else [])
@@ -34,10 +35,17 @@ pub fn find(run: Simulation) -> Map<Point, List<Holdup>> {
 
 // For each open point, the open points at or before it whose predecessors are all closed. Later
 // counts would mislead, since updates that add to them may be missing.
-fn earliest_causes(view: Tracker) -> Map<Point, List<Point>> {
+fn earliest_causes(plan: Plan, view: Tracker) -> Map<Point, List<Point>> {
   var causes = Map<Point, List<Point>>()
   for point, predecessors in view.order.predecessors {
     if view.is_closed[point] { continue }
+
+    // Adding each batch's own causes to those of the lower ones would make the report quadratic.
+    if plan.batch_before(point) is some(lower) and not view.is_closed[lower] {
+      causes[point] = causes[lower]
+      continue
+    }
+
     var inherited = Set<Point>()
     for earlier in predecessors {
       if not view.is_closed[earlier] { inherited.extend(causes[earlier]) }

@@ -590,3 +590,68 @@ test "a running total that a loop leads to is refused" with scenarios {
       == refusal("a loop leads to the running total sofar with no exit on the way")
   })
 }
+
+test "each open batch of a running total is given just the holdups of the lowest" with scenarios {
+  with_tool(() => {
+    expect run_command("--until 10", input: out_of_order) == unfinished("""
+      closed at  operator  batch  loop  records
+              3  read          2  0           3
+              4  archive       2  0           3
+
+      archive [batch 0, loop 0] is open on a, held up by
+        input to archive [batch 0, due at 40]: yet to arrive on a
+      read [batch 1, loop 0] is open on a, held up by
+        input to read [batch 1, due at 20]: yet to arrive on a
+      sofar [batch 1, loop 0] is open on a, held up by
+        input to read [batch 1, due at 20]: yet to arrive on a
+      publish [batch 1, loop 0] is open on a, held up by
+        input to read [batch 1, due at 20]: yet to arrive on a
+      archive [batch 1, loop 0] is open on a, held up by
+        input to read [batch 1, due at 20]: yet to arrive on a
+      sofar [batch 2, loop 0] is open on a, held up by
+        input to read [batch 1, due at 20]: yet to arrive on a
+      publish [batch 2, loop 0] is open on a, held up by
+        input to read [batch 1, due at 20]: yet to arrive on a
+      read [batch 5, loop 0] is open on a, held up by
+        input to read [batch 5, due at 15]: yet to arrive on a
+      sofar [batch 5, loop 0] is open on a, held up by
+        input to read [batch 1, due at 20]: yet to arrive on a
+      publish [batch 5, loop 0] is open on a, held up by
+        input to read [batch 1, due at 20]: yet to arrive on a
+      archive [batch 5, loop 0] is open on a, held up by
+        input to read [batch 5, due at 15]: yet to arrive on a
+
+      2 of 13 timestamps closed. The run was stopped at tick 10.
+      Messages: 0 sent, 0 lost, 0 repeated. Repeated updates ignored: 0.
+
+      """)
+  })
+}
+
+test "once a running total's batches can close, each result holds up its own batch" with scenarios {
+  with_tool(() => {
+    scenario = """
+      worker a
+      worker b
+      operator read on a
+      running sofar on b
+      operator publish on a
+      connect read to sofar
+      connect sofar to publish
+      batch 1 into read records 0
+      batch 2 into read records 0
+      down b
+      """
+    lines = run_command("", input: scenario).stdout.lines().map(line => copy line)
+    expect lines[4..12] == [
+      "sofar [batch 1, loop 0] is open on b (down), held up by",
+      "  input to read [batch 1, due at 0]: handled, but not yet reported from a to b (down)",
+      "publish [batch 1, loop 0] is open on a, held up by",
+      "  result of sofar [batch 1, loop 0]: yet to be sent on b (down)",
+      "sofar [batch 2, loop 0] is open on b (down), held up by",
+      "  input to read [batch 1, due at 0]: handled, but not yet reported from a to b (down)",
+      "publish [batch 2, loop 0] is open on a, held up by",
+      "  result of sofar [batch 2, loop 0]: yet to be sent on b (down)",
+    ]
+  })
+}

@@ -209,6 +209,15 @@ pub fn Plan.result_of(self, point: Point) -> Point? {
   @order.successors[point].first_where(later => @places[later] == :result(stamp))
 }
 
+// If this is a running total's timestamp, the one for the batch before it.
+pub fn Plan.batch_before(self, point: Point) -> Point? {
+  :stamp(stamp) = @places[point] else return none
+  if not @scenario.is_running(stamp.operator) { return none }
+  @order.predecessors[point].first_where(earlier => {
+    @places[earlier] is :stamp(other) and other.batch < stamp.batch
+  })
+}
+
 fn has_result(scenario: Scenario, stamp: Stamp) -> Bool {
   scenario.operators[stamp.operator].role != :ordinary and not stamp.and_later
 }
