@@ -8,12 +8,16 @@ pub data Spot { operator: Int, batch: Int, loop_count: Int, is_result: Bool = fa
 // This stands in for no bound. It's above a sample's most loops plus its number of operators.
 const horizon = 16
 
-// Every cycle needs a loop connection, and no exit may be part of a cycle.
+// Every cycle needs a loop connection, and no exit may be part of a cycle. Connections may only
+// lead from a loop to a running total by way of an exit.
 pub fn is_valid(scenario: Scenario) -> Bool {
   plain = scenario.connections.filter(connection => connection.kind == :plain)
+  no_exits = scenario.connections.filter(connection => connection.kind != :exit)
   scenario.connections.all(connection => match connection.kind {
     :plain => not leads_to(plain, connection.to, connection.from)
-    :feedback => true
+    :feedback => every index, operator in scenario.operators {
+      operator.role != :running or not leads_to(no_exits, connection.to, index)
+    }
     :exit => not leads_to(scenario.connections, connection.to, connection.from)
   })
 }
@@ -49,14 +53,36 @@ fn is_gathered(scenario: Scenario, spot: Spot) -> Bool {
   scenario.operators[spot.operator].role != :ordinary and not spot.is_result
 }
 
-// Everywhere that records at these spots could get to, if they went round any number of times.
-pub fn reach(scenario: Scenario, starts: [Spot]) -> Set<Spot> {
-  var reached = Set<Spot>(), pending = copy starts
+// The timestamps that the running totals list.
+pub fn running_spots(scenario: Scenario) -> List<Spot> {
+  var spots = List<Spot>()
+  for index, operator in scenario.operators {
+    for input in scenario.inputs {
+      if operator.role == :running and leads_to(scenario.connections, input.operator, index) {
+        spots.push_unique(Spot { operator: index, batch: input.batch, loop_count: 0 })
+      }
+    }
+  }
+
+  spots
+}
+
+// Whether the first of two timestamps is the same operator's, for a lower batch.
+pub fn is_lower(one: Spot, other: Spot) -> Bool {
+  one.operator == other.operator and one.batch < other.batch
+}
+
+// Everywhere that work at these spots could affect, if its records went round any number of times.
+// The spots in `barred` can only be reached from a running total's lower batch.
+pub fn reach(scenario: Scenario, starts: [Spot], barred: [Spot] = []) -> Set<Spot> {
+  running = running_spots(scenario)
+  var reached = Set<Spot>(), pending = starts.filter(spot => not barred.has(spot))
   while pending.pop() is some(spot) {
     if spot.loop_count > horizon or reached.has(spot) { continue }
     reached.add(spot)
     if is_gathered(scenario, spot) {
       pending.push(Spot { ..spot, is_result: true })
+      pending.append(running.filter(higher => is_lower(spot, higher)))
       continue
     }
 
@@ -65,7 +91,7 @@ pub fn reach(scenario: Scenario, starts: [Spot]) -> Set<Spot> {
       var next = Spot { ..spot, operator: connection.to, is_result: false }
       if connection.kind == :feedback { next.loop_count += 1 }
       if connection.kind == :exit { next.loop_count = 0 }
-      pending.push(next)
+      if not barred.has(next) { pending.push(next) }
     }
   }
 
@@ -106,6 +132,7 @@ data Tally { handled: Map<Spot, Int> = Map(), owed: Map<Spot, Int> = Map() }
 // that's sent counts as one at its own spot.
 pub fn results(scenario: Scenario) -> Map<Spot, Int> {
   var tally = Tally {}
+  for spot in running_spots(scenario) { tally.owed[Spot { ..spot, is_result: true }] = 0 }
   for input in scenario.inputs {
     first = Spot { operator: input.operator, batch: input.batch, loop_count: 0 }
     for _ in 0..input.records { follow(scenario, first, input.loops, edit tally) }

@@ -14,7 +14,7 @@ const max_handled = 400
 // perfect links and no outages. A third of the samples have only ordinary operators.
 pub fn random_scenario(edit rng: random.Rng) -> Scenario {
   workers = List.filled_by(below(edit rng, 4) + 1, worker => "w{worker}")
-  role_count = if rng.below(3) == 0 { 1 } else { 2 }
+  role_count = if rng.below(3) == 0 { 1 } else { Role.all.size }
   operators = List.filled_by(below(edit rng, 8) + 1, operator => Operator {
     name: "op{operator}",
     worker: below(edit rng, workers.size),
@@ -22,9 +22,11 @@ pub fn random_scenario(edit rng: random.Rng) -> Scenario {
     role: Role.all[below(edit rng, role_count)],
   })
 
-  inputs = List.filled_by(below(edit rng, 4) + 1, _ => Input {
+  // Inputs often come into the same operator, so that several batches take the same path.
+  entrance = below(edit rng, operators.size)
+  inputs = List.filled_by(below(edit rng, 6) + 1, _ => Input {
     batch: below(edit rng, 3),
-    operator: below(edit rng, operators.size),
+    operator: if rng.chance(0.5) { entrance } else { below(edit rng, operators.size) },
     tick: below(edit rng, 20),
     records: below(edit rng, 4),
     loops: below(edit rng, 7),
@@ -34,8 +36,11 @@ pub fn random_scenario(edit rng: random.Rng) -> Scenario {
   for _ in 0..below(edit rng, 4 * operators.size + 1) {
     var connection = random_connection(edit rng, operators.size)
 
-    // Carrying on from the last connection makes for long paths.
-    if scenario.connections.last() is some(last) and rng.chance(0.5) { connection.from = last.to }
+    // Carrying on from the entrance, and then from the last connection, makes for long paths.
+    if rng.chance(0.5) {
+      connection.from = scenario.connections.last()?.to else entrance
+    }
+
     if scenario.connections.has(connection) { continue }
     scenario.connections.push(connection)
     if not model.is_valid(scenario) or model.results(scenario).values().sum() > max_handled {
@@ -105,7 +110,14 @@ test "the samples often have each of the shapes that are easy to get wrong" {
     if used.any(each => [each.from, each.to].all(end => sent.any(spot => spot.operator == end))) {
       seen.increment("a total of totals")
     }
+
+    running = model.running_spots(scenario)
+    if running.any(lower => running.any(higher => {
+      model.is_lower(lower, higher) and used.any(each => each.from == higher.operator)
+    })) {
+      seen.increment("a running total that passes on several batches")
+    }
   }
 
-  expect seen.size == 6 and seen.all((_, count) => count >= 20)
+  expect seen.size == 7 and seen.all((_, count) => count >= 20)
 }

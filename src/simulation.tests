@@ -54,7 +54,11 @@ fn Referee.check_timing(edit self, finished: Point, tick: Int) {
       expect tick - last >= scenario.operators[stamp.operator].ticks_per_record
     }
     // A timestamp closes once, so its result can't be sent early or twice.
-    :result(_) => expect @due.swap_remove(finished) == tick
+    :result(stamp) => {
+      expect @due.swap_remove(finished) == tick
+      expect not scenario.is_running(stamp.operator)
+        or @due.all((point, _) => { not model.is_lower(@spot(point), @spot(finished)) })
+    }
   }
 }
 
@@ -72,11 +76,10 @@ fn Referee.busy_points(self) -> List<Point> {
   List.filled_by(@outstanding.size, point => Point(point)).filter(point => @outstanding[point] > 0)
 }
 
-fn Referee.reach(self, points: [Point]) -> Set<Spot> {
-  model.reach(
-    @plan.scenario,
-    points.map(point => model.spot_of(@plan.scenario, @plan.places[point])),
-  )
+fn Referee.spot(self, point: Point) -> Spot { model.spot_of(@plan.scenario, @plan.places[point]) }
+
+fn Referee.reach(self, points: [Point], barred: [Spot] = []) -> Set<Spot> {
+  model.reach(@plan.scenario, points.map(point => @spot(point)), barred)
 }
 
 fn Referee.could_affect(self, reach: Set<Spot>, point: Point) -> Bool {
@@ -93,7 +96,11 @@ fn referee_plan(plan: Frozen<Plan>, seed: u32, until: Int? = none) -> (Simulatio
   var simulation = Simulation.new(plan, seed)
   var referee = Referee {
     plan,
-    outstanding: plan.places.map(place => if place is :input(_) { 1 } else { 0 }),
+    outstanding: plan.places.map(place => match place {
+      :input(_) => 1
+      :stamp(_) => 0
+      :result(stamp) => if plan.scenario.operators[stamp.operator].role == :running { 1 } else { 0 }
+    }),
   }
 
   simulation.run(until, happening => referee.watch(happening))
@@ -173,6 +180,13 @@ fn Referee.earliest_work(self, worker: Size) -> List<Point> {
   awaited.filter(point => not @could_affect(@reach(awaited.filter(other => other != point)), point))
 }
 
+// The running totals' timestamps that wait for a lower batch, which this work keeps open.
+fn Referee.behind_lower_batches(self, work: [Point]) -> List<Spot> {
+  reach = @reach(work)
+  open = model.running_spots(@plan.scenario).filter(spot => reach.has(spot))
+  open.filter(spot => open.any(other => model.is_lower(other, spot)))
+}
+
 fn Referee.check_whereabouts(self, reason: Holdup) {
   place = @plan.places[reason.point]
   match reason.whereabouts {
@@ -199,8 +213,11 @@ test "whenever a run stops, each open timestamp has a true reason" (seed: u32, u
   for point, reasons in found {
     expect not reasons.is_empty()
     waiter = simulation.plan.owner(point)
-    expect Set.of(reasons.map(reason => reason.point))
-      == Set.of(earliest[waiter].filter(work => referee.could_affect(referee.reach([work]), point)))
+    behind = referee.behind_lower_batches(earliest[waiter])
+    expect Set.of(reasons.map(reason => reason.point)) == Set.of(earliest[waiter].filter(work => {
+      referee.could_affect(referee.reach([work], barred: behind), point)
+    }))
+
     for reason in reasons {
       expect reason.count > 0 and referee.could_affect(referee.reach([reason.point]), point)
       referee.check_whereabouts(reason)
