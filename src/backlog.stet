@@ -10,6 +10,7 @@ pub type Backlog {
   arrivals: Deque<Arrival>,             // Soonest first.
   queues: Map<Size, Queue>,             // For each operator that runs here.
   pub readonly owed: Map<Point, Size>,  // For each result, how many loops it needs so far.
+  pub readonly due: Deque<Point>,       // The results whose timestamps have closed, in that order.
 }
   claim every arrival in @arrivals { arrival.is_for(@plan, @worker) }
   claim every _, queue in @queues {
@@ -25,8 +26,9 @@ data Arrival { tick: Int, input: Size, point: Point }
 // An operator handles one record at a time, which stays first in the queue until it's done.
 data Queue { waiting: Deque<Records> = Deque(), done_at_uptime: Int? = none }
 
-// Where a unit of work comes from: the next input, an operator's queue, or a result that's due.
-pub type Source = inputs | operator(Size) | result(Point)
+// Where a unit of work comes from: the next input, an operator's queue, or the next result that's
+// due.
+pub type Source = inputs | operator(Size) | results
 
 spec fn Arrival.is_for(self, plan: Plan, worker: Int) -> Bool {
   plan.places.get(@point) == :input(@input) and plan.is_owner(worker, @point)
@@ -89,7 +91,7 @@ pub fn Backlog.new(worker: Size, plan: Frozen<Plan>) -> Backlog {
     if operator.worker == worker { queues[index] = Queue {} }
   }
 
-  Backlog { worker, plan, arrivals: Deque.of(arrivals), queues, owed }
+  Backlog { worker, plan, arrivals: Deque.of(arrivals), queues, owed, due: Deque() }
 }
 
 pub fn Backlog.operators(self) -> List<Size> { @queues.keys() }
@@ -108,6 +110,13 @@ pub fn Backlog.owe(edit self, point: Point, loops: Size) -> Bool {
   so_far = @owed.get(point)
   @owed[point] = max(so_far else 0, loops)
   so_far is none
+}
+
+// Makes the results due that it owes for these points, which have just closed.
+pub fn Backlog.release(edit self, closed: [Point]) {
+  for point in closed {
+    if @plan.result_of(point) is some(due) and @owed.has(due) { @due.push_back(due) }
+  }
 }
 
 // Takes out one unit of work that's done by this tick: a record, a whole input or a result.
@@ -130,7 +139,11 @@ pub fn Backlog.pop_done(edit self, source: Source, now: Time) -> Records? {
       Records { point: arrival.point, loops: input.loops, count: input.records }
     }
     :operator(operator) => @queues[operator].pop_done(now)
-    :result(point) => Records { point, loops: try @owed.swap_remove(point), count: 1 }
+    :results => {
+      point = try @due.pop_front()
+      loops = @owed.swap_remove(point) else panic("a result is owed until it's sent")
+      Records { point, loops, count: 1 }
+    }
   }
 }
 

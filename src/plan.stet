@@ -257,6 +257,8 @@ fn check_cycles(scenario: Scenario) {
 
 fn check_running_totals(scenario: Scenario) {
   loops = scenario.connections.filter(connection => connection.kind == :feedback)
+
+  // allow(slow-guard): it looks through the loops once.
   is_after_loop =
     scenario.operator_graph([:plain]).reached(loops.map(connection => Int(connection.to)))
   for index, operator in scenario.operators {

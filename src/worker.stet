@@ -46,7 +46,6 @@ pub type Worker {
   next_update: Size,
   pub readonly made: ProofOnly<List<Frozen<Update>>>,  // Its own updates, oldest first.
   pub readonly backlog: Backlog,
-  due: Deque<Point>,  // The results of the timestamps that have closed since the last step ended.
   pub readonly peers: List<Peer>,  // For each worker. Its own entry isn't used.
 }
   claim @tracker.order == @plan.order and @tracker.heard.size == @peers.size
@@ -101,7 +100,6 @@ pub fn Worker.new(id: Size, plan: Frozen<Plan>) -> Worker {
     next_update: 0,
     made: proof_only([]),
     backlog: Backlog.new(id, plan),
-    due: Deque(),
     peers: List.filled(worker_count, Peer {}),
   }
 }
@@ -126,6 +124,7 @@ pub fn Worker.receive(edit self, envelope: Envelope, edit output: Output) {
     }
     // allow(slow-guard): it only looks through one operator's connections.
     :update(update) => if @tracker.apply(update) is some(closed) {
+      @backlog.release(closed)
       output.events.push(:applied(update))
       @announce(closed, edit output)
     } else {
@@ -179,8 +178,8 @@ pub fn Worker.step(edit self, now: Time, edit output: Output) {
     _ = @finish(:operator(operator), now, edit output)
   }
 
-  // Sending one result may close another total's timestamp. One that had no records owes nothing.
-  while @due.pop_front() is some(point) { _ = @finish(:result(point), now, edit output) }
+  // Sending one result may close another total's timestamp.
+  while @finish(:results, now, edit output) {}
 
   @backlog.start_idle(now)
   for peer in 0..@peers.size {
@@ -275,6 +274,7 @@ fn Worker.finish(edit self, source: Source, now: Time, edit output: Output) -> B
   applied = @tracker.apply(update)
   prove applied is not none  // So the panic below can't happen.
   closed = applied else panic("a worker never reuses a number")
+  @backlog.release(closed)
   @broadcast(update, edit output)
   output.events.push(:made(update))
   @announce(closed, edit output)
@@ -353,8 +353,7 @@ fn Worker.send(self, to: Size, take message: Message, edit output: Output) {
   output.sent.push(Envelope { from: @id, to, message })
 }
 
-// Tells of its own operators' timestamps that have closed, and makes their results due.
-fn Worker.announce(edit self, closed: [Point], edit output: Output) {
+fn Worker.announce(self, closed: [Point], edit output: Output) {
   proved require closed.all_distinct(point => point)
   claim identical(output.sent, old output.sent)
   claim every point: Point {
@@ -367,7 +366,6 @@ fn Worker.announce(edit self, closed: [Point], edit output: Output) {
   for point in closed {
     if @plan.places[point] is :stamp(_) and @plan.owner(point) == @id {
       output.events.push(:closed(point))
-      if @plan.result_of(point) is some(due) { @due.push_back(due) }
     }
   }
 }
