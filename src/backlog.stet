@@ -16,6 +16,7 @@ pub type Backlog {
   claim every _, queue in @queues {
     every records in queue.waiting { may_queue(@plan, @worker, records) }
   }
+  claim every point, loops in @owed { may_owe(@plan, @worker, point, loops) }
 
 // A worker's two clocks. Inputs and messages go by the tick. Work on a record goes by the uptime,
 // which is how many of the earlier ticks the worker was up for, so an outage pauses it.
@@ -42,13 +43,24 @@ pub spec fn may_queue(plan: Plan, worker: Int, records: Records) -> Bool {
     and plan.can_hold(records.point, records.loops)
 }
 
+// Whether this is a result of one of this worker's totals, and could need that many loops.
+pub spec fn may_owe(plan: Plan, worker: Int, point: Int, loops: Int) -> Bool {
+  plan.places.get(point) is some(:result(_))
+    and plan.is_owner(worker, point)
+    and plan.can_hold(point, loops)
+}
+
 // The units of work that it holds at a point.
 pub spec fn Backlog.held_at(self, point: Int) -> Int {
   claim result >= 0
 
   @arrivals.items().count(arrival => arrival.point == point)
     + @queues.entry_list().sum(entry => entry.value.held_at(point))
-    + if point >= 0 and point <= Size.largest() and @owed.has(Point(point)) { 1 } else { 0 }
+    + if @owes(point) { 1 } else { 0 }
+}
+
+pub spec fn Backlog.owes(self, point: Int) -> Bool {
+  Point.of(point) is some(known) and @owed.has(known)
 }
 
 spec fn Queue.held_at(self, point: Int) -> Int {
@@ -81,6 +93,17 @@ pub fn Backlog.new(worker: Size, plan: Frozen<Plan>) -> Backlog {
 
   var owed = Map<Point, Size>()
   for point, place in plan.places {
+    invariant every other: Point {
+      owed.get(other)
+        == if other < point
+            and is_owed_at_first(plan.scenario, plan.places[other])
+            and plan.is_owner(worker, other) {
+              0
+            } else {
+              none
+            }
+    }
+
     if is_owed_at_first(plan.scenario, place) and plan.owner(point) == worker { owed[point] = 0 }
   }
 
@@ -107,6 +130,11 @@ pub fn Backlog.push(edit self, records: Records) {
 
 // Counts a record that needed this many loops toward a result. Returns whether that's newly owed.
 pub fn Backlog.owe(edit self, point: Point, loops: Size) -> Bool {
+  proved require may_owe(@plan, @worker, point, loops)
+  claim every other: Point {
+    @held_at(other) == (old self).held_at(other) + if result and other == point { 1 } else { 0 }
+  }
+
   so_far = @owed.get(point)
   @owed[point] = max(so_far else 0, loops)
   so_far is none
@@ -114,6 +142,8 @@ pub fn Backlog.owe(edit self, point: Point, loops: Size) -> Bool {
 
 // Makes the results due that it owes for these points, which have just closed.
 pub fn Backlog.release(edit self, closed: [Point]) {
+  claim every point: Point { @held_at(point) == (old self).held_at(point) }
+
   for point in closed {
     if @plan.result_of(point) is some(due) and @owed.has(due) { @due.push_back(due) }
   }

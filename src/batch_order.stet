@@ -1,25 +1,70 @@
 // Lines up each running total's timestamps, so that one only closes after those of lower batches.
-import ./plan { Place, Stamp }
+import ./plan { Place, Stamp, is_lower_batch }
 import ./scenario { Scenario }
 
 // Joining each timestamp just to the next keeps the plan's size in step with the number of batches.
 pub type BatchOrder { next: Map<Stamp, Stamp> }
 
 pub fn BatchOrder.new(scenario: Scenario, places: [Place]) -> BatchOrder {
-  var stamps = List<Stamp>()
-  for place in places {
-    if place is :stamp(stamp) and scenario.is_running(stamp.operator) { stamps.push(stamp) }
+  proved require places.all_distinct(place => place)
+  claim every place in places {
+    if place is :stamp(stamp) and scenario.is_running(stamp.operator) { is_first_count(stamp) }
   }
 
-  stamps.sort_by(stamp => (stamp.operator, stamp.batch))
+  claim every place: Place {
+    if result.after(place) is some(next) {
+      place is :stamp(lower) and next is :stamp(higher) and is_lower_batch(scenario, lower, higher)
+    }
+  }
 
+  stamps = running_stamps(scenario, places)
   var next = Map<Stamp, Stamp>()
   for at in 1..stamps.size {
+    invariant every lower, higher in next { is_lower_batch(scenario, lower, higher) }
+
     if stamps[at - 1].operator == stamps[at].operator { next[stamps[at - 1]] = stamps[at] }
   }
 
   BatchOrder { next }
 }
+
+// The running totals' timestamps, by operator and then by batch.
+fn running_stamps(scenario: Scenario, places: [Place]) -> List<Stamp> {
+  proved require places.all_distinct(place => place)
+  claim every stamp in result {
+    scenario.is_running(stamp.operator) and is_first_count(stamp)
+  }
+
+  claim every place in places {
+    if place is :stamp(stamp) and scenario.is_running(stamp.operator) { result.has(stamp) }
+  }
+
+  claim every j in 0..result.size {
+    every i in 0..j {
+      (result[i].operator, result[i].batch) < (result[j].operator, result[j].batch)
+    }
+  }
+
+  var stamps = List<Stamp>()
+  for at, place in places {
+    invariant stamps.all_distinct(stamp => stamp)
+    invariant every stamp in stamps {
+      places[..at].has(:stamp(stamp))
+        and scenario.is_running(stamp.operator)
+        and is_first_count(stamp)
+    }
+
+    if place is :stamp(stamp) and scenario.is_running(stamp.operator) {
+      if not is_first_count(stamp) { panic("no loop leads to a running total") }
+      stamps.push(stamp)
+    }
+  }
+
+  stamps.sort_by(stamp => (stamp.operator, stamp.batch))
+  stamps
+}
+
+fn is_first_count(stamp: Stamp) -> Bool { stamp.loop_count == 0 and not stamp.and_later }
 
 // If this is a running total's timestamp, the one for the next batch that it lists.
 pub fn BatchOrder.after(self, place: Place) -> Place? {

@@ -97,7 +97,7 @@ pub proof fn counts_are_true(plan: Frozen<Plan>, workers: [Worker], point: Point
   claim count_after(plan.order, history(workers), point) == outstanding(workers, point)
 
   updates_account_for_backlogs(plan, workers, point)
-  one_worker_has_each_input(plan, workers, point)
+  one_worker_has_each_first_unit(plan, workers, point)
   gains_cancel(plan, workers, point)
 }
 
@@ -228,13 +228,13 @@ proof fn updates_account_for_backlogs(plan: Frozen<Plan>, workers: [Worker], poi
   }
 }
 
-proof fn one_worker_has_each_input(plan: Frozen<Plan>, workers: [Worker], point: Point) {
+proof fn one_worker_has_each_first_unit(plan: Frozen<Plan>, workers: [Worker], point: Point) {
   require agree(plan, workers), point < plan.places.size
   claim workers.sum(worker => held_at_first(plan, worker.id, point))
     == if plan.order.begins_with_work[point] { 1 } else { 0 }
 
-  if plan.places[point] is :input(input) {
-    spec owner = plan.scenario.operators[plan.scenario.inputs[input].operator].worker
+  if plan.order.begins_with_work[point] {
+    spec owner = plan.scenario.operators[plan.operator(point)].worker
     sum_differs_at(workers, owner, worker => held_at_first(plan, worker.id, point), _ => 0)
   }
 }

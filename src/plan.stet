@@ -35,6 +35,10 @@ pub type Plan {
       and @order.begins_with_work[point]
         == (place is :input(_) or is_owed_at_first(@scenario, place))
   }
+  // A running total's result can be sent with no loops.
+  claim every place in @places {
+    if is_owed_at_first(@scenario, place) { can_be_at(@scenario, place, 0) }
+  }
   // One point only holds up another if the scenario's connections lead there.
   claim every point, place in @places {
     every earlier in @order.predecessors[point] { leads_to(@scenario, @places[earlier], place) }
@@ -111,11 +115,14 @@ pub spec fn is_lower_batch(scenario: Scenario, lower: Stamp, higher: Stamp) -> B
 // Whether a record that needs this many loops can be at this point. It's never at a shared point
 // such as `3+`, which has no way out.
 pub spec fn Plan.can_hold(self, point: Int, loops: Int) -> Bool {
-  place = @places.get(point) else return false
+  @places.get(point) is some(place) and can_be_at(@scenario, place, loops)
+}
+
+spec fn can_be_at(scenario: Scenario, place: Place, loops: Int) -> Bool {
   match place {
-    :input(index) => @scenario.inputs.get(index) is some(input) and loops == input.loops
+    :input(index) => scenario.inputs.get(index) is some(input) and loops == input.loops
     :stamp(stamp) | :result(stamp) =>
-      not stamp.and_later and stamp.loop_count <= loops and is_listed(@scenario, stamp.batch, loops)
+      not stamp.and_later and stamp.loop_count <= loops and is_listed(scenario, stamp.batch, loops)
   }
 }
 
@@ -171,6 +178,12 @@ pub fn Plan.new(scenario: Scenario, limit: Size = max_timestamps) -> Plan {
     }
   }
 
+  prove every point, place in places {
+    every later, next in places {
+      if unroller.successors(place).has(next) { order.successors[point].has(later) }
+    }
+  }
+
   routes = places.map(place => {
     unroller.hops(place).map(hop => Route { kind: hop.kind, to: points[:stamp(hop.to)] })
   })
@@ -204,9 +217,17 @@ pub spec fn Plan.is_owner(self, worker: Int, point: Int) -> Bool {
 
 // The point for the result, if this is a timestamp at which a total can get records.
 pub fn Plan.result_of(self, point: Point) -> Point? {
+  claim if result is some(later) {
+    @order.successors[point].has(later) and @is_result_of(later, point)
+  }
+
   :stamp(stamp) = @places[point] else return none
   if not has_result(@scenario, stamp) { return none }
   @order.successors[point].first_where(later => @places[later] == :result(stamp))
+}
+
+pub spec fn Plan.is_result_of(self, later: Int, point: Int) -> Bool {
+  @places.get(point) is some(:stamp(stamp)) and @places.get(later) == :result(stamp)
 }
 
 // If this is a running total's timestamp, the one for the batch before it.
@@ -219,7 +240,7 @@ pub fn Plan.batch_before(self, point: Point) -> Point? {
 }
 
 fn has_result(scenario: Scenario, stamp: Stamp) -> Bool {
-  scenario.operators[stamp.operator].role != :ordinary and not stamp.and_later
+  scenario.is_total(stamp.operator) and not stamp.and_later
 }
 
 // Where copies of a record go from this point, if it needs to go round `loops` times.
@@ -361,6 +382,10 @@ fn Unroller.order(self, places: [Place], points: Map<Place, Size>, batches: Batc
 
 // The places that wait for this one to close, with no other in between.
 fn Unroller.held_up_by(self, place: Place, batches: BatchOrder) -> List<Place> {
+  claim every later: Place {
+    result.has(later) == (@successors(place).has(later) or batches.after(place) == later)
+  }
+
   var later = @successors(place)
   if batches.after(place) is some(next) { later.push(next) }
   later
@@ -416,6 +441,11 @@ fn Unroller.after(self, stamp: Stamp, connection: Connection) -> Stamp {
 // given no successors, and a place that leads to one is joined to all that lies past it instead.
 fn Unroller.successors(self, place: Place) -> List<Place> {
   claim every later in result { leads_to(@scenario, place, later) }
+  claim every later in result {
+    later is :result(_)
+      or (later is :stamp(to) and (to.and_later or is_listed(@scenario, to.batch, 0)))
+  }
+
   claim every hop in @hops(place) { result.has(:stamp(hop.to)) }
 
   if place is :stamp(stamp) and has_result(@scenario, stamp) { return [:result(stamp)] }

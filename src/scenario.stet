@@ -23,6 +23,11 @@ pub fn Scenario.is_staffed(self) -> Bool {
     and @operators.all(operator => operator.worker < @workers.size)
 }
 
+// Whether the operator is a total of either kind.
+pub fn Scenario.is_total(self, operator: Size) -> Bool {
+  @operators.get(operator)?.role is some(:total) | some(:running)
+}
+
 pub fn Scenario.is_running(self, operator: Size) -> Bool {
   @operators.get(operator)?.role == :running
 }
