@@ -63,6 +63,8 @@ pub spec fn Backlog.owes(self, point: Int) -> Bool {
   Point.of(point) is some(known) and @owed.has(known)
 }
 
+pub spec fn Backlog.is_due(self, point: Point) -> Bool { @due.items().has(point) }
+
 spec fn Queue.held_at(self, point: Int) -> Int {
   claim result >= 0
 
@@ -79,7 +81,12 @@ pub spec fn held_at_first(plan: Plan, worker: Int, point: Int) -> Int {
 }
 
 pub fn Backlog.new(worker: Size, plan: Frozen<Plan>) -> Backlog {
-  claim result.worker == worker and result.plan == plan
+  claim result.worker == worker and result.plan == plan and result.due.is_empty()
+  claim every point: Point {
+    result.owed.has(point)
+      == (plan.is_owner(worker, point) and is_owed_at_first(plan.scenario, plan.places[point]))
+  }
+
   claim every point: Point { result.held_at(point) == held_at_first(plan, worker, point) }
 
   var arrivals = List<Arrival>()
@@ -131,6 +138,11 @@ pub fn Backlog.push(edit self, records: Records) {
 // Counts a record that needed this many loops toward a result. Returns whether that's newly owed.
 pub fn Backlog.owe(edit self, point: Point, loops: Size) -> Bool {
   proved require may_owe(@plan, @worker, point, loops)
+  claim result == not (old @owed).has(point)
+  claim every other: Point {
+    @owed.has(other) == ((old @owed).has(other) or other == point)
+  }
+
   claim every other: Point {
     @held_at(other) == (old self).held_at(other) + if result and other == point { 1 } else { 0 }
   }
@@ -143,8 +155,19 @@ pub fn Backlog.owe(edit self, point: Point, loops: Size) -> Bool {
 // Makes the results due that it owes for these points, which have just closed.
 pub fn Backlog.release(edit self, closed: [Point]) {
   claim every point: Point { @held_at(point) == (old self).held_at(point) }
+  claim every later: Point {
+    @is_due(later)
+      == ((old self).is_due(later)
+        or (@owed.has(later) and any point in closed { @plan.is_result_of(later, point) }))
+  }
 
-  for point in closed {
+  for at, point in closed {
+    invariant every later: Point {
+      @is_due(later)
+        == ((old self).is_due(later)
+          or (@owed.has(later) and any other in closed[..at] { @plan.is_result_of(later, other) }))
+    }
+
     if @plan.result_of(point) is some(due) and @owed.has(due) { @due.push_back(due) }
   }
 }
@@ -159,6 +182,16 @@ pub fn Backlog.pop_done(edit self, source: Source, now: Time) -> Records? {
 
   claim every point: Point {
     @held_at(point) == (old self).held_at(point) - if result?.point == point { 1 } else { 0 }
+  }
+
+  // A result only leaves when it's due, and takes no other with it.
+  claim if source == :results and result is none { @due.is_empty() }
+  claim every point: Point {
+    if result?.point == point and @plan.places.get(point) is some(:result(_)) {
+      (old self).is_due(point) and (old @owed).has(point) and not @owed.has(point)
+    } else {
+      @owed.has(point) == (old @owed).has(point) and @is_due(point) == (old self).is_due(point)
+    }
   }
 
   match source {

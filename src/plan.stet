@@ -35,6 +35,17 @@ pub type Plan {
       and @order.begins_with_work[point]
         == (place is :input(_) or is_owed_at_first(@scenario, place))
   }
+  claim @places.all_distinct(place => place)
+  // Each timestamp at which a total can get records is followed by its result, and there's no
+  // other.
+  claim every point, place in @places {
+    if place is :stamp(stamp) and has_result(@scenario, stamp) {
+      any later in @order.successors[point] { @places[later] == :result(stamp) }
+    }
+  }
+  claim every place in @places {
+    if place is :result(stamp) { has_result(@scenario, stamp) and @places.has(:stamp(stamp)) }
+  }
   // A running total's result can be sent with no loops.
   claim every place in @places {
     if is_owed_at_first(@scenario, place) { can_be_at(@scenario, place, 0) }
@@ -184,6 +195,12 @@ pub fn Plan.new(scenario: Scenario, limit: Size = max_timestamps) -> Plan {
     }
   }
 
+  prove every place in places {
+    if place is :stamp(stamp) and has_result(scenario, stamp) { places.has(:result(stamp)) }
+  } by {
+    prove every later in unroller.successors(place) { reached.has(later) }
+  }
+
   routes = places.map(place => {
     unroller.hops(place).map(hop => Route { kind: hop.kind, to: points[:stamp(hop.to)] })
   })
@@ -217,9 +234,8 @@ pub spec fn Plan.is_owner(self, worker: Int, point: Int) -> Bool {
 
 // The point for the result, if this is a timestamp at which a total can get records.
 pub fn Plan.result_of(self, point: Point) -> Point? {
-  claim if result is some(later) {
-    @order.successors[point].has(later) and @is_result_of(later, point)
-  }
+  claim if result is some(later) { @order.successors[point].has(later) }
+  claim every later: Point { (result == later) == @is_result_of(later, point) }
 
   :stamp(stamp) = @places[point] else return none
   if not has_result(@scenario, stamp) { return none }
@@ -337,6 +353,10 @@ fn Unroller.reached(self) -> List<Place> {
       or any earlier in result { @successors(earlier).has(place) }
   }
 
+  claim every place in result {
+    every later in @successors(place) { result.has(later) }
+  }
+
   inputs = List.filled_by(@scenario.inputs.size, input => Place.input(input))
   graph.reachable(inputs, place => @successors(place)).keys()
 }
@@ -442,10 +462,11 @@ fn Unroller.after(self, stamp: Stamp, connection: Connection) -> Stamp {
 fn Unroller.successors(self, place: Place) -> List<Place> {
   claim every later in result { leads_to(@scenario, place, later) }
   claim every later in result {
-    later is :result(_)
+    (later is :result(to) and place == :stamp(to) and has_result(@scenario, to))
       or (later is :stamp(to) and (to.and_later or is_listed(@scenario, to.batch, 0)))
   }
 
+  claim if place is :stamp(stamp) and has_result(@scenario, stamp) { result.has(:result(stamp)) }
   claim every hop in @hops(place) { result.has(:stamp(hop.to)) }
 
   if place is :stamp(stamp) and has_result(@scenario, stamp) { return [:result(stamp)] }

@@ -72,6 +72,15 @@ pub type Worker {
         + @made.sum(update => change_at(update, point))
         + gained_at(@peers, point)
   }
+  claim every update in @made { @plan.is_owner(@id, update.finished) }
+  // **It sends each result once, and only after closing its timestamp.**
+  claim every point in 0..@plan.places.size {
+    every later in 0..@plan.places.size {
+      if @plan.is_result_of(later, point) and @plan.is_owner(@id, point) {
+        @keeps_result(point, later)
+      }
+    }
+  }
 
 pub data Peer {
   inbox: Inbox = Inbox.new(),
@@ -169,6 +178,7 @@ pub fn Worker.step(edit self, now: Time, edit output: Output) {
   }
 
   claim @has_acted(old self, none, old output, output)
+  claim @backlog.due.is_empty()
 
   while @finish(:inputs, now, edit output) {}
 
@@ -249,6 +259,7 @@ fn Worker.finish(edit self, source: Source, now: Time, edit output: Output) -> B
   proved require @holds_only_open_work()
   claim @has_acted(old self, none, old output, output)
   claim @made.size == old @made.size + if result { 1 } else { 0 }
+  claim if source == :results and not result { @backlog.due.is_empty() }
 
   // It finishes work that it held, and queues or ships exactly the records that its update says.
   claim if result and @made.last() is some(update) {
@@ -314,6 +325,7 @@ fn ship(
   }
 
   claim output.events == old output.events
+  claim identical(backlog.owed, old backlog.owed) and identical(backlog.due, old backlog.due)
 
   // Each record is queued or sent, and not both.
   claim every point: Point {

@@ -31,6 +31,25 @@ pub spec fn Worker.finished_at(self, point: Int) -> Int {
   @made.count(update => update.finished == point)
 }
 
+// Whether a total has a result to send for this timestamp, or has sent it.
+pub spec fn Worker.has_result_for(self, point: Point) -> Bool {
+  @plan.places.get(point) is some(:stamp(stamp))
+    and (@plan.scenario.is_running(stamp.operator) or @finished_at(point) > 0)
+}
+
+// The timestamp's result, if there is one, is either owed or has been sent once. It's due or sent
+// exactly when the timestamp has closed.
+pub spec fn Worker.keeps_result(self, point: Point, later: Point) -> Bool {
+  sent = @finished_at(later)
+  is_owed = @backlog.owed.has(later)
+  sent + (if is_owed { 1 } else { 0 }) == (if @has_result_for(point) { 1 } else { 0 })
+    and if @tracker.is_closed.get(point) == true {
+      not is_owed or @backlog.is_due(later)
+    } else {
+      sent == 0 and not @backlog.is_due(later)
+    }
+}
+
 // The events that were added tell of exactly the timestamps that have closed and the work that has
 // been finished, once each.
 pub spec fn is_reported(was: Worker, worker: Worker, before: Output, after: Output) -> Bool {
