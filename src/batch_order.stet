@@ -17,22 +17,60 @@ pub fn BatchOrder.new(scenario: Scenario, places: [Place]) -> BatchOrder {
     }
   }
 
+  claim every lower in places {
+    every higher in places { result.leads_toward(scenario, places, lower, higher) }
+  }
+
   stamps = running_stamps(scenario, places)
   var next = Map<Stamp, Stamp>()
   for at in 1..stamps.size {
     invariant every lower, higher in next { is_lower_batch(scenario, lower, higher) }
+    invariant every done in 1..at {
+      if stamps[done - 1].operator == stamps[done].operator {
+        next.get(stamps[done - 1]) == stamps[done]
+      }
+    }
 
     if stamps[at - 1].operator == stamps[at].operator { next[stamps[at - 1]] = stamps[at] }
   }
 
-  BatchOrder { next }
+  order = BatchOrder { next }
+  prove every lower in places {
+    every higher in places { order.leads_toward(scenario, places, lower, higher) }
+  } by {
+    if lower is :stamp(one) and higher is :stamp(other) and is_lower_batch(scenario, one, other) {
+      if stamps.find(one) is some(i) and stamps.find(other) is some(j) {
+        prove i < j and stamps[i + 1].operator == one.operator
+        prove order.after(lower) == :stamp(stamps[i + 1])
+      }
+    }
+  }
+
+  order
+}
+
+// If these are a running total's timestamps, the one after the lower doesn't pass over the higher.
+pub spec fn BatchOrder.leads_toward(
+  self,
+  scenario: Scenario,
+  places: [Place],
+  lower: Place,
+  higher: Place,
+) -> Bool {
+  if lower is :stamp(one) and higher is :stamp(other) and is_lower_batch(scenario, one, other) {
+    @after(lower) is some(:stamp(next))
+      and places.has(:stamp(next))
+      and (next == other or is_lower_batch(scenario, next, other))
+  } else {
+    true
+  }
 }
 
 // The running totals' timestamps, by operator and then by batch.
 fn running_stamps(scenario: Scenario, places: [Place]) -> List<Stamp> {
   proved require places.all_distinct(place => place)
   claim every stamp in result {
-    scenario.is_running(stamp.operator) and is_first_count(stamp)
+    places.has(:stamp(stamp)) and scenario.is_running(stamp.operator) and is_first_count(stamp)
   }
 
   claim every place in places {

@@ -46,6 +46,16 @@ pub type Plan {
   claim every place in @places {
     if place is :result(stamp) { has_result(@scenario, stamp) and @places.has(:stamp(stamp)) }
   }
+  // A running total's timestamp leads to those of all its higher batches.
+  claim every lower in 0..@places.size {
+    every higher in 0..@places.size {
+      if comes_before(@scenario, @places, lower, higher) {
+        any next in @order.successors[lower] {
+          next == higher or comes_before(@scenario, @places, next, higher)
+        }
+      }
+    }
+  }
   // A running total's result can be sent with no loops.
   claim every place in @places {
     if is_owed_at_first(@scenario, place) { can_be_at(@scenario, place, 0) }
@@ -121,6 +131,13 @@ pub spec fn is_lower_batch(scenario: Scenario, lower: Stamp, higher: Stamp) -> B
   scenario.is_running(lower.operator)
     and higher.operator == lower.operator
     and lower.batch < higher.batch
+}
+
+// The same, for two points.
+pub spec fn comes_before(scenario: Scenario, places: [Place], lower: Int, higher: Int) -> Bool {
+  places.get(lower) is some(:stamp(one))
+    and places.get(higher) is some(:stamp(other))
+    and is_lower_batch(scenario, one, other)
 }
 
 // Whether a record that needs this many loops can be at this point. It's never at a shared point
@@ -199,6 +216,24 @@ pub fn Plan.new(scenario: Scenario, limit: Size = max_timestamps) -> Plan {
     if place is :stamp(stamp) and has_result(scenario, stamp) { places.has(:result(stamp)) }
   } by {
     prove every later in unroller.successors(place) { reached.has(later) }
+  }
+
+  prove every lower in 0..places.size {
+    every higher in 0..places.size {
+      if comes_before(scenario, places, lower, higher) {
+        any next in order.successors[lower] {
+          next == higher or comes_before(scenario, places, next, higher)
+        }
+      }
+    }
+  } by {
+    if comes_before(scenario, places, lower, higher) {
+      prove batches.leads_toward(scenario, reached, places[lower], places[higher])
+      if batches.after(places[lower]) is some(place) and places.find(place) is some(next) {
+        prove order.predecessors[next].has(lower) and order.successors[lower].has(next)
+        prove next == higher or comes_before(scenario, places, next, higher)
+      }
+    }
   }
 
   routes = places.map(place => {
