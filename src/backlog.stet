@@ -82,37 +82,8 @@ pub spec fn held_at_first(plan: Plan, worker: Int, point: Int) -> Int {
 
 pub fn Backlog.new(worker: Size, plan: Frozen<Plan>) -> Backlog {
   claim result.worker == worker and result.plan == plan and result.due.is_empty()
-  claim every point: Point {
-    result.owed.has(point)
-      == (plan.is_owner(worker, point) and is_owed_at_first(plan.scenario, plan.places[point]))
-  }
-
+  claim every point: Point { result.owed.has(point) == owes_at_first(plan, worker, point) }
   claim every point: Point { result.held_at(point) == held_at_first(plan, worker, point) }
-
-  var arrivals = List<Arrival>()
-  for point, place in plan.places {
-    if place is :input(input) and plan.owner(point) == worker {
-      arrivals.push(Arrival { tick: plan.scenario.inputs[input].tick, input, point })
-    }
-  }
-
-  arrivals.sort_by(arrival => (arrival.tick, arrival.input))
-
-  var owed = Map<Point, Size>()
-  for point, place in plan.places {
-    invariant every other: Point {
-      owed.get(other)
-        == if other < point
-            and is_owed_at_first(plan.scenario, plan.places[other])
-            and plan.is_owner(worker, other) {
-              0
-            } else {
-              none
-            }
-    }
-
-    if is_owed_at_first(plan.scenario, place) and plan.owner(point) == worker { owed[point] = 0 }
-  }
 
   var queues = Map<Size, Queue>()
   for index, operator in plan.scenario.operators {
@@ -121,7 +92,52 @@ pub fn Backlog.new(worker: Size, plan: Frozen<Plan>) -> Backlog {
     if operator.worker == worker { queues[index] = Queue {} }
   }
 
-  Backlog { worker, plan, arrivals: Deque.of(arrivals), queues, owed, due: Deque() }
+  arrivals = Deque.of(arrivals_at(worker, plan))
+  Backlog { worker, plan, arrivals, queues, owed: owed_at_first(worker, plan), due: Deque() }
+}
+
+fn arrivals_at(worker: Size, plan: Plan) -> List<Arrival> {
+  claim every arrival in result { arrival.is_for(plan, worker) }
+  claim every point: Point {
+    result.count(arrival => arrival.point == point)
+      == if plan.is_owner(worker, point) and plan.places[point] is :input(_) { 1 } else { 0 }
+  }
+
+  var arrivals = List<Arrival>()
+  for point, place in plan.places {
+    invariant every other: Point {
+      is_added = other < point and plan.is_owner(worker, other) and plan.places[other] is :input(_)
+      arrivals.count(arrival => arrival.point == other) == if is_added { 1 } else { 0 }
+    }
+
+    if place is :input(input) and plan.owner(point) == worker {
+      arrivals.push(Arrival { tick: plan.scenario.inputs[input].tick, input, point })
+    }
+  }
+
+  arrivals.sort_by(arrival => (arrival.tick, arrival.input))
+  arrivals
+}
+
+// Its running totals' results, which need no loops until they count a record.
+fn owed_at_first(worker: Size, plan: Plan) -> Map<Point, Size> {
+  claim every _, loops in result { loops == 0 }
+  claim every point: Point { result.has(point) == owes_at_first(plan, worker, point) }
+
+  var owed = Map<Point, Size>()
+  for point, place in plan.places {
+    invariant every other: Point {
+      owed.has(other) == (other < point and owes_at_first(plan, worker, other))
+    }
+
+    if is_owed_at_first(plan.scenario, place) and plan.owner(point) == worker { owed[point] = 0 }
+  }
+
+  owed
+}
+
+spec fn owes_at_first(plan: Plan, worker: Int, point: Int) -> Bool {
+  plan.is_owner(worker, point) and is_owed_at_first(plan.scenario, plan.places[point])
 }
 
 pub fn Backlog.operators(self) -> List<Size> { @queues.keys() }
