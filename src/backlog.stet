@@ -105,6 +105,7 @@ fn arrivals_at(worker: Size, plan: Plan) -> List<Arrival> {
 
   var arrivals = List<Arrival>()
   for point, place in plan.places {
+    // Each of its inputs so far is there once.
     invariant every other: Point {
       is_added = other < point and plan.is_owner(worker, other) and plan.places[other] is :input(_)
       arrivals.count(arrival => arrival.point == other) == if is_added { 1 } else { 0 }

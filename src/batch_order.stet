@@ -24,7 +24,6 @@ pub fn BatchOrder.new(scenario: Scenario, places: [Place]) -> BatchOrder {
   stamps = running_stamps(scenario, places)
   var next = Map<Stamp, Stamp>()
   for at in 1..stamps.size {
-    invariant every lower, higher in next { is_lower_batch(scenario, lower, higher) }
     invariant every done in 1..at {
       if stamps[done - 1].operator == stamps[done].operator {
         next.get(stamps[done - 1]) == stamps[done]

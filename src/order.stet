@@ -63,9 +63,6 @@ pub fn Order.of_successors(successors: [List<Point>], has_work: [Bool]) -> Order
   var order = Order.new()
   for point, earlier in predecessors {
     invariant order.predecessors == predecessors[..point]
-    invariant every other in 0..point {
-      order.begins_with_work[other] == (has_work[other] or predecessors[other].is_empty())
-    }
 
     order.add(earlier, has_work[point])
   }

@@ -51,10 +51,12 @@ proof fn batches_close_in_order(plan: Plan, view: Tracker, lower: Point, higher:
   claim view.is_closed[lower]
 
   spec later = plan.order.successors[lower]
-  if later.first_where(
-    next => next == higher or comes_before(plan.scenario, plan.places, next, higher)
-  ) is some(next) {
+  spec on_the_way =
+    later.filter(next => next == higher or comes_before(plan.scenario, plan.places, next, higher))
+  if on_the_way.first() is some(next) {
     if next != higher { batches_close_in_order(plan, view, next, higher) }
+
+    // A closed point's predecessors are all closed.
     prove view.order.predecessors[next].has(lower) and view.is_closed[next]
   }
 }
