@@ -26,7 +26,7 @@ In that example a worker dies in the middle of batch 1, and the rest of the data
     Messages: 88 sent, 14 lost, 0 repeated. Repeated updates ignored: 0.
 
 `records` is the operator's final result: how many it handled at that timestamp. A loop count such
-as `3+` stands for 3 and every later one. The other example has a loop and lossy links:
+as `3+` stands for 3 and every later one. Another example has a loop and lossy links:
 
     tmp/main examples/refine.flow --until 40   # stop partway
     tmp/main examples/refine.flow --seed 7     # other faults
@@ -44,6 +44,8 @@ parts in brackets are optional, may come in any order, and are shown with their 
 |-|-|
 | `worker NAME` | A worker, with a link to every other. |
 | `operator NAME on WORKER [takes 1]` | An operator, which takes this many ticks for each record. |
+| `total NAME on WORKER [takes 1]` | An operator that sends one result for each timestamp at which it had records. See Totals. |
+| `running NAME on WORKER [takes 1]` | A total so far, which closes its batches in order and sends one result for each. |
 | `connect A to B` | A sends B a copy of every record. |
 | `loop A to B` | A sends B each record that has loops left to do, and adds 1 to its loop count. |
 | `exit A to B` | A sends B each record that it didn't send round a loop, with its count reset to 0. |
@@ -52,7 +54,8 @@ parts in brackets are optional, may come in any order, and are shown with their 
 | `down WORKER [from 0] [until TICK]` | The worker stops. Without `until`, it never comes back. |
 | `cut WORKER and WORKER [from 0] [until TICK]` | The link between them loses everything. |
 
-Every cycle needs a `loop`, and no `exit` may be part of a cycle.
+Every cycle needs a `loop`, and no `exit` may be part of a cycle. Connections may only lead from a
+`loop` to a running total by way of an `exit`.
 
 A record needs `takes` ticks in which its worker is up, counting the one at which it's begun, and is
 finished at the first tick after those at which the worker is up. So `down` pauses it, and it keeps
@@ -75,7 +78,70 @@ can one that's near the limit and has very many workers or connections. With thr
 million records that loop twice took 7 s and 0.4 GB, and one record that loops through a million
 timestamps took 9 s and 0.7 GB. On one worker, such a loop with 50 exits took 16 s and 2 GB. Every
 worker talks to every other, so one record that passes through 100 workers takes a second or two, and
-through 200 about 30 s.
+through 200 about 30 s. A million batches took 2 s and 0.9 GB at an ordinary operator, and 4 s and
+1.3 GB at a total of either kind.
+
+## Totals
+
+Totals are connected, fed, timed and paused like any operator, and list the same timestamps.
+examples/totals.flow has both kinds:
+
+    worker north
+    worker south
+
+    operator read on north
+    total count on south
+    running sofar on south
+    operator publish on north
+
+    connect read to count
+    connect read to sofar
+    connect count to publish
+    connect sofar to publish
+
+    batch 1 into read at 10 records 2
+    batch 2 into read records 3
+
+`count` finishes batch 2 at once, but `sofar` waits for batch 1. `publish` gets one result from each
+for each batch:
+
+    closed at  operator  batch  loop  records
+            3  read          2  0           3
+            5  count         2  0           3
+           12  read          1  0           2
+           14  count         1  0           2
+           14  sofar         1  0           2
+           14  sofar         2  0           5
+           17  publish       1  0           2
+           18  publish       2  0           2
+
+    8 of 8 timestamps closed. The run settled at tick 21.
+    Messages: 69 sent, 0 lost, 0 repeated. Repeated updates ignored: 0.
+
+A **total** passes no record on. At the tick when it closes a timestamp at which it handled any
+records, it sends one new record, its result, with that batch and loop count. The result needs as many
+loops as the most that any of those records needed, and takes connections as any record does. A total
+may be inside a loop. A timestamp at which it gets no records sends nothing and holds nothing back,
+even if its worker is down.
+
+A **running total** differs in these ways:
+
+- It closes a batch only once it has closed every lower one that it lists, though it handles records
+  as they come. A batch that can't reach it doesn't hold it up.
+- Its `records` is how many it handled for that batch and all lower ones.
+- It sends a result for every batch that it lists, lowest first if several are due at the same tick.
+  If it handled none of that batch's records, the result needs no loops.
+- It only has loop count 0.
+
+A total owes a result from its first record at a timestamp, and a running total from the start. That
+holds up all that the result could reach, and where it's the earliest work, it's shown as one of
+these:
+
+    result of count [batch 1, loop 0]: yet to be sent on south (down)
+    result of count [batch 1, loop 0]: handled, but not yet reported from south to north
+
+Sending a result is one numbered update, and from then on it's an ordinary record. While several
+batches are open at a running total, each is shown just the holdups of the lowest.
 
 ## How it works
 
@@ -83,30 +149,41 @@ Each worker keeps its own count of the outstanding work at every operator and ti
 handles a record, it tells the others in one numbered update: one fewer here, and so many more
 there. They apply each update once, in whatever order it comes. An operator closes a timestamp when
 the counts are zero there and everywhere that leads to it. Workers ask each other what has arrived,
-and resend or relay what hasn't.
+and resend or relay what hasn't. A result that's owed has a count of its own, which comes between its
+total's timestamp and all that the total is connected to.
 
 A worker's rules are in src/worker.stet, which keeps its counts in src/tracker.stet, its work in
 src/backlog.stet and its links in src/shipments.stet. src/plan.stet works out what leads to what,
-once src/timestamps.stet has found that the scenario isn't too big.
+once src/timestamps.stet has found that the scenario isn't too big. src/batch_order.stet lines up
+each running total's batches for it.
 
 ## What's proved
 
 These are proved of the workers and the simulation that really run. They hold for any scenario,
-whichever messages are lost, repeated or reordered, and whichever workers are down.
+whichever messages are lost, repeated or reordered, and whichever workers are down. A result
+counts as outstanding work while it's owed, and as a record once it's sent.
 
 - **Closed is final.** No record is ever queued at a timestamp that its operator has closed
   (src/worker.stet). From then on, none for it is waiting or in transit anywhere (src/cluster.stet),
-  and its closing tick and its number of records never change (src/simulation.stet).
+  and its closing tick and its number of records never change (src/simulation.stet). Adding up a
+  running total's batches for the table is only tested.
 - **Nothing counts twice.** A worker's counts are the sum of the updates that it has applied. It
   applies each update that it makes or receives exactly once, and a repeat changes no count
   (src/tracker.stet, src/worker.stet).
 - **Only what could be affected is held back.** An operator has closed every timestamp that the
   connections don't lead to from outstanding work, or from finished work that its worker hasn't yet
-  heard about (src/simulation.stet). That it does get to hear is only tested.
+  heard about (src/simulation.stet). Here a running total's timestamp also leads to those of its
+  higher batches. That it does get to hear is only tested.
 - **No record is lost or copied on its way.** At each timestamp, the updates that have been made add
   up to exactly the records that are queued there, or that a sender still keeps because they haven't
   arrived (src/cluster.stet). Each connection that's taken gets as many records as the worker had
   (src/worker.stet). Which ones are taken, and that the records do arrive, is only tested.
+- **A result is sent once, and never early.** None is sent twice. When one is sent, its timestamp has
+  closed, and so have a running total's lower batches, and no record for any of those is waiting or in
+  transit anywhere (src/results.stet). A total has a result exactly where it has handled a record, and
+  a running total for every batch that it lists. Once the timestamp has closed, the worker sends it by
+  the end of its next step (src/worker.stet). That this is at the same tick, how many loops the result
+  needs, and that a total passes nothing else on, is only tested.
 
 They rest on these, which are proved too:
 
@@ -115,7 +192,7 @@ They rest on these, which are proved too:
   of its operators' timestamps that its tracker closes, once each (src/worker.stet).
 - In the plan, a record only goes to a successor of its point, only inputs have no predecessors, no
   record gets to a count such as `3+`, and one point only holds up another if the connections lead
-  there (src/plan.stet).
+  there, or the other is its result or a higher batch of the same running total (src/plan.stet).
 - The network only delivers messages that were sent (src/network.stet).
 
 The proofs begin with the parsed scenario and end with the run's results, so they don't cover
@@ -125,23 +202,27 @@ ends, or that it never panics.
 ## What's only tested, or checked at run time
 
 Random dataflows with random faults are compared with a plain model, and watched by a referee that
-sees every worker. They have up to four workers, eight operators joined in any valid way, and
-records that need up to six loops. That tests:
+sees every worker. They have up to four workers, eight operators and totals joined in any valid way,
+and records that need up to six loops. That tests:
 
 - that exactly the invalid dataflows are refused, and that the plan leaves out no connection;
 - that a valid scenario is refused as too big exactly when it has more timestamps than the limit,
   which is set low for this;
 - that each record takes the right connections, so that each result is right;
-- that every timestamp closes if everything recovers, and that a run ends;
+- that every timestamp closes and every result is sent if everything recovers, and that a run ends;
+- that each result is sent at the tick when its timestamp closes, lowest batch first;
 - that resending and relaying get each update to every worker that's still in touch;
 - that inputs arrive on time, and a worker that's down does nothing;
 - that each record is finished as soon as its worker has been up for `takes` ticks, and no sooner;
 - that the ticks and the counts of messages are the same as in a run that skips no ticks;
-- that each open timestamp is shown exactly the earliest work that holds it up.
+- that each open timestamp is shown exactly the earliest work that holds it up, which at a running
+  total is that of its lowest open batch.
 
-The parser, the network's faults and delays, and the wording of the report are tested by examples.
-A script tests that a run's time grows in step with its records, loops, batches and outages.
-Another tests the real limit on timestamps, and that scenarios far over it are refused quickly.
+The parser, the network's faults and delays, and the wording of the report are tested by examples. A
+script tests that a run's time and output grow in step with its records, loops, batches and outages,
+and with the batches at a running total, whether or not they're stuck. Another tests the real limit
+on timestamps, and that scenarios far over it are refused quickly.
 
-As a plan is built, it's checked that each input has an operator and each operator a worker, and
-that the unrolled dataflow has no cycle. A failure there would be a bug, and stops the program.
+As a plan is built, it's checked that each input has an operator and each operator a worker, that
+a running total only has loop count 0, and that the unrolled dataflow has no cycle. A failure there
+would be a bug, and stops the program.

@@ -3,6 +3,7 @@ import server/scenarios { CommandResult, run_command, write_file }
 
 const refine: [u8] = embed "../examples/refine.flow"
 const outage: [u8] = embed "../examples/outage.flow"
+const totals: [u8] = embed "../examples/totals.flow"
 
 fn with_tool(scene: fn()) {
   scenarios.run(main, autostart: false, () => {
@@ -652,6 +653,48 @@ test "once a running total's batches can close, each result holds up its own bat
       "  input to read [batch 1, due at 0]: handled, but not yet reported from a to b (down)",
       "publish [batch 2, loop 0] is open on a, held up by",
       "  result of sofar [batch 2, loop 0]: yet to be sent on b (down)",
+    ]
+  })
+}
+
+test "README.md's example has both kinds of total" with scenarios {
+  with_tool(() => {
+    write_file("totals", totals)
+    expect run_command("totals") == success("""
+      closed at  operator  batch  loop  records
+              3  read          2  0           3
+              5  count         2  0           3
+             12  read          1  0           2
+             14  count         1  0           2
+             14  sofar         1  0           2
+             14  sofar         2  0           5
+             17  publish       1  0           2
+             18  publish       2  0           2
+
+      8 of 8 timestamps closed. The run settled at tick 21.
+      Messages: 69 sent, 0 lost, 0 repeated. Repeated updates ignored: 0.
+
+      """)
+  })
+}
+
+test "each running total counts its own records and waits for its own batches" with scenarios {
+  with_tool(() => {
+    scenario = """
+      worker a
+      running one on a
+      running other on a
+      batch 3 into one records 4
+      batch 1 into one at 10
+      batch 2 into other records 2
+      batch 4 into other at 5 records 0
+      """
+    expect run_command("", input: scenario).stdout.lines()[..5] == [
+      "closed at  operator  batch  loop  records",
+      "        2  other         2  0           2",
+      "        5  other         4  0           2",
+      "       11  one           1  0           1",
+      "       11  one           3  0           5",
     ]
   })
 }
