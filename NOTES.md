@@ -11,7 +11,7 @@ None.
 4. **Every record is handled once,** however often the links lose, repeat or reorder it. If every
    worker and link comes back, every timestamp closes with the same result as on a perfect network.
 5. **Every open timestamp has a reason,** and the reason that's shown is work that could reach it. At a
-   running total and after it, that includes work that could reach a lower batch of the running total.
+   running total and after it, that includes work that could reach a lower batch that it covers.
 6. **An outage pauses work.** No record is finished before its worker has been up for `takes` ticks
    since it was begun, and an outage never takes away ticks that it has had.
 7. **The limit is exact.** A valid scenario is refused as too big exactly when it has more than
@@ -20,15 +20,22 @@ None.
    record that it counts has been handled, whatever the links and workers do. If they all come back,
    it is sent.
 9. **Results are records too.** Rules 1 to 7 hold for them, and one that's owed is outstanding work.
+10. **A figure is exact.** It counts each record of the batches that it covers exactly once, and no
+    other record.
 
 ## Other rules that a user would notice
 - Batches don't hold each other up, except at a running total and after it. A record keeps its batch
   number, so batch 2 may close before batch 1.
-- A running total's batch waits for the lower ones to close, and not for their results to be heard of.
-  So a result that's owed, or sent but not reported, holds up other batches only at a later running
-  total.
+- A running total's batch waits for the records of the lower ones that it covers, and not for their
+  results to be heard of. So a result that's owed, or sent but not reported, holds up other batches
+  only at a later running total.
+- With `last N`, a batch doesn't wait for the ones that it covers to close, since they may be waiting
+  for lower ones that it doesn't cover (rule 3). So with `last 2`, a stuck batch 1 holds up 1 and 2,
+  and batch 3 closes and sends its result.
 - A worker sends the results that are due at a tick after its inputs and records of that tick, in the
-  order that their timestamps closed.
+  order that their timestamps closed. But with `last N`, one whose turn comes while its total still
+  owes a lower batch goes after the others, since they could yet close that batch. Such results go
+  lowest batch first.
 - A result is sent, as a numbered update, even if no connection takes it.
 - In `--trace`, the update for a total's first record at a timestamp has `+1 result of …`, and those
   for its later records don't. A running total's never do, since it owes its results from the start.
@@ -55,7 +62,8 @@ None.
   all is confirmed. It goes on asking through an outage, and those questions count as sent and lost.
 - Only the earliest work on each path to an open timestamp is shown as holding it up. While
   several batches are open at a running total, as far as the waiting worker knows, each is given just
-  the holdups of the lowest, and what lies after it inherits those.
+  the holdups of the lowest, and what lies after it inherits those. With `last N`, that's the lowest
+  batch that it covers whose own records may not all have been handled, and just what holds those up.
 - A run settles when nothing more can happen, and after every outage has begun and any that ends has
   ended.
 - Once a scenario has been read, refusing it as too big takes a few seconds at most, and no more
