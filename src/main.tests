@@ -698,3 +698,11 @@ test "each running total counts its own records and waits for its own batches" w
     ]
   })
 }
+
+test "a window outside 1 to 100 is refused" with scenarios {
+  size = each(0, 101)
+  with_tool(() => {
+    expect run_command("", input: "worker a\nrunning week on a last {size}\nbatch 1 into week\n")
+      == refusal("line 2: last needs a number from 1 to 100, not {size}")
+  })
+}

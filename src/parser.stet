@@ -1,6 +1,6 @@
 // Reads a scenario from text. README.md describes the format.
 import ./scenario {
-  Broken, Connection, Input, Kind, Links, Operator, Outage, Role, Scenario, max_amount,
+  Broken, Connection, Input, Kind, Links, Operator, Outage, Role, Scenario, max_amount, max_window,
 }
 
 pub data BadLine { number: Size, message: Text }
@@ -49,7 +49,7 @@ table usage(keyword: Str) -> Str {
   "worker"   => "worker NAME"
   "operator" => "operator NAME on WORKER [takes TICKS]"
   "total"    => "total NAME on WORKER [takes TICKS]"
-  "running"  => "running NAME on WORKER [takes TICKS]"
+  "running"  => "running NAME on WORKER [takes TICKS] [last N]"
   "connect"  => "connect OPERATOR to OPERATOR"
   "loop"     => "loop OPERATOR to OPERATOR"
   "exit"     => "exit OPERATOR to OPERATOR"
@@ -82,10 +82,18 @@ fn Parser.add_worker(edit self, name: Str) {
 }
 
 fn Parser.add_operator(edit self, role: Role, name: Str, worker: Str, words: [Str]) {
-  options = Options.read(words, ["takes"])
+  names: List<Str> = if role == :running { ["takes", "last"] } else { ["takes"] }
+  options = Options.read(words, names)
+  window = options.number("last", low: 1, high: max_window)
   ticks_per_record = options.number("takes", low: 1) else 1
   declare(edit @operators, name)
-  @scenario.operators.push(Operator { name, worker: @worker(worker), ticks_per_record, role })
+  @scenario.operators.push(Operator {
+    name,
+    worker: @worker(worker),
+    ticks_per_record,
+    role,
+    window,
+  })
 }
 
 fn Parser.add_connection(edit self, from: Str, to: Str, kind: Kind) {

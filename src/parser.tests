@@ -50,6 +50,18 @@ test "the words for totals are still names" {
   expect scenario.connections == [Connection { from: 1, to: 0, kind: :plain }]
 }
 
+test "a running total's options come in either order, and last is still a name" {
+  scenario = parse("""
+    worker last
+    running last on last last 1 takes 2
+    running other on last takes 3 last 100
+    """)
+  expect scenario.operators == [
+    Operator { name: "last", worker: 0, ticks_per_record: 2, role: :running, window: 1 },
+    Operator { name: "other", worker: 0, ticks_per_record: 3, role: :running, window: 100 },
+  ]
+}
+
 fn complaint(lines: Str) -> Text {
   _ = parse(header + lines) catch e { return "{e.number}: {e.message}" }
   "none"
@@ -59,7 +71,13 @@ test complaint {
   "go"                       => "5: expected worker, operator, total, running, connect, loop, exit, batch, network, down or cut"
   "connect x y"              => "5: expected connect OPERATOR to OPERATOR"
   "total z"                  => "5: expected total NAME on WORKER [takes TICKS]"
-  "running z on"             => "5: expected running NAME on WORKER [takes TICKS]"
+  "running z on"             => "5: expected running NAME on WORKER [takes TICKS] [last N]"
+  "running z on a last 0"    => "5: last needs a number from 1 to 100, not 0"
+  "running z on a last 101"  => "5: last needs a number from 1 to 100, not 101"
+  "running z on a last 1.5"  => "5: last needs a number from 1 to 100, not 1.5"
+  "running z on a last"      => "5: last needs a number"
+  "operator z on a last 3"   => "5: last isn't one of: takes"
+  "total z on a last 3"      => "5: last isn't one of: takes"
   "total x on a"             => "5: x is already declared"
   "worker a"                 => "5: a is already declared"
   "worker \u{1b}"            => "5: a name can't have a control character in it"

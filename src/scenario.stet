@@ -7,6 +7,9 @@ pub const max_amount = 1_000_000_000
 // Over all operators and batches. Every one is kept in memory from the first tick.
 pub const max_timestamps = 1_000_000
 
+// The most batch numbers that `last` may cover.
+pub const max_window = 100
+
 // Workers and operators are known by their positions in the scenario's lists.
 pub data Scenario {
   workers: List<Text> = [],
@@ -40,7 +43,13 @@ pub fn Scenario.operator_graph(self, kinds: [Kind]) -> Graph {
   Graph.from_edges(@operators.size, edges) else panic("connections join known operators")
 }
 
-pub data Operator { name: Text, worker: Size, ticks_per_record: Size, role: Role = :ordinary }
+pub data Operator {
+  name: Text,
+  worker: Size,
+  ticks_per_record: Size,
+  role: Role = :ordinary,
+  window: Size? = none,  // For a running total with `last`, how many batch numbers a figure covers.
+}
 
 // What an operator does with the records that it handles.
 pub type Role =
