@@ -1,9 +1,16 @@
-// Lines up each running total's timestamps, so that one only closes after those of lower batches.
+// Lines up each running total's timestamps, so that one only closes after the records of the lower
+// batches that it covers.
 import ./plan { Place, Stamp, is_lower_batch }
 import ./scenario { Scenario }
 
-// Joining each timestamp just to the next keeps the plan's size in step with the number of batches.
-pub type BatchOrder { next: Map<Stamp, Stamp> }
+pub type BatchOrder {
+  // Joining each timestamp just to the next keeps the plan's size in step with the number of
+  // batches.
+  next: Map<Stamp, Stamp>,
+  // With `last`, such a chain would hold up batches that don't cover its start. So those totals'
+  // timestamps are kept here instead, by operator and then by batch.
+  windowed: List<Stamp>,
+}
 
 pub fn BatchOrder.new(scenario: Scenario, places: [Place]) -> BatchOrder {
   proved require places.all_distinct(place => place)
@@ -25,15 +32,16 @@ pub fn BatchOrder.new(scenario: Scenario, places: [Place]) -> BatchOrder {
   var next = Map<Stamp, Stamp>()
   for at in 1..stamps.size {
     invariant every done in 1..at {
-      if stamps[done - 1].operator == stamps[done].operator {
+      if is_lower_batch(scenario, stamps[done - 1], stamps[done]) {
         next.get(stamps[done - 1]) == stamps[done]
       }
     }
 
+    if scenario.has_window(stamps[at].operator) { continue }
     if stamps[at - 1].operator == stamps[at].operator { next[stamps[at - 1]] = stamps[at] }
   }
 
-  order = BatchOrder { next }
+  order = BatchOrder { next, windowed: stamps.filter(stamp => scenario.has_window(stamp.operator)) }
   prove every lower in places {
     every higher in places { order.leads_toward(scenario, places, lower, higher) }
   } by {
@@ -103,8 +111,30 @@ fn running_stamps(scenario: Scenario, places: [Place]) -> List<Stamp> {
 
 fn is_first_count(stamp: Stamp) -> Bool { stamp.loop_count == 0 and not stamp.and_later }
 
-// If this is a running total's timestamp, the one for the next batch that it lists.
+// If this is the timestamp of a running total without `last`, the one for the next batch that it
+// lists.
 pub fn BatchOrder.after(self, place: Place) -> Place? {
   :stamp(stamp) = place else return none
   :stamp(try @next.get(stamp))
+}
+
+// The timestamps of the higher batches whose windows cover this place's records.
+pub fn BatchOrder.covering(self, scenario: Scenario, place: Place) -> [Stamp] {
+  :stamp(stamp) = place else return []
+  size = scenario.window(stamp.operator) else return []
+  @windowed[
+    @count_up_to(stamp.operator, stamp.batch)..@count_up_to(stamp.operator, stamp.batch + size - 1)
+  ]
+}
+
+// If this is a window, the one for the batch before it.
+pub fn BatchOrder.window_before(self, place: Place) -> Place? {
+  :window(stamp) = place else return none
+  lower = try @windowed.get(@count_up_to(stamp.operator, stamp.batch - 1) - 1)
+  if lower.operator == stamp.operator { :window(lower) } else { none }
+}
+
+// How many of the timestamps that have windows are at or before this operator's batch.
+fn BatchOrder.count_up_to(self, operator: Int, batch: Int) -> Int {
+  @windowed.partition_point(stamp => (Int(stamp.operator), Int(stamp.batch)) <= (operator, batch))
 }

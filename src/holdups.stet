@@ -16,13 +16,14 @@ pub type Whereabouts =
 
 pub data Holdup { point: Point, count: Size, whereabouts: Whereabouts }
 
-// Returns the holdups of each timestamp that its operator hasn't closed.
+// Returns the holdups of each timestamp that its operator hasn't closed, by the point that closes
+// it.
 pub fn find(run: Simulation) -> Map<Point, List<Holdup>> {
   outstanding = outstanding_work(run)
   var found = Map<Point, List<Holdup>>()
   for id, worker in run.workers {
     for point, causes in earliest_causes(run.plan, worker.tracker) {
-      if run.plan.places[point] is :stamp(_) and run.plan.owner(point) == id {
+      if run.plan.closes(point) is not none and run.plan.owner(point) == id {
         found[point] = causes.flat_map(cause => {
           explain(cause, worker.tracker.counts[cause], outstanding.get(cause) else [])
         })
@@ -41,7 +42,7 @@ fn earliest_causes(plan: Plan, view: Tracker) -> Map<Point, List<Point>> {
     if view.is_closed[point] { continue }
 
     // Adding each batch's own causes to those of the lower ones would make the report quadratic.
-    if plan.batch_before(point) is some(lower) and not view.is_closed[lower] {
+    if plan.lowest_awaited(point, view.is_closed) is some(lower) {
       causes[point] = causes[lower]
       continue
     }

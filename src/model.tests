@@ -39,7 +39,7 @@ pub fn spot_of(scenario: Scenario, place: Place) -> Spot {
       input = scenario.inputs[index]
       Spot { operator: input.operator, batch: input.batch, loop_count: 0 }
     }
-    :stamp(stamp) | :result(stamp) => Spot {
+    :stamp(stamp) | :window(stamp) | :result(stamp) => Spot {
       operator: stamp.operator,
       batch: stamp.batch,
       loop_count: stamp.loop_count,

@@ -4,6 +4,11 @@
 // A total's timestamp is followed by a point for its result, and its connections leave from there.
 // A running total's timestamp is also followed by the one for its next batch.
 //
+// With `last`, a batch may close while one that it covers is still waiting for a lower one. So
+// there a timestamp's point only stands for its own records. Another, its window, follows the
+// points of all the batches that it covers, and leads to the result. The timestamp closes when the
+// window does.
+//
 // A loop has no bound, so each batch's loop counts are listed one by one only as far as the highest
 // that its inputs ask for, and all the later ones share a point. That only limits the detail. Work
 // at the last listed count still holds up everything that it could reach by going round again.
@@ -16,7 +21,7 @@ import ./timestamps
 // An operator at a timestamp. With `and_later`, it stands for every higher loop count too.
 pub data Stamp { operator: Size, batch: Size, loop_count: Size, and_later: Bool = false }
 
-pub type Place = input(Size) | stamp(Stamp) | result(Stamp)
+pub type Place = input(Size) | stamp(Stamp) | window(Stamp) | result(Stamp)
 
 pub type Plan {
   pub readonly scenario: Scenario,
@@ -85,6 +90,7 @@ spec fn is_hop(scenario: Scenario, from: Place, kind: Kind, to: Stamp) -> Bool {
   match from {
     :input(index) => scenario.inputs.get(index) is some(input)
       and to == Stamp { operator: input.operator, batch: input.batch, loop_count: 0 }
+    :window(_) => false
     :stamp(stamp) | :result(stamp) => {
       count = match kind {
         :plain => stamp.loop_count
@@ -117,18 +123,28 @@ spec fn leads_within(scenario: Scenario, from: Place, to: Stamp, stops: Int) -> 
 }
 
 // Whether the scenario's connections lead from one place to another, or it's a total's timestamp
-// and its result, or a running total's timestamp and that of a higher batch.
+// and its result, or a running total's timestamp and a batch that covers it.
 pub spec fn leads_to(scenario: Scenario, from: Place, to: Place) -> Bool {
   match to {
     :input(_) => false
     :stamp(stamp) => (from is :stamp(lower) and is_lower_batch(scenario, lower, stamp))
       or any stops: Size { leads_within(scenario, from, stamp, stops) }
-    :result(stamp) => from == :stamp(stamp)
+    :window(stamp) => from is :stamp(covered) and is_in_window(scenario, covered, stamp)
+    :result(stamp) => from == closing_place(scenario, stamp)
   }
 }
 
+// With `last N`, the figure for batch B covers the batches from B - N + 1 to B.
+pub spec fn is_in_window(scenario: Scenario, covered: Stamp, stamp: Stamp) -> Bool {
+  scenario.window(stamp.operator) is some(size)
+    and covered.operator == stamp.operator
+    and stamp.batch - size + 1 <= covered.batch <= stamp.batch
+}
+
+// Without `last`, a running total's figure covers every lower batch.
 pub spec fn is_lower_batch(scenario: Scenario, lower: Stamp, higher: Stamp) -> Bool {
   scenario.is_running(lower.operator)
+    and not scenario.has_window(lower.operator)
     and higher.operator == lower.operator
     and lower.batch < higher.batch
 }
@@ -149,6 +165,7 @@ pub spec fn Plan.can_hold(self, point: Int, loops: Int) -> Bool {
 spec fn can_be_at(scenario: Scenario, place: Place, loops: Int) -> Bool {
   match place {
     :input(index) => scenario.inputs.get(index) is some(input) and loops == input.loops
+    :window(_) => false
     :stamp(stamp) | :result(stamp) =>
       not stamp.and_later and stamp.loop_count <= loops and is_listed(scenario, stamp.batch, loops)
   }
@@ -162,6 +179,11 @@ pub spec fn Plan.records_in_unit(self, point: Int) -> Int {
 // Whether this is a running total's result, which is owed from the start.
 pub fn is_owed_at_first(scenario: Scenario, place: Place) -> Bool {
   place is :result(stamp) and scenario.is_running(stamp.operator)
+}
+
+// The timestamp closes when this place does.
+pub fn closing_place(scenario: Scenario, stamp: Stamp) -> Place {
+  if scenario.has_window(stamp.operator) { :window(stamp) } else { :stamp(stamp) }
 }
 
 pub type BadDataflow =
@@ -247,7 +269,7 @@ pub fn Plan.new(scenario: Scenario, limit: Size = max_timestamps) -> Plan {
 pub fn Plan.operator(self, point: Point) -> Size {
   match @places[point] {
     :input(input) => @scenario.inputs[input].operator
-    :stamp(stamp) | :result(stamp) => stamp.operator
+    :stamp(stamp) | :window(stamp) | :result(stamp) => stamp.operator
   }
 }
 
@@ -260,34 +282,52 @@ pub fn Plan.owner(self, point: Point) -> Size {
 pub spec fn Plan.is_owner(self, worker: Int, point: Int) -> Bool {
   operator = match @places.get(point) {
     some(:input(input)) if input < @scenario.inputs.size => @scenario.inputs[input].operator
-    some(:stamp(stamp)) | some(:result(stamp)) => stamp.operator
+    some(:stamp(stamp)) | some(:window(stamp)) | some(:result(stamp)) => stamp.operator
     else => return false
   }
 
   @scenario.operators.get(operator) is some(found) and found.worker == worker
 }
 
-// The point for the result, if this is a timestamp at which a total can get records.
+// The timestamp that closes when this point does.
+pub fn Plan.closes(self, point: Point) -> Stamp? {
+  :stamp(stamp) | :window(stamp) = @places[point] else return none
+  if @places[point] == closing_place(@scenario, stamp) { stamp } else { none }
+}
+
+// The point for the result, if this one closes a timestamp at which a total can get records.
 pub fn Plan.result_of(self, point: Point) -> Point? {
   claim if result is some(later) { @order.successors[point].has(later) }
   claim every later: Point { (result == later) == @is_result_of(later, point) }
 
-  :stamp(stamp) = @places[point] else return none
+  stamp = try @closes(point)
   if not has_result(@scenario, stamp) { return none }
   @order.successors[point].first_where(later => @places[later] == :result(stamp))
 }
 
 pub spec fn Plan.is_result_of(self, later: Int, point: Int) -> Bool {
-  @places.get(point) is some(:stamp(stamp)) and @places.get(later) == :result(stamp)
+  @places.get(later) is some(:result(stamp))
+    and @places.get(point) == closing_place(@scenario, stamp)
 }
 
-// If this is a running total's timestamp, the one for the batch before it.
-pub fn Plan.batch_before(self, point: Point) -> Point? {
+// The point for the result whose loops come from the records that are handled here.
+pub fn Plan.own_result(self, point: Point) -> Point? {
   :stamp(stamp) = @places[point] else return none
+  if not @scenario.has_window(stamp.operator) { return @result_of(point) }
+  @result_of(try @order.successors[point].first_where(later => @places[later] == :window(stamp)))
+}
+
+// The lowest batch that's still open, of those that a running total's point directly waits for.
+pub fn Plan.lowest_awaited(self, point: Point, is_closed: [Bool]) -> Point? {
+  stamp = try @closes(point)
   if not @scenario.is_running(stamp.operator) { return none }
-  @order.predecessors[point].first_where(earlier => {
-    @places[earlier] is :stamp(other) and other.batch < stamp.batch
+  open = @order.predecessors[point].filter_map(earlier => {
+    :stamp(other) = @places[earlier] else return none
+    if other.operator != stamp.operator or is_closed[earlier] { return none }
+    (other.batch, earlier)
   })
+
+  (try open.min()).1
 }
 
 fn has_result(scenario: Scenario, stamp: Stamp) -> Bool {
@@ -406,6 +446,9 @@ fn Unroller.in_order(self, places: [Place], batches: BatchOrder) -> List<Place> 
   found = positions(places)
   flow = Graph.of(places, (edit edges, place) => {
     for later in @held_up_by(place, batches) { edges.add(found[later]) }
+
+    // A tracker tries a point's last successor first, and windows should close lowest batch first.
+    if batches.window_before(place) is some(lower) { edges.add(found[lower]) }
   })
 
   backwards = flow.reverse_toposort() catch _ { panic("every cycle raises the loop count") }
@@ -438,11 +481,15 @@ fn Unroller.order(self, places: [Place], points: Map<Place, Size>, batches: Batc
 // The places that wait for this one to close, with no other in between.
 fn Unroller.held_up_by(self, place: Place, batches: BatchOrder) -> List<Place> {
   claim every later: Place {
-    result.has(later) == (@successors(place).has(later) or batches.after(place) == later)
+    result.has(later)
+      == (@successors(place).has(later)
+        or batches.after(place) == later
+        or (later is :window(stamp) and batches.covering(@scenario, place).has(stamp)))
   }
 
   var later = @successors(place)
   if batches.after(place) is some(next) { later.push(next) }
+  for stamp in batches.covering(@scenario, place) { later.push(:window(stamp)) }
   later
 }
 
@@ -465,6 +512,7 @@ fn Unroller.hops(self, place: Place) -> List<Hop> {
       first = Stamp { operator: input.operator, batch: input.batch, loop_count: 0 }
       [Hop { kind: :plain, to: first }]
     }
+    :window(_) => []
     :stamp(stamp) if stamp.and_later or has_result(@scenario, stamp) => []
     :stamp(stamp) | :result(stamp) => @outgoing[stamp.operator].map(connection => {
       Hop { kind: connection.kind, to: @after(stamp, connection) }
@@ -504,7 +552,10 @@ fn Unroller.successors(self, place: Place) -> List<Place> {
   claim if place is :stamp(stamp) and has_result(@scenario, stamp) { result.has(:result(stamp)) }
   claim every hop in @hops(place) { result.has(:stamp(hop.to)) }
 
-  if place is :stamp(stamp) and has_result(@scenario, stamp) { return [:result(stamp)] }
+  if place is :stamp(stamp) and @scenario.has_window(stamp.operator) { return [:window(stamp)] }
+  if place is :stamp(stamp) | :window(stamp) and has_result(@scenario, stamp) {
+    return [:result(stamp)]
+  }
 
   next = @hops(place).map(hop => hop.to)
   onward = graph.reachable(next, stamp => @past(stamp)).keys()

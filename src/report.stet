@@ -6,7 +6,7 @@ import ./plan { Plan, Stamp }
 import ./simulation { Happening, Simulation }
 import ./tracker { Update }
 
-// An operator's timestamp, and how many records it counts so far.
+// An operator's timestamp, the point that closes it, and how many records it counts so far.
 data Row { point: Point, stamp: Stamp, records: Size }
 
 pub fn summary(run: Simulation) -> Text {
@@ -31,6 +31,7 @@ pub fn trace_line(plan: Plan, happening: Happening) -> Text {
     :made(update) => "makes {update_name(plan, update)}: {changes_text(plan, update)}"
     :applied(update) => "applies {update_name(plan, update)}"
     :ignored(update) => "ignores a repeat of {update_name(plan, update)}"
+    :closed(point) if plan.closes(point) is none => return ""  // Only its own records are complete.
     :closed(point) => "closes {place_text(plan, point)}"
   }
 
@@ -50,22 +51,27 @@ fn changes_text(plan: Plan, update: Update) -> Text {
 fn rows(run: Simulation) -> List<Row> {
   var found = List<Row>()
   for point, place in run.plan.places {
-    if place is :stamp(stamp) {
-      found.push(Row { point, stamp, records: run.handled[point] })
-    }
+    stamp = run.plan.closes(point) else continue
+    records = if place is :window(_) { window_figure(run, point) } else { run.handled[point] }
+    found.push(Row { point, stamp, records })
   }
 
   found.sort_by(row => (row.stamp.batch, row.stamp.loop_count, row.stamp.operator))
 
-  // A running total also counts the records of its lower batches.
+  // A running total without a window counts the records of all its lower batches.
   var so_far = List.filled(run.plan.scenario.operators.size, Size(0))
   for edit row in found {
     if not run.plan.scenario.is_running(row.stamp.operator) { continue }
+    if run.plan.scenario.has_window(row.stamp.operator) { continue }
     so_far[row.stamp.operator] += row.records
     row.records = so_far[row.stamp.operator]
   }
 
   found
+}
+
+fn window_figure(run: Simulation, window: Point) -> Size {
+  Size(run.plan.order.predecessors[window].sum(covered => Int(run.handled[covered])))
 }
 
 fn closings(run: Simulation, closed: [(Int, Row)]) -> Text {
@@ -99,6 +105,7 @@ fn holdup_text(run: Simulation, holdup: Holdup, waiter: Size) -> Text {
   place = place_text(run.plan, holdup.point)
   work = match run.plan.places[holdup.point] {
     :input(_) | :result(_) => place
+    :window(_) => panic("no work is ever at a window")
     :stamp(_) => "{holdup.count.with_noun("record", "records")} for {place}"
   }
 
@@ -130,7 +137,7 @@ fn place_text(plan: Plan, point: Point) -> Text {
       input = plan.scenario.inputs[index]
       "input to {name} [batch {input.batch}, due at {input.tick}]"
     }
-    :stamp(stamp) => "{name} [batch {stamp.batch}, loop {loop_text(stamp)}]"
+    :stamp(stamp) | :window(stamp) => "{name} [batch {stamp.batch}, loop {loop_text(stamp)}]"
     :result(stamp) => "result of {name} [batch {stamp.batch}, loop {loop_text(stamp)}]"
   }
 }

@@ -35,6 +35,13 @@ pub fn Scenario.is_running(self, operator: Size) -> Bool {
   @operators.get(operator)?.role == :running
 }
 
+// How many batch numbers each figure covers, if the operator is a running total with `last`.
+pub fn Scenario.window(self, operator: Size) -> Size? {
+  if @is_running(operator) { @operators[operator].window } else { none }
+}
+
+pub fn Scenario.has_window(self, operator: Size) -> Bool { @window(operator) is not none }
+
 // The operators, joined by the connections of these kinds.
 pub fn Scenario.operator_graph(self, kinds: [Kind]) -> Graph {
   edges = @connections

@@ -80,7 +80,9 @@ pub fn Simulation.run<E>(edit self, until: Int?, observe: fn(Happening) fails E)
 
 // Whether every operator has closed every timestamp that could reach it.
 pub fn Simulation.is_finished(self) -> Bool {
-  every point, place in @plan.places { place is not :stamp(_) or @closed_at[point] is not none }
+  every point, place in @plan.places {
+    place is not :stamp(_) | :window(_) or @closed_at[point] is not none
+  }
 }
 
 // Has a worker take in a message, or with none, do what's due if it's up. Returns what it did.

@@ -53,6 +53,7 @@ fn Referee.check_timing(edit self, finished: Point, tick: Int) {
     :stamp(stamp) => if @last_finish.put(stamp.operator, tick) is some(last) {
       expect tick - last >= scenario.operators[stamp.operator].ticks_per_record
     }
+    :window(_) => panic("no work is ever at a window")
     // A timestamp closes once, so its result can't be sent early or twice.
     :result(stamp) => {
       expect @due.swap_remove(finished) == tick
@@ -98,7 +99,7 @@ fn referee_plan(plan: Frozen<Plan>, seed: u32, until: Int? = none) -> (Simulatio
     plan,
     outstanding: plan.places.map(place => match place {
       :input(_) => 1
-      :stamp(_) => 0
+      :stamp(_) | :window(_) => 0
       :result(stamp) => if plan.scenario.operators[stamp.operator].role == :running { 1 } else { 0 }
     }),
   }

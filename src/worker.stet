@@ -273,7 +273,7 @@ fn Worker.finish(edit self, source: Source, now: Time, edit output: Output) -> B
   destinations = @plan.destinations(records.point, records.loops)
   var started = destinations.map(point => Work { point, count: records.count })
   ship(started, records.loops, @tracker, edit @backlog, edit @peers, edit output)
-  if @plan.result_of(records.point) is some(point) and @backlog.owe(point, records.loops) {
+  if @plan.own_result(records.point) is some(point) and @backlog.owe(point, records.loops) {
     started.push(Work { point, count: 1 })
   }
 
@@ -376,7 +376,7 @@ fn Worker.announce(self, closed: [Point], edit output: Output) {
   }
 
   for point in closed {
-    if @plan.places[point] is :stamp(_) and @plan.owner(point) == @id {
+    if @plan.places[point] is :stamp(_) | :window(_) and @plan.owner(point) == @id {
       output.events.push(:closed(point))
     }
   }

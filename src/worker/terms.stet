@@ -16,14 +16,15 @@ pub spec fn gained_at(peers: [Peer], point: Int) -> Int {
   peers.sum(peer => total_at(peer.inbox.accepted, point) - total_at(peer.outbox.sent, point))
 }
 
-// Whether this is a timestamp of one of its own operators, and its tracker has closed it.
+// Whether this is a timestamp or a window of one of its own operators, and its tracker has closed
+// it.
 pub spec fn Worker.has_closed(self, point: Int) -> Bool {
   speaks_for(@plan, @id, point) and @tracker.is_closed.get(point) == true
 }
 
 // A worker tracks every point, but only speaks for its own operators.
 spec fn speaks_for(plan: Plan, worker: Int, point: Int) -> Bool {
-  plan.places.get(point) is some(:stamp(_)) and plan.is_owner(worker, point)
+  plan.places.get(point) is some(:stamp(_)) | some(:window(_)) and plan.is_owner(worker, point)
 }
 
 // How many units of work it has finished at a point.
@@ -33,7 +34,7 @@ pub spec fn Worker.finished_at(self, point: Int) -> Int {
 
 // Whether a total has a result to send for this timestamp, or has sent it.
 pub spec fn Worker.has_result_for(self, point: Point) -> Bool {
-  @plan.places.get(point) is some(:stamp(stamp))
+  @plan.places.get(point) is some(:stamp(stamp)) | some(:window(stamp))
     and (@plan.scenario.is_running(stamp.operator) or @finished_at(point) > 0)
 }
 
