@@ -1,5 +1,6 @@
 // The work that one worker holds: its inputs that have yet to arrive, its operators' queues, and
 // the results that its totals owe.
+import ./due { Due }
 import ./order { Point }
 import ./plan { Plan, is_owed_at_first }
 import ./shipments { Records }
@@ -10,7 +11,7 @@ pub type Backlog {
   arrivals: Deque<Arrival>,             // Soonest first.
   queues: Map<Size, Queue>,             // For each operator that runs here.
   pub readonly owed: Map<Point, Size>,  // For each result, how many loops it needs so far.
-  pub readonly due: Deque<Point>,       // The results whose timestamps have closed, in that order.
+  pub readonly due: Due,                // The results whose timestamps have closed.
 }
   claim every arrival in @arrivals { arrival.is_for(@plan, @worker) }
   claim every _, queue in @queues {
@@ -63,7 +64,7 @@ pub spec fn Backlog.owes(self, point: Int) -> Bool {
   Point.of(point) is some(known) and @owed.has(known)
 }
 
-pub spec fn Backlog.is_due(self, point: Point) -> Bool { @due.items().has(point) }
+pub spec fn Backlog.is_due(self, point: Point) -> Bool { @due.has(point) }
 
 spec fn Queue.held_at(self, point: Int) -> Int {
   claim result >= 0
@@ -93,7 +94,14 @@ pub fn Backlog.new(worker: Size, plan: Frozen<Plan>) -> Backlog {
   }
 
   arrivals = Deque.of(arrivals_at(worker, plan))
-  Backlog { worker, plan, arrivals, queues, owed: owed_at_first(worker, plan), due: Deque() }
+  Backlog {
+    worker,
+    plan,
+    arrivals,
+    queues,
+    owed: owed_at_first(worker, plan),
+    due: Due.new(worker, plan),
+  }
 }
 
 fn arrivals_at(worker: Size, plan: Plan) -> List<Arrival> {
@@ -185,7 +193,7 @@ pub fn Backlog.release(edit self, closed: [Point]) {
           or (@owed.has(later) and any other in closed[..at] { @plan.is_result_of(later, other) }))
     }
 
-    if @plan.result_of(point) is some(due) and @owed.has(due) { @due.push_back(due) }
+    if @plan.result_of(point) is some(due) and @owed.has(due) { @due.push(due) }
   }
 }
 
@@ -220,7 +228,7 @@ pub fn Backlog.pop_done(edit self, source: Source, now: Time) -> Records? {
     }
     :operator(operator) => @queues[operator].pop_done(now)
     :results => {
-      point = try @due.pop_front()
+      point = try @due.pop(@plan, @owed)
       loops = @owed.swap_remove(point) else panic("a result is owed until it's sent")
       Records { point, loops, count: 1 }
     }
