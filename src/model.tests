@@ -2,8 +2,11 @@
 import ./plan { Place, Stamp }
 import ./scenario { Connection, Input, Scenario }
 
-// An operator, a batch and a loop count, or the result that a total sends for those.
-pub data Spot { operator: Int, batch: Int, loop_count: Int, is_result: Bool = false }
+// An operator, a batch and a loop count, and a stage of the work there.
+pub data Spot { operator: Int, batch: Int, loop_count: Int, stage: Stage = :records }
+
+// Only a running total with `last` has a window, which waits for the records that it covers.
+pub type Stage = records | window | result
 
 // This stands in for no bound. It's above a sample's most loops plus its number of operators.
 const horizon = 16
@@ -43,14 +46,28 @@ pub fn spot_of(scenario: Scenario, place: Place) -> Spot {
       operator: stamp.operator,
       batch: stamp.batch,
       loop_count: stamp.loop_count,
-      is_result: place is :result(_),
+      stage: stage_of(place),
     }
   }
 }
 
+fn stage_of(place: Place) -> Stage {
+  match place {
+    :input(_) | :stamp(_) => :records
+    :window(_) => :window
+    :result(_) => :result
+  }
+}
+
+// The spot that has to be complete for this timestamp to close.
+pub fn closing_spot(scenario: Scenario, spot: Spot) -> Spot {
+  has_last = scenario.operators[spot.operator].window is not none
+  Spot { ..spot, stage: if has_last { :window } else { :records } }
+}
+
 // Whether the records that are handled here go into a result, and no further.
 fn is_gathered(scenario: Scenario, spot: Spot) -> Bool {
-  scenario.operators[spot.operator].role != :ordinary and not spot.is_result
+  scenario.operators[spot.operator].role != :ordinary and spot.stage != :result
 }
 
 // The timestamps that the running totals list.
@@ -72,23 +89,45 @@ pub fn is_lower(one: Spot, other: Spot) -> Bool {
   one.operator == other.operator and one.batch < other.batch
 }
 
+// Whether the figure for a running total's timestamp covers the other's records.
+pub fn is_counted(scenario: Scenario, other: Spot, figure: Spot) -> Bool {
+  first = if scenario.operators[figure.operator].window is some(size) {
+    figure.batch - size + 1
+  } else {
+    0
+  }
+
+  other.operator == figure.operator and first <= other.batch <= figure.batch
+}
+
 // Everywhere that work at these spots could affect, if its records went round any number of times.
-// The spots in `barred` can only be reached from a running total's lower batch.
-pub fn reach(scenario: Scenario, starts: [Spot], barred: [Spot] = []) -> Set<Spot> {
+// The spots in `barred` can only be reached from a running total's lower batch, and each window in
+// `only_from` just from the batch that it gives.
+pub fn reach(
+  scenario: Scenario,
+  starts: [Spot],
+  barred: [Spot] = [],
+  only_from: Map<Spot, Int> = Map(),
+) -> Set<Spot> {
   running = running_spots(scenario)
   var reached = Set<Spot>(), pending = starts.filter(spot => not barred.has(spot))
   while pending.pop() is some(spot) {
     if spot.loop_count > horizon or reached.has(spot) { continue }
     reached.add(spot)
     if is_gathered(scenario, spot) {
-      pending.push(Spot { ..spot, is_result: true })
-      pending.append(running.filter(higher => is_lower(spot, higher)))
+      if spot == closing_spot(scenario, spot) { pending.push(Spot { ..spot, stage: :result }) }
+      for figure in running {
+        closing = closing_spot(scenario, figure)
+        if only_from.get(closing) is some(batch) and batch != spot.batch { continue }
+        if spot.stage == :records and is_counted(scenario, spot, figure) { pending.push(closing) }
+      }
+
       continue
     }
 
     for connection in scenario.connections {
       if connection.from != spot.operator { continue }
-      var next = Spot { ..spot, operator: connection.to, is_result: false }
+      var next = Spot { ..spot, operator: connection.to, stage: :records }
       if connection.kind == :feedback { next.loop_count += 1 }
       if connection.kind == :exit { next.loop_count = 0 }
       if not barred.has(next) { pending.push(next) }
@@ -99,8 +138,8 @@ pub fn reach(scenario: Scenario, starts: [Spot], barred: [Spot] = []) -> Set<Spo
 }
 
 pub fn covers(place: Place, spot: Spot) -> Bool {
-  :stamp(stamp) | :result(stamp) = place else return false
-  spot.is_result == (place is :result(_))
+  :stamp(stamp) | :window(stamp) | :result(stamp) = place else return false
+  spot.stage == stage_of(place)
     and stamp.operator == spot.operator
     and stamp.batch == spot.batch
     and (stamp.loop_count == spot.loop_count
@@ -117,7 +156,7 @@ pub fn timestamp_count(scenario: Scenario) -> Size {
   var listed = Set<Spot>()
   starts = List.filled_by(scenario.inputs.size, input => spot_of(scenario, :input(input)))
   for spot in reach(scenario, starts) {
-    if spot.is_result { continue }
+    if spot.stage != :records { continue }
     highest = highest_loops(scenario, spot.batch)
     listed.add(Spot { ..spot, loop_count: min(spot.loop_count, highest + 1) })
   }
@@ -132,7 +171,7 @@ data Tally { handled: Map<Spot, Int> = Map(), owed: Map<Spot, Int> = Map() }
 // that's sent counts as one at its own spot.
 pub fn results(scenario: Scenario) -> Map<Spot, Int> {
   var tally = Tally {}
-  for spot in running_spots(scenario) { tally.owed[Spot { ..spot, is_result: true }] = 0 }
+  for spot in running_spots(scenario) { tally.owed[Spot { ..spot, stage: :result }] = 0 }
   for input in scenario.inputs {
     first = Spot { operator: input.operator, batch: input.batch, loop_count: 0 }
     for _ in 0..input.records { follow(scenario, first, input.loops, edit tally) }
@@ -147,6 +186,17 @@ pub fn results(scenario: Scenario) -> Map<Spot, Int> {
   tally.handled
 }
 
+// What the table's `records` is for a timestamp, given the records that each has had.
+pub fn figure(scenario: Scenario, handled: Map<Spot, Int>, spot: Spot) -> Int {
+  if scenario.operators[spot.operator].role != :running { return handled.get(spot) else 0 }
+  var total = 0
+  for other, count in handled {
+    if other.stage == :records and is_counted(scenario, other, spot) { total += count }
+  }
+
+  total
+}
+
 // One of these results that none of the others could add to.
 fn first_due(scenario: Scenario, owed: [Spot]) -> Spot {
   due = owed.first_where(spot => not reach(scenario, owed.filter(other => other != spot)).has(spot))
@@ -156,7 +206,7 @@ fn first_due(scenario: Scenario, owed: [Spot]) -> Spot {
 fn follow(scenario: Scenario, spot: Spot, loops: Int, edit tally: Tally) {
   tally.handled.increment(spot)
   if is_gathered(scenario, spot) {
-    edit most = tally.owed.get_or_insert(Spot { ..spot, is_result: true }, loops)
+    edit most = tally.owed.get_or_insert(Spot { ..spot, stage: :result }, loops)
     most = max(most, loops)
     return
   }
@@ -164,7 +214,7 @@ fn follow(scenario: Scenario, spot: Spot, loops: Int, edit tally: Tally) {
   outgoing = scenario.connections.filter(connection => connection.from == spot.operator)
   goes_round = spot.loop_count < loops and outgoing.any(connection => connection.kind == :feedback)
   for connection in outgoing {
-    next = Spot { ..spot, operator: connection.to, is_result: false }
+    next = Spot { ..spot, operator: connection.to, stage: :records }
     match connection.kind {
       :plain => follow(scenario, next, loops, edit tally)
       :feedback => if goes_round {

@@ -40,7 +40,7 @@ test "a running total can only follow a loop by way of an exit" {
 
 test "exactly the valid dataflows get a plan" (seed: u32) {
   var rng = random.new(seed)
-  var scenario = random_scenario(edit rng)
+  var scenario = random_scenario(edit rng, has_windows: each(false, true))
   scenario.connections.push_unique(random_connection(edit rng, scenario.operators.size))
   if model.is_valid(scenario) {
     expect Plan.new(scenario) succeeds
@@ -52,7 +52,7 @@ test "exactly the valid dataflows get a plan" (seed: u32) {
 
 test "a scenario is too big exactly when it has more timestamps than the limit" (seed: u32) {
   var rng = random.new(seed)
-  scenario = random_scenario(edit rng)
+  scenario = random_scenario(edit rng, has_windows: each(false, true))
   count = model.timestamp_count(scenario)
   expect Plan.new(scenario, limit: count).places.count(place => place is :stamp(_)) == count
   for limit in 0..count { expect Plan.new(scenario, limit) fails TooBig { limit } }
@@ -60,7 +60,7 @@ test "a scenario is too big exactly when it has more timestamps than the limit" 
 
 test "a point leads to exactly the timestamps and results that its work could reach" (seed: u32) {
   var rng = random.new(seed)
-  scenario = random_scenario(edit rng)
+  scenario = random_scenario(edit rng, has_windows: each(false, true))
   plan = Plan.new(scenario)
   for point, place in plan.places {
     if place is :stamp(stamp) and stamp.and_later { continue }
@@ -70,7 +70,8 @@ test "a point leads to exactly the timestamps and results that its work could re
     expect places.all(each => spots.any(spot => model.covers(each, spot)))
     for spot in spots {
       // No record gets to a count such as `3+`, so it has no result.
-      is_left_out = spot.is_result and spot.loop_count > model.highest_loops(scenario, spot.batch)
+      is_left_out =
+        spot.stage == :result and spot.loop_count > model.highest_loops(scenario, spot.batch)
       expect places.count(each => model.covers(each, spot)) == if is_left_out { 0 } else { 1 }
     }
   }

@@ -11,8 +11,9 @@ pub fn plan_of(text: Str) -> Plan { Plan.new(parser.parse(text)) }
 const max_handled = 400
 
 // Up to four workers and eight operators, joined in any valid way that isn't too much work. It has
-// perfect links and no outages. A third of the samples have only ordinary operators.
-pub fn random_scenario(edit rng: random.Rng) -> Scenario {
+// perfect links and no outages. Without windows, a third of them have only ordinary operators.
+pub fn random_scenario(edit rng: random.Rng, has_windows: Bool) -> Scenario {
+  if has_windows { return windowed_scenario(edit rng) }
   workers = List.filled_by(below(edit rng, 4) + 1, worker => "w{worker}")
   role_count = if rng.below(3) == 0 { 1 } else { Role.all.size }
   operators = List.filled_by(below(edit rng, 8) + 1, operator => Operator {
@@ -32,9 +33,40 @@ pub fn random_scenario(edit rng: random.Rng) -> Scenario {
     loops: below(edit rng, 7),
   })
 
-  var scenario = Scenario { workers, operators, inputs }
-  for _ in 0..below(edit rng, 4 * operators.size + 1) {
-    var connection = random_connection(edit rng, operators.size)
+  connected(Scenario { workers, operators, inputs }, entrance, edit rng)
+}
+
+// Many of its operators are running totals with `last`. It has more batches than they cover, with
+// gaps, and many that are empty and come at the same tick, so that they close together in any
+// order.
+fn windowed_scenario(edit rng: random.Rng) -> Scenario {
+  workers = List.filled_by(below(edit rng, 3) + 1, worker => "w{worker}")
+  operators = List.filled_by(below(edit rng, 5) + 2, operator => {
+    has_last = rng.chance(0.4)
+    Operator {
+      name: "op{operator}",
+      worker: below(edit rng, workers.size),
+      ticks_per_record: below(edit rng, 3) + 1,
+      role: if has_last { :running } else { Role.all[below(edit rng, Role.all.size)] },
+      window: if has_last { below(edit rng, 4) + 1 } else { none },
+    }
+  })
+
+  entrance = below(edit rng, operators.size)
+  inputs = List.filled_by(below(edit rng, 6) + 3, _ => Input {
+    batch: below(edit rng, 7),
+    operator: if rng.chance(0.5) { entrance } else { below(edit rng, operators.size) },
+    tick: 10 * below(edit rng, 3),
+    records: if rng.chance(0.4) { 0 } else { below(edit rng, 3) + 1 },
+    loops: below(edit rng, 3),
+  })
+
+  connected(Scenario { workers, operators, inputs }, entrance, edit rng)
+}
+
+fn connected(take scenario: Scenario, entrance: Size, edit rng: random.Rng) -> Scenario {
+  for _ in 0..below(edit rng, 4 * scenario.operators.size + 1) {
+    var connection = random_connection(edit rng, scenario.operators.size)
 
     // Carrying on from the entrance, and then from the last connection, makes for long paths.
     if rng.chance(0.5) {
@@ -60,8 +92,8 @@ pub fn random_connection(edit rng: random.Rng, operator_count: Size) -> Connecti
 }
 
 // The same, with bad links and some outages. Unless `all_recover`, half of those never end.
-pub fn faulty_scenario(edit rng: random.Rng, all_recover: Bool) -> Scenario {
-  var scenario = random_scenario(edit rng)
+pub fn faulty_scenario(edit rng: random.Rng, has_windows: Bool, all_recover: Bool) -> Scenario {
+  var scenario = random_scenario(edit rng, has_windows)
   scenario.links = Links {
     loss_percent: below(edit rng, 60),
     repeat_percent: below(edit rng, 60),
@@ -92,7 +124,7 @@ pub fn below(edit rng: random.Rng, limit: Size) -> Size { Size(rng.below(limit))
 test "the samples often have each of the shapes that are easy to get wrong" {
   var rng = random.new(1), seen = Map<Text, Int>()
   for _ in 0..200 {
-    scenario = random_scenario(edit rng)
+    scenario = random_scenario(edit rng, has_windows: false)
     spots = model.results(scenario).keys()
     used = scenario.connections.filter(connection => {
       spots.any(spot => spot.operator == connection.from)
@@ -105,7 +137,7 @@ test "the samples often have each of the shapes that are easy to get wrong" {
     if plain.any(each => each.to < each.from) { seen.increment("a backward connection") }
     if spots.any(spot => spot.loop_count > 2) { seen.increment("more than two loops") }
 
-    sent = spots.filter(spot => spot.is_result)
+    sent = spots.filter(spot => spot.stage == :result)
     if sent.any(spot => spot.loop_count > 0) { seen.increment("a total in a loop") }
     if used.any(each => [each.from, each.to].all(end => sent.any(spot => spot.operator == end))) {
       seen.increment("a total of totals")
@@ -120,4 +152,31 @@ test "the samples often have each of the shapes that are easy to get wrong" {
   }
 
   expect seen.size == 7 and seen.all((_, count) => count >= 20)
+}
+
+test "the samples with windows often have each of the shapes that are easy to get wrong" {
+  var rng = random.new(1), seen = Map<Text, Int>()
+  for _ in 0..200 {
+    scenario = random_scenario(edit rng, has_windows: true)
+    running = model.running_spots(scenario)
+    for from in [true, false] {
+      if scenario.connections.any(connection => {
+        scenario.has_window(connection.to)
+          and running.any(spot => spot.operator == connection.from)
+          and scenario.has_window(connection.from) == from
+      }) {
+        seen.increment(if from { "a window of windows" } else { "a window of a total so far" })
+      }
+    }
+
+    if running.any(low => running.any(middle => running.any(high => {
+      model.is_counted(scenario, low, middle)
+        and model.is_counted(scenario, middle, high)
+        and not model.is_counted(scenario, low, high)
+    }))) {
+      seen.increment("a window that covers a batch, but not all that that one covers")
+    }
+  }
+
+  expect seen.size == 3 and seen.all((_, count) => count >= 20)
 }

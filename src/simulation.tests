@@ -5,6 +5,7 @@ import ./backlog { Time }
 import ./holdups { Holdup }
 import ./model { Spot }
 import ./order { Point }
+import ./report
 import ./samples { below, faulty_scenario, plan_of }
 import ./scenario { Links, Outage, Scenario }
 import ./tracker { Update }
@@ -17,6 +18,8 @@ type Referee {
   heard: Set<(Size, Size, Size)> = Set(),  // A worker, and an update's origin and number.
   closed: Set<Point> = Set(),
   due: Map<Point, Int> = Map(),  // For each result that's to be sent, when its timestamp closed.
+  // For each operator, its last result's tick and batch.
+  last_result: Map<Size, (Int, Size)> = Map(),
   last_finish: Map<Size, Int> = Map(),  // For each operator, when it last finished a record.
 }
 
@@ -59,13 +62,25 @@ fn Referee.check_timing(edit self, finished: Point, tick: Int) {
       expect @due.swap_remove(finished) == tick
       expect not scenario.is_running(stamp.operator)
         or @due.all((point, _) => { not model.is_lower(@spot(point), @spot(finished)) })
+
+      // A lower batch might only have become due after this one was sent.
+      if scenario.is_running(stamp.operator)
+          and @last_result.put(stamp.operator, (tick, stamp.batch)) is some(last) {
+        expect last < (tick, stamp.batch)
+      }
     }
   }
 }
 
 fn Referee.result_for(self, point: Point) -> Point? {
-  :stamp(stamp) = @plan.places[point] else return none
-  @plan.places.find(:result(stamp))
+  :stamp(stamp) | :window(stamp) = @plan.places[point] else return none
+  if @is_closing(point) { @plan.places.find(:result(stamp)) } else { none }
+}
+
+// Whether a timestamp closes when this point does.
+fn Referee.is_closing(self, point: Point) -> Bool {
+  @plan.places[point] is not :input(_)
+    and @spot(point) == model.closing_spot(@plan.scenario, @spot(point))
 }
 
 fn Referee.hear(edit self, worker: Size, update: Update) {
@@ -79,17 +94,31 @@ fn Referee.busy_points(self) -> List<Point> {
 
 fn Referee.spot(self, point: Point) -> Spot { model.spot_of(@plan.scenario, @plan.places[point]) }
 
-fn Referee.reach(self, points: [Point], barred: [Spot] = []) -> Set<Spot> {
-  model.reach(@plan.scenario, points.map(point => @spot(point)), barred)
+fn Referee.reach(
+  self,
+  points: [Point],
+  barred: [Spot] = [],
+  only_from: Map<Spot, Int> = Map(),
+) -> Set<Spot> {
+  model.reach(@plan.scenario, points.map(point => @spot(point)), barred, only_from)
 }
 
 fn Referee.could_affect(self, reach: Set<Spot>, point: Point) -> Bool {
   reach.any(spot => model.covers(@plan.places[point], spot))
 }
 
-fn refereed_run(seed: u32, all_recover: Bool, until: Int? = none) -> (Simulation, Referee) {
+fn refereed_run(
+  seed: u32,
+  has_windows: Bool,
+  all_recover: Bool,
+  until: Int? = none,
+) -> (Simulation, Referee) {
   var rng = random.new(seed)
-  referee_plan(Frozen.of(Plan.new(faulty_scenario(edit rng, all_recover))), seed, until)
+  referee_plan(
+    Frozen.of(Plan.new(faulty_scenario(edit rng, has_windows, all_recover))),
+    seed,
+    until,
+  )
 }
 
 // Every run checks that closing is final, that no update is applied twice, and when work is done.
@@ -110,7 +139,7 @@ fn referee_plan(plan: Frozen<Plan>, seed: u32, until: Int? = none) -> (Simulatio
 }
 
 test "if everything recovers, every timestamp closes with the right result" (seed: u32) {
-  (simulation, _) = refereed_run(seed, all_recover: true)
+  (simulation, _) = refereed_run(seed, has_windows: each(false, true), all_recover: true)
   scenario = simulation.plan.scenario
   var results = Map<Spot, Int>()
   for point, place in simulation.plan.places {
@@ -124,6 +153,30 @@ test "if everything recovers, every timestamp closes with the right result" (see
   for worker in simulation.workers { expect worker.tracker.counts.all(count => count == 0) }
 }
 
+test "whenever a run stops, the table has each closed timestamp's final figure" (
+  seed: u32,
+  until: u8,
+) {
+  (simulation, referee) =
+    refereed_run(seed, has_windows: each(false, true), all_recover: false, until: Int(until))
+  scenario = simulation.plan.scenario
+  handled = model.results(scenario)
+  var expected = List<Text>()
+  for point, place in simulation.plan.places {
+    :stamp(stamp) | :window(stamp) = place else continue
+    if referee.is_closing(point) and simulation.closed_at[point] is some(tick) {
+      figure = model.figure(scenario, handled, Spot { ..referee.spot(point), stage: :records })
+      count = "{stamp.loop_count}{if stamp.and_later { "+" } else { "" }}"
+      expected.push("{tick} op{stamp.operator} {stamp.batch} {count} {figure}")
+    }
+  }
+
+  summary = report.summary(simulation)
+  rows = summary.lines()
+    .filter(line => line.words().get(1)?.starts_with("op") == true and line.starts_with(" "))
+  expect rows.map(row => row.words().list().join(" ")).sorted() == expected.sorted()
+}
+
 // The workers that are up and that this one can still hear from, directly or through others.
 fn Simulation.in_touch(self, worker: Size) -> Set<Size> {
   everyone = List.filled_by(@workers.size, id => Size(id))
@@ -131,7 +184,7 @@ fn Simulation.in_touch(self, worker: Size) -> Set<Size> {
 }
 
 test "a lasting outage holds back exactly what its stuck work could affect" (seed: u32) {
-  (simulation, referee) = refereed_run(seed, all_recover: false)
+  (simulation, referee) = refereed_run(seed, has_windows: each(false, true), all_recover: false)
   plan = simulation.plan
   is_up =
     List.filled_by(simulation.workers.size, id => simulation.network.is_up(id, simulation.now))
@@ -139,8 +192,8 @@ test "a lasting outage holds back exactly what its stuck work could affect" (see
   // Work is only left over at a worker that's down, or that a sender can't get through to, unless
   // it's a result whose timestamp is open.
   for point in referee.busy_points() {
-    if plan.places[point] is :result(stamp) {
-      expect not referee.closed.any(closed => plan.places[closed] == :stamp(stamp))
+    if plan.places[point] is :result(_) {
+      expect not referee.closed.any(closed => referee.result_for(closed) == point)
       continue
     }
 
@@ -159,7 +212,7 @@ test "a lasting outage holds back exactly what its stuck work could affect" (see
 
     reach = referee.reach(referee.busy_points() + unreported.map(update => update.finished))
     for point, place in plan.places {
-      if place is :stamp(_) and plan.owner(point) == id {
+      if place is :stamp(_) | :window(_) and plan.owner(point) == id {
         expect (simulation.closed_at[point] is none) == referee.could_affect(reach, point)
       }
     }
@@ -185,7 +238,26 @@ fn Referee.earliest_work(self, worker: Size) -> List<Point> {
 fn Referee.behind_lower_batches(self, work: [Point]) -> List<Spot> {
   reach = @reach(work)
   open = model.running_spots(@plan.scenario).filter(spot => reach.has(spot))
-  open.filter(spot => open.any(other => model.is_lower(other, spot)))
+  open.filter(
+    spot => spot == model.closing_spot(@plan.scenario, spot)
+      and open.any(other => model.is_lower(other, spot))
+  )
+}
+
+// For each window that this work keeps open, the lowest batch that it's waiting for.
+fn Referee.lowest_in_windows(self, work: [Point]) -> Map<Spot, Int> {
+  scenario = @plan.scenario
+  reach = @reach(work)
+  var lowest = Map<Spot, Int>()
+  for window in reach {
+    if window.stage != :window { continue }
+    awaited =
+      reach.filter(spot => spot.stage == :records and model.is_counted(scenario, spot, window))
+    lowest[window] =
+      awaited.map(spot => spot.batch).min() else panic("a window has no work of its own")
+  }
+
+  lowest
 }
 
 fn Referee.check_whereabouts(self, reason: Holdup) {
@@ -204,10 +276,11 @@ fn Referee.check_whereabouts(self, reason: Holdup) {
 }
 
 test "whenever a run stops, each open timestamp has a true reason" (seed: u32, until: u8) {
-  (simulation, referee) = refereed_run(seed, all_recover: false, until: Int(until))
+  (simulation, referee) =
+    refereed_run(seed, has_windows: each(false, true), all_recover: false, until: Int(until))
   found = holdups.find(simulation)
-  for point, place in simulation.plan.places {
-    expect found.has(point) == (place is :stamp(_) and simulation.closed_at[point] is none)
+  for point in 0..simulation.plan.places.size {
+    expect found.has(point) == (referee.is_closing(point) and simulation.closed_at[point] is none)
   }
 
   earliest = List.filled_by(simulation.workers.size, worker => referee.earliest_work(worker))
@@ -215,8 +288,9 @@ test "whenever a run stops, each open timestamp has a true reason" (seed: u32, u
     expect not reasons.is_empty()
     waiter = simulation.plan.owner(point)
     behind = referee.behind_lower_batches(earliest[waiter])
+    lowest = referee.lowest_in_windows(earliest[waiter])
     expect Set.of(reasons.map(reason => reason.point)) == Set.of(earliest[waiter].filter(work => {
-      referee.could_affect(referee.reach([work], barred: behind), point)
+      referee.could_affect(referee.reach([work], barred: behind, only_from: lowest), point)
     }))
 
     for reason in reasons {
@@ -275,7 +349,7 @@ fn SlowRun.take_turn(edit self, id: Size, heard: Envelope?, tick: Int) {
 
 test "skipping ticks changes nothing that a run shows" (seed: u32, pause: u8, is_steady: Bool) {
   var rng = random.new(seed)
-  var scenario = faulty_scenario(edit rng, all_recover: false)
+  var scenario = faulty_scenario(edit rng, has_windows: each(false, true), all_recover: false)
   if is_steady { scenario.links = Links { delay: scenario.links.delay } }
   plan = Frozen.of(Plan.new(scenario))
   var simulation = Simulation.new(plan, seed), slow = SlowRun.new(plan, seed)
@@ -294,8 +368,8 @@ test "skipping ticks changes nothing that a run shows" (seed: u32, pause: u8, is
 }
 
 // Slow operators, with many short outages that often overlap, touch or hit the same record.
-fn interrupted_scenario(edit rng: random.Rng) -> Scenario {
-  var scenario = faulty_scenario(edit rng, all_recover: false)
+fn interrupted_scenario(edit rng: random.Rng, has_windows: Bool) -> Scenario {
+  var scenario = faulty_scenario(edit rng, has_windows, all_recover: false)
   for edit operator in scenario.operators { operator.ticks_per_record = below(edit rng, 12) + 1 }
   for _ in 0..below(edit rng, 20) {
     worker = below(edit rng, scenario.workers.size)
@@ -319,7 +393,7 @@ fn SlowRun.has_just_finished(self, plan: Plan, operator: Size) -> Bool {
 
 test "a record is finished as soon as its worker has been up for all its ticks" (seed: u32) {
   var rng = random.new(seed)
-  scenario = interrupted_scenario(edit rng)
+  scenario = interrupted_scenario(edit rng, has_windows: each(false, true))
   plan = Frozen.of(Plan.new(scenario))
   var slow = SlowRun.new(plan, seed)
   var ticks_had = List.filled(scenario.operators.size, 0)  // By each operator's first record.
