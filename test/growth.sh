@@ -48,12 +48,22 @@ END
   batches $(($1 / 4))
 }
 
+# The same, but each running total only covers its last few batches.
+windows() { totals "$1" | sed 's/^running sofar.*/& last 100/; s/^running again.*/& last 3/'; }
+
+# These all close at one tick, from the highest batch down.
+backwards() {
+  printf 'running day on a last 1\nconnect day to total\n'
+  seq "$1" -1 1 | sed 's/.*/batch & into day records 0/'
+}
+
 no_outage() { :; }
 long_outage() { echo "down b until $1"; }
 many_outages() { seq $(($1 / 8)) | sed 's/.*/down b from &0 until &2\ncut a and c from &3 until &6/'; }
 death() { seq "$1" | sed 's/.*/batch & into source/'; echo 'down d from 1'; }
 
 # With totals, these leave every batch open: for its own records, the lowest batch's, or its result.
+# With windows, the lowest only holds up those that cover it.
 stuck_records() { echo 'down b'; }
 stuck_lowest() { printf 'connect source to refine\nbatch 0 into source\ndown d\n'; }
 stuck_results() {
@@ -91,5 +101,7 @@ for work in records loops batches totals; do
 done
 
 for fault in stuck_records stuck_lowest stuck_results; do compare totals $fault; done
+for fault in many_outages stuck_records stuck_lowest; do compare windows $fault; done
+compare backwards no_outage
 
 exit $code

@@ -23,6 +23,7 @@ many_batches() { operators 1; batches "$1"; }
 long_chain() { operators 1000; join 1000 connect 'j == i + 1'; batches "$1"; }
 many_loops() { operators 1; echo 'loop x1 to x1'; batches "$1" | sed "s/$/ loops $billion/"; }
 running_batches() { echo 'running x1 on a'; batches "$1"; }
+window_batches() { echo 'running x1 on a last 100'; batches "$1"; }
 
 # These have far more connections between their timestamps than they have timestamps.
 many_exits() {
@@ -63,6 +64,7 @@ expect_at_limit one_loop $((limit - 2))
 expect_at_limit many_batches $limit
 expect_at_limit long_chain $((limit / 1000))
 expect_at_limit running_batches $limit
+expect_at_limit window_batches $limit
 
 expect_refused one_loop $billion
 expect_refused many_batches $((2 * limit))
