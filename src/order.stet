@@ -26,7 +26,7 @@ pub type Order {
 pub fn Order.new() -> Order { Order {} }
 
 // The order that has exactly these edges. Each has to lead to a point with a higher number.
-pub fn Order.of_successors(successors: [List<Point>], has_work: [Bool]) -> Order {
+pub fn Order.of_successors(take successors: List<List<Point>>, has_work: [Bool]) -> Order {
   require has_work.size == successors.size
   claim result.predecessors.size == successors.size
   claim every point, earlier in result.predecessors {
@@ -39,18 +39,20 @@ pub fn Order.of_successors(successors: [List<Point>], has_work: [Bool]) -> Order
     }
   }
 
+  // Each list is freed once it has been used, since a window gives a point up to 100 edges.
+  spec edges = successors
   var predecessors = List.filled(successors.size, List<Point>())
-  for point, points in successors {
-    invariant every later in 0..successors.size {
-      every earlier in 0..successors.size {
-        predecessors[later].has(earlier) == (earlier < point and successors[earlier].has(later))
+  for point, points in take successors {
+    invariant every later in 0..edges.size {
+      every earlier in 0..edges.size {
+        predecessors[later].has(earlier) == (earlier < point and edges[earlier].has(later))
       }
     }
 
     spec before = predecessors
     for at, later in points {
-      invariant every other in 0..successors.size {
-        every earlier in 0..successors.size {
+      invariant every other in 0..edges.size {
+        every earlier in 0..edges.size {
           predecessors[other].has(earlier)
             == (before[other].has(earlier) or (earlier == point and points[..at].has(other)))
         }
@@ -61,8 +63,9 @@ pub fn Order.of_successors(successors: [List<Point>], has_work: [Bool]) -> Order
   }
 
   var order = Order.new()
-  for point, earlier in predecessors {
-    invariant order.predecessors == predecessors[..point]
+  spec listed = predecessors
+  for point, earlier in take predecessors {
+    invariant order.predecessors == listed[..point]
 
     order.add(earlier, has_work[point])
   }
