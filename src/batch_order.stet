@@ -1,6 +1,6 @@
 // Lines up each running total's timestamps, so that one only closes after the records of the lower
 // batches that it covers.
-import ./plan { Place, Stamp, is_lower_batch }
+import ./plan { Place, Stamp, is_in_window, is_lower_batch }
 import ./scenario { Scenario }
 
 pub type BatchOrder {
@@ -11,6 +11,11 @@ pub type BatchOrder {
   // timestamps are kept here instead, by operator and then by batch.
   windowed: List<Stamp>,
 }
+  claim every j in 0..@windowed.size {
+    every i in 0..j {
+      (@windowed[i].operator, @windowed[i].batch) < (@windowed[j].operator, @windowed[j].batch)
+    }
+  }
 
 pub fn BatchOrder.new(scenario: Scenario, places: [Place]) -> BatchOrder {
   proved require places.all_distinct(place => place)
@@ -27,6 +32,8 @@ pub fn BatchOrder.new(scenario: Scenario, places: [Place]) -> BatchOrder {
   claim every lower in places {
     every higher in places { result.leads_toward(scenario, places, lower, higher) }
   }
+
+  claim result.is_for(scenario, places)
 
   stamps = running_stamps(scenario, places)
   var next = Map<Stamp, Stamp>()
@@ -54,6 +61,24 @@ pub fn BatchOrder.new(scenario: Scenario, places: [Place]) -> BatchOrder {
   }
 
   order
+}
+
+// Whether it has all of these timestamps that have windows, all at loop count 0.
+pub spec fn BatchOrder.is_for(self, scenario: Scenario, places: [Place]) -> Bool {
+  opaque
+
+  (every stamp in @windowed { is_first_count(stamp) }) and every place in places {
+    if place is :stamp(stamp) and scenario.has_window(stamp.operator) { @windowed.has(stamp) }
+  }
+}
+
+// Whether `later` is a higher batch that waits for this place, with no other in between.
+pub spec fn BatchOrder.joins(self, scenario: Scenario, place: Place, later: Place) -> Bool {
+  :window(higher) = later else return @after(place) == later
+  @windowed.has(higher)
+    and place is :stamp(lower)
+    and lower.batch < higher.batch
+    and is_in_window(scenario, lower, higher)
 }
 
 // If these are a running total's timestamps, the one after the lower doesn't pass over the higher.
@@ -120,6 +145,10 @@ pub fn BatchOrder.after(self, place: Place) -> Place? {
 
 // The timestamps of the higher batches whose windows cover this place's records.
 pub fn BatchOrder.covering(self, scenario: Scenario, place: Place) -> [Stamp] {
+  claim every higher: Stamp {
+    result.has(higher) == @joins(scenario, place, :window(higher))
+  }
+
   :stamp(stamp) = place else return []
   size = scenario.window(stamp.operator) else return []
   @windowed[
@@ -136,5 +165,11 @@ pub fn BatchOrder.window_before(self, place: Place) -> Place? {
 
 // How many of the timestamps that have windows are at or before this operator's batch.
 fn BatchOrder.count_up_to(self, operator: Int, batch: Int) -> Int {
+  claim 0 <= result <= @windowed.size
+  claim every at, stamp in @windowed {
+    (at < result)
+      == (stamp.operator < operator or (stamp.operator == operator and stamp.batch <= batch))
+  }
+
   @windowed.partition_point(stamp => (Int(stamp.operator), Int(stamp.batch)) <= (operator, batch))
 }

@@ -53,13 +53,20 @@ pub fn Due.pop(edit self, plan: Plan, owed: Map<Point, Size>) -> Point? {
   claim every other: Point { result == other or @has(other) == (old self).has(other) }
 
   while @in_turn.pop_front() is some(point) {
+    invariant every other: Point { @has(other) == (old self).has(other) }
+
     :result(stamp) = plan.places[point] else panic("only results are due")
     edit results = @windowed.get(stamp.operator) else return point
-    while results.first() is some(lowest) and not owed.has(lowest) { _ = results.pop_front() }
-    if results.first() == point { return point }
+    if first_owed(edit results, owed) == point { return point }
     @set_aside.push((stamp.batch, point), (one, other) => one < other)
   }
 
   (_, point) = try @set_aside.pop((one, other) => one < other)
   point
+}
+
+// Drops the results at the front that have been sent, and returns the next.
+fn first_owed(edit results: Deque<Point>, owed: Map<Point, Size>) -> Point? {
+  while results.first() is some(first) and not owed.has(first) { _ = results.pop_front() }
+  results.first()
 }

@@ -25,7 +25,8 @@ pub type Order {
 
 pub fn Order.new() -> Order { Order {} }
 
-// The order that has exactly these edges. Each has to lead to a point with a higher number.
+// The order that has exactly these edges, once each. Each has to lead to a point with a higher
+// number.
 pub fn Order.of_successors(take successors: List<List<Point>>, has_work: [Bool]) -> Order {
   require has_work.size == successors.size
   claim result.predecessors.size == successors.size
@@ -33,6 +34,7 @@ pub fn Order.of_successors(take successors: List<List<Point>>, has_work: [Bool])
     result.begins_with_work[point] == (has_work[point] or earlier.is_empty())
   }
 
+  claim every earlier in result.predecessors { earlier.all_distinct(point => point) }
   claim every earlier in 0..successors.size {
     every later in 0..successors.size {
       result.predecessors[later].has(earlier) == successors[earlier].has(later)
@@ -49,8 +51,11 @@ pub fn Order.of_successors(take successors: List<List<Point>>, has_work: [Bool])
       }
     }
 
+    invariant every earlier in predecessors { is_rising_to(earlier, point - 1) }
+
     spec before = predecessors
     for at, later in points {
+      invariant every earlier in predecessors { is_rising_to(earlier, point) }
       invariant every other in 0..edges.size {
         every earlier in 0..edges.size {
           predecessors[other].has(earlier)
@@ -58,7 +63,7 @@ pub fn Order.of_successors(take successors: List<List<Point>>, has_work: [Bool])
         }
       }
 
-      predecessors[later].push(point)
+      if predecessors[later].last() != point { predecessors[later].push(point) }
     }
   }
 
@@ -71,6 +76,12 @@ pub fn Order.of_successors(take successors: List<List<Point>>, has_work: [Bool])
   }
 
   order
+}
+
+spec fn is_rising_to(points: [Point], highest: Int) -> Bool {
+  every j in 0..points.size {
+    points[j] <= highest and every i in 0..j { points[i] < points[j] }
+  }
 }
 
 pub fn Order.point_count(self) -> Size { @predecessors.size }

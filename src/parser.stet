@@ -1,6 +1,7 @@
 // Reads a scenario from text. README.md describes the format.
 import ./scenario {
-  Broken, Connection, Input, Kind, Links, Operator, Outage, Role, Scenario, max_amount, max_window,
+  Broken, Connection, Input, Kind, Links, Operator, Outage, Role, Scenario, WindowSize, max_amount,
+  max_window,
 }
 
 pub data BadLine { number: Size, message: Text }
@@ -84,7 +85,7 @@ fn Parser.add_worker(edit self, name: Str) {
 fn Parser.add_operator(edit self, role: Role, name: Str, worker: Str, words: [Str]) {
   names: List<Str> = if role == :running { ["takes", "last"] } else { ["takes"] }
   options = Options.read(words, names)
-  window = options.number("last", low: 1, high: max_window)
+  window = options.number("last", low: 1, high: max_window).map(size => WindowSize(size))
   ticks_per_record = options.number("takes", low: 1) else 1
   declare(edit @operators, name)
   @scenario.operators.push(Operator {

@@ -44,14 +44,15 @@ pub type Plan {
   // Each timestamp at which a total can get records is followed by its result, and there's no
   // other.
   claim every point, place in @places {
-    if place is :stamp(stamp) and has_result(@scenario, stamp) {
-      any later in @order.successors[point] { @places[later] == :result(stamp) }
+    if toward_result(@scenario, place) is some(next) {
+      any later in @order.successors[point] { @places[later] == next }
     }
   }
-  claim every place in @places {
-    if place is :result(stamp) { has_result(@scenario, stamp) and @places.has(:stamp(stamp)) }
-  }
-  // A running total's timestamp leads to those of all its higher batches.
+  claim have_timestamps(@scenario, @places)
+  // A window directly follows each batch that it covers, once.
+  claim follow_all_covered(@scenario, @places, @order)
+  claim every earlier in @order.predecessors { earlier.all_distinct(point => point) }
+  // Without `last`, a running total's timestamp leads to those of all its higher batches.
   claim every lower in 0..@places.size {
     every higher in 0..@places.size {
       if comes_before(@scenario, @places, lower, higher) {
@@ -78,6 +79,29 @@ pub type Plan {
   }
 
 data Route { kind: Kind, to: Point }
+
+spec fn have_timestamps(scenario: Scenario, places: [Place]) -> Bool {
+  opaque
+
+  every place in places {
+    if place is :window(stamp) | :result(stamp) {
+      has_result(scenario, stamp)
+        and places.has(:stamp(stamp))
+        and places.has(closing_place(scenario, stamp))
+        and (place is :result(_) or scenario.has_window(stamp.operator))
+    }
+  }
+}
+
+spec fn follow_all_covered(scenario: Scenario, places: [Place], order: Order) -> Bool {
+  opaque
+
+  every window, earlier in order.predecessors {
+    every point in 0..places.size {
+      if is_covered(scenario, places, point, window) { earlier.has(point) }
+    }
+  }
+}
 
 // Whether one of the batch's inputs needs at least this many loops.
 pub spec fn is_listed(scenario: Scenario, batch: Int, loop_count: Int) -> Bool {
@@ -141,6 +165,13 @@ pub spec fn is_in_window(scenario: Scenario, covered: Stamp, stamp: Stamp) -> Bo
     and stamp.batch - size + 1 <= covered.batch <= stamp.batch
 }
 
+// The same, for the points of a timestamp and a window.
+pub spec fn is_covered(scenario: Scenario, places: [Place], point: Int, window: Int) -> Bool {
+  places.get(point) is some(:stamp(covered))
+    and places.get(window) is some(:window(stamp))
+    and is_in_window(scenario, covered, stamp)
+}
+
 // Without `last`, a running total's figure covers every lower batch.
 pub spec fn is_lower_batch(scenario: Scenario, lower: Stamp, higher: Stamp) -> Bool {
   scenario.is_running(lower.operator)
@@ -186,6 +217,14 @@ pub fn closing_place(scenario: Scenario, stamp: Stamp) -> Place {
   if scenario.has_window(stamp.operator) { :window(stamp) } else { :stamp(stamp) }
 }
 
+// The next place on the way from a total's timestamp to its result.
+fn toward_result(scenario: Scenario, place: Place) -> Place? {
+  :stamp(stamp) | :window(stamp) = place else return none
+  if not has_result(scenario, stamp) { return none }
+  if place == closing_place(scenario, stamp) { return :result(stamp) }
+  if place is :stamp(_) { :window(stamp) } else { none }
+}
+
 pub type BadDataflow =
   // With these, a record could come back to a timestamp, which could then never close.
   | uncounted_cycle(List<Text>)
@@ -218,50 +257,25 @@ pub fn Plan.new(scenario: Scenario, limit: Size = max_timestamps) -> Plan {
   places = unroller.in_order(reached, batches)
   points = positions(places)
   order = unroller.order(places, points, batches)
+  proof only_inputs_come_first(unroller, reached, places, order)
   prove every point, place in places {
-    place is :input(_) or any earlier in 0..places.size { order.predecessors[point].has(earlier) }
-  }
-
-  prove every point, place in places {
-    every earlier in order.predecessors[point] {
-      unroller.held_up_by(places[earlier], batches).has(place) and place is not :input(_)
+    if place is :input(_) { order.predecessors[point].first() is none }
+  } by {
+    if order.predecessors[point].first() is some(earlier) {
+      prove leads_to(scenario, places[earlier], place) or batches.after(places[earlier]) == place
     }
   }
 
-  prove every point, place in places {
-    every later, next in places {
-      if unroller.successors(place).has(next) { order.successors[point].has(later) }
-    }
-  }
-
-  prove every place in places {
-    if place is :stamp(stamp) and has_result(scenario, stamp) { places.has(:result(stamp)) }
+  prove every place in reached {
+    if toward_result(scenario, place) is some(next) { reached.has(next) }
   } by {
     prove every later in unroller.successors(place) { reached.has(later) }
   }
 
-  prove every lower in 0..places.size {
-    every higher in 0..places.size {
-      if comes_before(scenario, places, lower, higher) {
-        any next in order.successors[lower] {
-          next == higher or comes_before(scenario, places, next, higher)
-        }
-      }
-    }
-  } by {
-    if comes_before(scenario, places, lower, higher) {
-      prove batches.leads_toward(scenario, reached, places[lower], places[higher])
-      if batches.after(places[lower]) is some(place) and places.find(place) is some(next) {
-        prove order.predecessors[next].has(lower) and order.successors[lower].has(next)
-        prove next == higher or comes_before(scenario, places, next, higher)
-      }
-    }
-  }
-
-  routes = places.map(place => {
-    unroller.hops(place).map(hop => Route { kind: hop.kind, to: points[:stamp(hop.to)] })
-  })
-
+  proof results_are_joined(scenario, reached, places, batches, order)
+  proof batches_are_joined(scenario, reached, places, batches, order)
+  proof windows_are_joined(scenario, reached, places, batches, order)
+  routes = unroller.routes(places, points, order)
   Plan { scenario, order: Frozen.of(order), places, routes }
 }
 
@@ -312,6 +326,20 @@ pub spec fn Plan.is_result_of(self, later: Int, point: Int) -> Bool {
 
 // The point for the result whose loops come from the records that are handled here.
 pub fn Plan.own_result(self, point: Point) -> Point? {
+  claim every later: Point {
+    (result == later) == (@places[point] is :stamp(stamp) and @places.get(later) == :result(stamp))
+  }
+
+  // Either the result comes next, or a window is in between.
+  claim if result is some(later) {
+    any closing in 0..@places.size {
+      @is_result_of(later, closing)
+        and @order.successors[closing].has(later)
+        and (closing == point
+          or @order.predecessors[closing].has(point) and @places[closing] is :window(_))
+    }
+  }
+
   :stamp(stamp) = @places[point] else return none
   if not @scenario.has_window(stamp.operator) { return @result_of(point) }
   @result_of(try @order.successors[point].first_where(later => @places[later] == :window(stamp)))
@@ -432,8 +460,12 @@ fn Unroller.reached(self) -> List<Place> {
     every later in @successors(place) { result.has(later) }
   }
 
+  claim have_timestamps(@scenario, result)
+
   inputs = List.filled_by(@scenario.inputs.size, input => Place.input(input))
-  graph.reachable(inputs, place => @successors(place)).keys()
+  places = graph.reachable(inputs, place => @successors(place)).keys()
+  proof results_have_timestamps(@scenario, places)
+  places
 }
 
 // The same places, each before those that it holds up.
@@ -460,12 +492,15 @@ fn Unroller.order(self, places: [Place], points: Map<Place, Size>, batches: Batc
   proved require every place, point in points { places.get(point) == place }
   proved require places.all_distinct(place => place)
   claim result.predecessors.size == places.size
-  claim every earlier in 0..places.size {
-    every later in 0..places.size {
-      result.predecessors[later].has(earlier)
-        == @held_up_by(places[earlier], batches).has(places[later])
+  claim every earlier in result.predecessors { earlier.all_distinct(point => point) }
+  claim every point, place in places {
+    every earlier in result.predecessors[point] {
+      leads_to(@scenario, places[earlier], place) or batches.after(places[earlier]) == place
     }
   }
+
+  claim are_joined(@scenario, places, batches, result)
+  claim @has_all_edges(places, result)
 
   claim every point, place in places {
     result.begins_with_work[point]
@@ -478,14 +513,28 @@ fn Unroller.order(self, places: [Place], points: Map<Place, Size>, batches: Batc
   )
 }
 
+// Whether the order joins each of these places to its successors.
+spec fn Unroller.has_all_edges(self, places: [Place], order: Order) -> Bool {
+  opaque
+
+  order.successors.size == places.size and every point, place in places {
+    @successors(place) returns _ and every later, next in places {
+      if @successors(place).has(next) { order.successors[point].has(later) }
+    }
+  }
+}
+
 // The places that wait for this one to close, with no other in between.
 fn Unroller.held_up_by(self, place: Place, batches: BatchOrder) -> List<Place> {
   claim every later: Place {
-    result.has(later)
-      == (@successors(place).has(later)
-        or batches.after(place) == later
-        or (later is :window(stamp) and batches.covering(@scenario, place).has(stamp)))
+    result.has(later) == (@successors(place).has(later) or batches.joins(@scenario, place, later))
   }
+
+  claim every later in result {
+    leads_to(@scenario, place, later) or batches.after(place) == later
+  }
+
+  claim @successors(place) returns _
 
   var later = @successors(place)
   if batches.after(place) is some(next) { later.push(next) }
@@ -500,6 +549,29 @@ fn points_of(places: [Place], points: Map<Place, Size>) -> List<Point> {
   }
 
   places.map(place => points[place])
+}
+
+// For each of the places, the points that its records can go to.
+fn Unroller.routes(
+  self,
+  places: [Place],
+  points: Map<Place, Size>,
+  order: Order,
+) -> List<List<Route>> {
+  proved require every place, point in points { places.get(point) == place }
+  proved require @has_all_edges(places, order)
+  claim result.size == places.size
+  claim every point, routes in result {
+    every route in routes {
+      order.successors[point].has(route.to)
+        and places[route.to] is :stamp(to)
+        and is_hop(@scenario, places[point], route.kind, to)
+    }
+  }
+
+  places.map(place => {
+    @hops(place).map(hop => Route { kind: hop.kind, to: points[:stamp(hop.to)] })
+  })
 }
 
 // The ways that a record can leave a place.
@@ -545,17 +617,14 @@ fn Unroller.after(self, stamp: Stamp, connection: Connection) -> Stamp {
 fn Unroller.successors(self, place: Place) -> List<Place> {
   claim every later in result { leads_to(@scenario, place, later) }
   claim every later in result {
-    (later is :result(to) and place == :stamp(to) and has_result(@scenario, to))
+    toward_result(@scenario, place) == later
       or (later is :stamp(to) and (to.and_later or is_listed(@scenario, to.batch, 0)))
   }
 
-  claim if place is :stamp(stamp) and has_result(@scenario, stamp) { result.has(:result(stamp)) }
+  claim if toward_result(@scenario, place) is some(next) { result.has(next) }
   claim every hop in @hops(place) { result.has(:stamp(hop.to)) }
 
-  if place is :stamp(stamp) and @scenario.has_window(stamp.operator) { return [:window(stamp)] }
-  if place is :stamp(stamp) | :window(stamp) and has_result(@scenario, stamp) {
-    return [:result(stamp)]
-  }
+  if toward_result(@scenario, place) is some(next) { return [next] }
 
   next = @hops(place).map(hop => hop.to)
   onward = graph.reachable(next, stamp => @past(stamp)).keys()
@@ -588,4 +657,121 @@ proof fn search_leads_to(scenario: Scenario, from: Place, found: [Stamp], at: In
   prove every earlier in 0..at { leads_within(scenario, from, found[earlier], stops - 1) } by {
     search_leads_to(scenario, from, found, earlier, stops - 1)
   }
+}
+
+proof fn results_have_timestamps(scenario: Scenario, places: [Place]) {
+  require every place in places {
+    if place is :window(_) | :result(_) {
+      any earlier in places { toward_result(scenario, earlier) == place }
+    }
+  }
+
+  claim have_timestamps(scenario, places)
+}
+
+// Whether the order has every edge that leads toward a result or to a higher batch.
+spec fn are_joined(scenario: Scenario, places: [Place], batches: BatchOrder, order: Order) -> Bool {
+  opaque
+
+  every later, points in order.predecessors {
+    every earlier, place in places {
+      if places.get(later) is some(next)
+          and (toward_result(scenario, place) == next or batches.joins(scenario, place, next)) {
+        points.has(earlier)
+      }
+    }
+  }
+}
+
+proof fn windows_are_joined(
+  scenario: Scenario,
+  reached: [Place],
+  places: [Place],
+  batches: BatchOrder,
+  order: Order,
+) {
+  require have_timestamps(scenario, reached), batches.is_for(scenario, reached)
+  require are_the_same(reached, places)
+  require are_joined(scenario, places, batches, order)
+  claim have_timestamps(scenario, places) and follow_all_covered(scenario, places, order)
+}
+
+proof fn only_inputs_come_first(
+  unroller: Unroller,
+  reached: [Place],
+  places: [Place],
+  order: Order,
+) {
+  require every place in reached {
+    place is :input(_) or any earlier in reached { unroller.successors(earlier).has(place) }
+  }
+
+  require are_the_same(reached, places), unroller.has_all_edges(places, order)
+  claim every point, place in places {
+    place is :input(_) or not order.predecessors[point].is_empty()
+  }
+
+  prove every point, place in places {
+    place is :input(_) or any earlier in 0..places.size { order.successors[earlier].has(point) }
+  }
+}
+
+proof fn results_are_joined(
+  scenario: Scenario,
+  reached: [Place],
+  places: [Place],
+  batches: BatchOrder,
+  order: Order,
+) {
+  require every place in reached {
+    if toward_result(scenario, place) is some(next) { reached.has(next) }
+  }
+
+  require are_the_same(reached, places), order.predecessors.size == places.size
+  require are_joined(scenario, places, batches, order)
+  claim every point, place in places {
+    if toward_result(scenario, place) is some(next) {
+      any later in order.successors[point] { places[later] == next }
+    }
+  } by {
+    if toward_result(scenario, place) is some(next) and places.find(next) is some(later) {
+      prove order.predecessors[later].has(point) and order.successors[point].has(later)
+    }
+  }
+}
+
+proof fn batches_are_joined(
+  scenario: Scenario,
+  reached: [Place],
+  places: [Place],
+  batches: BatchOrder,
+  order: Order,
+) {
+  require every lower in reached {
+    every higher in reached { batches.leads_toward(scenario, reached, lower, higher) }
+  }
+
+  require are_the_same(reached, places), order.predecessors.size == places.size
+  require are_joined(scenario, places, batches, order)
+  claim every lower in 0..places.size {
+    every higher in 0..places.size {
+      if comes_before(scenario, places, lower, higher) {
+        any next in order.successors[lower] {
+          next == higher or comes_before(scenario, places, next, higher)
+        }
+      }
+    }
+  } by {
+    if comes_before(scenario, places, lower, higher) {
+      prove batches.leads_toward(scenario, reached, places[lower], places[higher])
+      if batches.after(places[lower]) is some(place) and places.find(place) is some(next) {
+        prove order.predecessors[next].has(lower) and order.successors[lower].has(next)
+        prove next == higher or comes_before(scenario, places, next, higher)
+      }
+    }
+  }
+}
+
+spec fn are_the_same(reached: [Place], places: [Place]) -> Bool {
+  (every place in places { reached.has(place) }) and every place in reached { places.has(place) }
 }

@@ -1,5 +1,6 @@
 // Puts a run into words.
 import unicode
+import ./figures
 import ./holdups { Holdup }
 import ./order { Point }
 import ./plan { Plan, Stamp }
@@ -52,7 +53,12 @@ fn rows(run: Simulation) -> List<Row> {
   var found = List<Row>()
   for point, place in run.plan.places {
     stamp = run.plan.closes(point) else continue
-    records = if place is :window(_) { window_figure(run, point) } else { run.handled[point] }
+    records = if place is :window(_) {
+      Size(figures.of_window(run, point))
+    } else {
+      run.handled[point]
+    }
+
     found.push(Row { point, stamp, records })
   }
 
@@ -68,10 +74,6 @@ fn rows(run: Simulation) -> List<Row> {
   }
 
   found
-}
-
-fn window_figure(run: Simulation, window: Point) -> Size {
-  Size(run.plan.order.predecessors[window].sum(covered => Int(run.handled[covered])))
 }
 
 fn closings(run: Simulation, closed: [(Int, Row)]) -> Text {

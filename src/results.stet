@@ -1,7 +1,7 @@
 // What a whole run guarantees about its totals' results. Nothing here runs.
 import ./cluster { closed_has_no_work, outstanding }
 import ./order { Point }
-import ./plan { Plan, comes_before, is_lower_batch }
+import ./plan { Plan, closing_place, comes_before, is_covered, is_in_window, is_lower_batch }
 import ./simulation { Simulation }
 import ./tracker { Tracker }
 
@@ -12,30 +12,38 @@ pub proof fn result_is_sent_once(run: Simulation, sent: Point) {
 
   spec owner = run.workers[run.plan.owner(sent)]
   only_its_owner_finishes(run, owner.id, sent)
-  if run.plan.places[sent] is :result(stamp) and run.plan.places.find(:stamp(stamp)) is some(own) {
+  if run.plan.places[sent] is :result(stamp)
+      and run.plan.places.find(closing_place(run.plan.scenario, stamp)) is some(own) {
     prove owner.keeps_result(own, sent)
   }
 }
 
 // Whether a result counts the records at a point: those of its own timestamp, and for a running
-// total, those of each lower batch.
+// total, those of each lower batch that it covers.
 spec fn counts(plan: Plan, sent: Point, point: Point) -> Bool {
   plan.places.get(sent) is some(:result(own))
     and plan.places.get(point) is some(:stamp(stamp))
-    and (stamp == own or is_lower_batch(plan.scenario, stamp, own))
+    and (stamp == own
+      or is_lower_batch(plan.scenario, stamp, own)
+      or is_in_window(plan.scenario, stamp, own))
 }
 
-// **No result is sent early.** By then, every timestamp that it counts has closed, and no record
-// for one is waiting or in transit anywhere. Closed is final, so none comes later.
+// **No result is sent early.** By then, the point of every timestamp that it counts has closed, and
+// no record for one is waiting or in transit anywhere. Closed is final, so none comes later.
 pub proof fn result_is_never_early(run: Simulation, sent: Point, point: Point) {
   require counts(run.plan, sent, point), run.handled[sent] > 0
   claim run.closed_at[point] is not none and outstanding(run.workers, point) == 0
 
   spec owner = run.workers[run.plan.owner(sent)]
   only_its_owner_finishes(run, owner.id, sent)
-  if run.plan.places[sent] is :result(stamp) and run.plan.places.find(:stamp(stamp)) is some(own) {
+  if run.plan.places[sent] is :result(stamp)
+      and run.plan.places.find(closing_place(run.plan.scenario, stamp)) is some(own) {
     prove owner.keeps_result(own, sent)
-    if point != own { batches_close_in_order(run.plan, owner.tracker, point, own) }
+    if run.plan.scenario.has_window(stamp.operator) {
+      prove is_covered(run.plan.scenario, run.plan.places, point, own)
+    } else if point != own {
+      batches_close_in_order(run.plan, owner.tracker, point, own)
+    }
   }
 
   prove owner.has_closed(point)

@@ -7,8 +7,9 @@ pub const max_amount = 1_000_000_000
 // Over all operators and batches. Every one is kept in memory from the first tick.
 pub const max_timestamps = 1_000_000
 
-// The most batch numbers that `last` may cover.
+// How many batch numbers `last` may cover.
 pub const max_window = 100
+pub type WindowSize = Int where 1 <= it <= max_window
 
 // Workers and operators are known by their positions in the scenario's lists.
 pub data Scenario {
@@ -36,7 +37,7 @@ pub fn Scenario.is_running(self, operator: Size) -> Bool {
 }
 
 // How many batch numbers each figure covers, if the operator is a running total with `last`.
-pub fn Scenario.window(self, operator: Size) -> Size? {
+pub fn Scenario.window(self, operator: Size) -> WindowSize? {
   if @is_running(operator) { @operators[operator].window } else { none }
 }
 
@@ -55,7 +56,7 @@ pub data Operator {
   worker: Size,
   ticks_per_record: Size,
   role: Role = :ordinary,
-  window: Size? = none,  // For a running total with `last`, how many batch numbers a figure covers.
+  window: WindowSize? = none,  // Only for a running total with `last`.
 }
 
 // What an operator does with the records that it handles.

@@ -200,7 +200,9 @@ pub proof fn only_affected_is_open(run: Simulation, id: Size, is_marked: [Bool],
     }
   }
 
-  require run.plan.places[point] is :stamp(_), run.plan.is_owner(id, point), not is_marked[point]
+  require run.plan.places[point] is :stamp(_) | :window(_),
+    run.plan.is_owner(id, point),
+    not is_marked[point]
   claim run.closed_at[point] is not none
 
   history_is_lawful(run.plan, run.workers)

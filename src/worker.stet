@@ -270,6 +270,7 @@ fn Worker.finish(edit self, source: Source, now: Time, edit output: Output) -> B
   }
 
   records = @backlog.pop_done(source, now) else return false
+  proof result_waits_for_records(old self, records.point)
   destinations = @plan.destinations(records.point, records.loops)
   var started = destinations.map(point => Work { point, count: records.count })
   ship(started, records.loops, @tracker, edit @backlog, edit @peers, edit output)

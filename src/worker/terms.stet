@@ -161,3 +161,12 @@ pub spec fn Worker.can_receive(self, envelope: Envelope) -> Bool {
 pub spec fn Worker.holds_only_open_work(self) -> Bool {
   every point, is_closed in @tracker.is_closed { not is_closed or @backlog.held_at(point) == 0 }
 }
+
+// A record only starts a result that directly follows its point. Any other is behind a window that
+// the record keeps open, and so is still owed.
+proof fn result_waits_for_records(worker: Worker, point: Point) {
+  require worker.plan.is_owner(worker.id, point), not worker.tracker.is_closed[point]
+  claim if worker.plan.own_result(point) is some(later) {
+    worker.plan.is_result_of(later, point) or worker.backlog.owed.has(later)
+  }
+}
