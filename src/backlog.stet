@@ -186,13 +186,7 @@ pub fn Backlog.release(edit self, closed: [Point]) {
         or (@owed.has(later) and any point in closed { @plan.is_result_of(later, point) }))
   }
 
-  for at, point in closed {
-    invariant every later: Point {
-      @is_due(later)
-        == ((old self).is_due(later)
-          or (@owed.has(later) and any other in closed[..at] { @plan.is_result_of(later, other) }))
-    }
-
+  for point in closed {
     if @plan.result_of(point) is some(due) and @owed.has(due) { @due.push(due) }
   }
 }

@@ -49,6 +49,8 @@ pub fn BatchOrder.new(scenario: Scenario, places: [Place]) -> BatchOrder {
   }
 
   order = BatchOrder { next, windowed: stamps.filter(stamp => scenario.has_window(stamp.operator)) }
+
+  // The timestamps are sorted, so the one just after the lower can't be past the higher.
   prove every lower in places {
     every higher in places { order.leads_toward(scenario, places, lower, higher) }
   } by {

@@ -183,7 +183,6 @@ pub proof fn closed_gets_no_more(
     history_is_lawful(plan, after)
     each_update_is_made_once(after)
     prove is_view_of(after[id].tracker, history(after))
-    prove every update in closer.tracker.journal { after[update.origin].made.has(update) }
     closed_is_final(closer.tracker, history(after), point)
     prove every update in since {
       after[id].made.has(update) and not closer.tracker.journal.has(update)

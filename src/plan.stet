@@ -41,8 +41,8 @@ pub type Plan {
         == (place is :input(_) or is_owed_at_first(@scenario, place))
   }
   claim @places.all_distinct(place => place)
-  // Each timestamp at which a total can get records is followed by its result, and there's no
-  // other.
+  // Each timestamp at which a total can get records is followed by its result, by way of any
+  // window, and there's no other.
   claim every point, place in @places {
     if toward_result(@scenario, place) is some(next) {
       any later in @order.successors[point] { @places[later] == next }
@@ -80,6 +80,7 @@ pub type Plan {
 
 data Route { kind: Kind, to: Point }
 
+// Whether each window and result belongs to a listed timestamp of the right kind of total.
 spec fn have_timestamps(scenario: Scenario, places: [Place]) -> Bool {
   opaque
 
@@ -93,6 +94,7 @@ spec fn have_timestamps(scenario: Scenario, places: [Place]) -> Bool {
   }
 }
 
+// Whether each window directly follows all the timestamps that it covers.
 spec fn follow_all_covered(scenario: Scenario, places: [Place], order: Order) -> Bool {
   opaque
 
@@ -551,7 +553,7 @@ fn points_of(places: [Place], points: Map<Place, Size>) -> List<Point> {
   places.map(place => points[place])
 }
 
-// For each of the places, the points that its records can go to.
+// For each of the places, the points that its records can go to. The order is only for the claims.
 fn Unroller.routes(
   self,
   places: [Place],
@@ -659,6 +661,8 @@ proof fn search_leads_to(scenario: Scenario, from: Place, found: [Stamp], at: In
   }
 }
 
+// The lemmas from here on give the plan's claims, one at a time. Together in `Plan.new`, they'd be
+// too much for one search.
 proof fn results_have_timestamps(scenario: Scenario, places: [Place]) {
   require every place in places {
     if place is :window(_) | :result(_) {
@@ -732,10 +736,6 @@ proof fn results_are_joined(
   claim every point, place in places {
     if toward_result(scenario, place) is some(next) {
       any later in order.successors[point] { places[later] == next }
-    }
-  } by {
-    if toward_result(scenario, place) is some(next) and places.find(next) is some(later) {
-      prove order.predecessors[later].has(point) and order.successors[point].has(later)
     }
   }
 }
