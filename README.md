@@ -45,7 +45,7 @@ parts in brackets are optional, may come in any order, and are shown with their 
 | `worker NAME` | A worker, with a link to every other. |
 | `operator NAME on WORKER [takes 1]` | An operator, which takes this many ticks for each record. |
 | `total NAME on WORKER [takes 1]` | An operator that sends one result for each timestamp at which it had records. See Totals. |
-| `running NAME on WORKER [takes 1]` | A total so far, which closes its batches in order and sends one result for each. |
+| `running NAME on WORKER [takes 1] [last N]` | A total so far, which sends one result for each batch. With `last`, it counts just the last N batches, where N is from 1 to 100. |
 | `connect A to B` | A sends B a copy of every record. |
 | `loop A to B` | A sends B each record that has loops left to do, and adds 1 to its loop count. |
 | `exit A to B` | A sends B each record that it didn't send round a loop, with its count reset to 0. |
@@ -79,7 +79,8 @@ million records that loop twice took 7 s and 0.4 GB, and one record that loops t
 timestamps took 9 s and 0.7 GB. On one worker, such a loop with 50 exits took 16 s and 2 GB. Every
 worker talks to every other, so one record that passes through 100 workers takes a second or two, and
 through 200 about 30 s. A million batches took 2 s and 0.9 GB at an ordinary operator, and 4 s and
-1.3 GB at a total of either kind.
+1.3 GB at a total of either kind. With `last 7` they took 7 s and 1.6 GB, and with `last 100`, 15 s
+and 3.3 GB.
 
 ## Totals
 
@@ -124,7 +125,7 @@ loops as the most that any of those records needed, and takes connections as any
 may be inside a loop. A timestamp at which it gets no records sends nothing and holds nothing back,
 even if its worker is down.
 
-A **running total** differs in these ways:
+A **running total** differs in these ways, unless `last` changes them as below:
 
 - It closes a batch only once it has closed every lower one that it lists, though it handles records
   as they come. A batch that can't reach it doesn't hold it up.
@@ -143,6 +144,36 @@ these:
 Sending a result is one numbered update, and from then on it's an ordinary record. While several
 batches are open at a running total, each is shown just the holdups of the lowest.
 
+### The last few batches
+
+With `last N`, a running total's figure for batch B covers the batches numbered from B - N + 1 to B.
+A batch that it doesn't list takes up its place and adds nothing. examples/window.flow is:
+
+    worker north
+
+    running recent on north last 3
+
+    batch 1 into recent at 30 records 1
+    batch 2 into recent records 2
+    batch 4 into recent at 10 records 4
+    batch 5 into recent at 20 records 8
+
+Batch 4 covers 2, 3 and 4, and batch 5 covers 3, 4 and 5. Only batch 2 has to wait for batch 1:
+
+    closed at  operator  batch  loop  records
+           14  recent        4  0           6
+           28  recent        5  0          12
+           31  recent        1  0           1
+           31  recent        2  0           3
+
+    4 of 4 timestamps closed. The run settled at tick 31.
+    Messages: 0 sent, 0 lost, 0 repeated. Repeated updates ignored: 0.
+
+A batch closes once all the records that it covers have been handled and no more can come, even if a
+lower batch is still open. Its `records` is how many those were. Until then, it's shown just the
+holdups of the lowest batch whose records it's waiting for. There's still one result for each listed
+batch, lowest first within a tick, and the loops that it needs come from its own batch's records alone.
+
 ## How it works
 
 Each worker keeps its own count of the outstanding work at every operator and timestamp. When it
@@ -150,12 +181,13 @@ handles a record, it tells the others in one numbered update: one fewer here, an
 there. They apply each update once, in whatever order it comes. An operator closes a timestamp when
 the counts are zero there and everywhere that leads to it. Workers ask each other what has arrived,
 and resend or relay what hasn't. A result that's owed has a count of its own, which comes between its
-total's timestamp and all that the total is connected to.
+total's timestamp and all that the total is connected to. With `last`, a batch's window comes before
+its result, and waits for the counts of all the batches that it covers.
 
 A worker's rules are in src/worker.stet, which keeps its counts in src/tracker.stet, its work in
 src/backlog.stet and its links in src/shipments.stet. src/plan.stet works out what leads to what,
 once src/timestamps.stet has found that the scenario isn't too big. src/batch_order.stet lines up
-each running total's batches for it.
+each running total's batches for it, and src/due.stet decides the order in which results are sent.
 
 ## What's proved
 
@@ -165,25 +197,28 @@ counts as outstanding work while it's owed, and as a record once it's sent.
 
 - **Closed is final.** No record is ever queued at a timestamp that its operator has closed
   (src/worker.stet). From then on, none for it is waiting or in transit anywhere (src/cluster.stet),
-  and its closing tick and its number of records never change (src/simulation.stet). Adding up a
-  running total's batches for the table is only tested.
+  and its closing tick and its number of records never change (src/simulation.stet). Adding up the
+  batches of a running total without `last` is only tested.
+- **A figure with `last` is exact.** It counts each record that was handled for the batches that it
+  covers once, and no other. Once its batch has closed, no record for any of those is waiting or in
+  transit anywhere, or ever will be (src/figures.stet). Putting it in the table is only tested.
 - **Nothing counts twice.** A worker's counts are the sum of the updates that it has applied. It
   applies each update that it makes or receives exactly once, and a repeat changes no count
   (src/tracker.stet, src/worker.stet).
 - **Only what could be affected is held back.** An operator has closed every timestamp that the
   connections don't lead to from outstanding work, or from finished work that its worker hasn't yet
-  heard about (src/simulation.stet). Here a running total's timestamp also leads to those of its
-  higher batches. That it does get to hear is only tested.
+  heard about (src/simulation.stet). Here a running total's timestamp also leads to the higher batches
+  that cover it, and with `last`, to no batch beyond those. That it does get to hear is only tested.
 - **No record is lost or copied on its way.** At each timestamp, the updates that have been made add
   up to exactly the records that are queued there, or that a sender still keeps because they haven't
   arrived (src/cluster.stet). Each connection that's taken gets as many records as the worker had
   (src/worker.stet). Which ones are taken, and that the records do arrive, is only tested.
 - **A result is sent once, and never early.** None is sent twice. When one is sent, its timestamp has
-  closed, and so have a running total's lower batches, and no record for any of those is waiting or in
-  transit anywhere (src/results.stet). A total has a result exactly where it has handled a record, and
-  a running total for every batch that it lists. Once the timestamp has closed, the worker sends it by
-  the end of its next step (src/worker.stet). That this is at the same tick, how many loops the result
-  needs, and that a total passes nothing else on, is only tested.
+  closed, and so have the lower batches of a running total without `last`. No record that it counts is
+  waiting or in transit anywhere (src/results.stet). A total has a result exactly where it has handled
+  a record, and a running total for every batch that it lists. Once the timestamp has closed, the
+  worker sends it by the end of its next step (src/worker.stet). That this is at the same tick, how
+  many loops the result needs, and that a total passes nothing else on, is only tested.
 
 They rest on these, which are proved too:
 
@@ -192,7 +227,8 @@ They rest on these, which are proved too:
   of its operators' timestamps that its tracker closes, once each (src/worker.stet).
 - In the plan, a record only goes to a successor of its point, only inputs have no predecessors, no
   record gets to a count such as `3+`, and one point only holds up another if the connections lead
-  there, or the other is its result or a higher batch of the same running total (src/plan.stet).
+  there, or the other is its result or a batch of the same running total that covers it
+  (src/plan.stet).
 - The network only delivers messages that were sent (src/network.stet).
 
 The proofs begin with the parsed scenario and end with the run's results, so they don't cover
@@ -203,12 +239,14 @@ ends, or that it never panics.
 
 Random dataflows with random faults are compared with a plain model, and watched by a referee that
 sees every worker. They have up to four workers, eight operators and totals joined in any valid way,
-and records that need up to six loops. That tests:
+and records that need up to six loops. Half have up to seven batches, and running totals with `last 1`
+to `last 4`. That tests:
 
 - that exactly the invalid dataflows are refused, and that the plan leaves out no connection;
 - that a valid scenario is refused as too big exactly when it has more timestamps than the limit,
   which is set low for this;
 - that each record takes the right connections, so that each result is right;
+- that the table has the final figure for each closed timestamp, whenever a run stops;
 - that every timestamp closes and every result is sent if everything recovers, and that a run ends;
 - that each result is sent at the tick when its timestamp closes, lowest batch first;
 - that resending and relaying get each update to every worker that's still in touch;
@@ -216,12 +254,12 @@ and records that need up to six loops. That tests:
 - that each record is finished as soon as its worker has been up for `takes` ticks, and no sooner;
 - that the ticks and the counts of messages are the same as in a run that skips no ticks;
 - that each open timestamp is shown exactly the earliest work that holds it up, which at a running
-  total is that of its lowest open batch.
+  total is that of the lowest batch that it's waiting for.
 
 The parser, the network's faults and delays, and the wording of the report are tested by examples. A
 script tests that a run's time and output grow in step with its records, loops, batches and outages,
-and with the batches at a running total, whether or not they're stuck. Another tests the real limit
-on timestamps, and that scenarios far over it are refused quickly.
+and with the batches at a running total, with or without `last`, whether or not they're stuck. Another
+tests the real limit on timestamps, and that scenarios far over it are refused quickly.
 
 As a plan is built, it's checked that each input has an operator and each operator a worker, that
 a running total only has loop count 0, and that the unrolled dataflow has no cycle. A failure there

@@ -4,6 +4,7 @@ import server/scenarios { CommandResult, run_command, write_file }
 const refine: [u8] = embed "../examples/refine.flow"
 const outage: [u8] = embed "../examples/outage.flow"
 const totals: [u8] = embed "../examples/totals.flow"
+const window: [u8] = embed "../examples/window.flow"
 
 fn with_tool(scene: fn()) {
   scenarios.run(main, autostart: false, () => {
@@ -1064,5 +1065,22 @@ test "a window's result that overtakes no other keeps its turn" with scenarios {
       "ever [batch 1, loop 0]",
       "day [batch 3, loop 0]",
     ]
+  })
+}
+
+test "README.md's example of a window closes its later batches first" with scenarios {
+  with_tool(() => {
+    write_file("window", window)
+    expect run_command("window") == success("""
+      closed at  operator  batch  loop  records
+             14  recent        4  0           6
+             28  recent        5  0          12
+             31  recent        1  0           1
+             31  recent        2  0           3
+
+      4 of 4 timestamps closed. The run settled at tick 31.
+      Messages: 0 sent, 0 lost, 0 repeated. Repeated updates ignored: 0.
+
+      """)
   })
 }
