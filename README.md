@@ -192,33 +192,35 @@ each running total's batches for it, and src/due.stet decides the order in which
 ## What's proved
 
 These are proved of the workers and the simulation that really run. They hold for any scenario,
-whichever messages are lost, repeated or reordered, and whichever workers are down. A result
-counts as outstanding work while it's owed, and as a record once it's sent.
+whichever messages are lost, repeated or reordered, and whichever workers are down. Outstanding work
+is an input that has yet to arrive, a record that has yet to be handled, or a result that's owed. Once
+a result is sent, it's a record.
 
-- **Closed is final.** No record is ever queued at a timestamp that its operator has closed
-  (src/worker.stet). From then on, none for it is waiting or in transit anywhere (src/cluster.stet),
-  and its closing tick and its number of records never change (src/simulation.stet). Adding up the
-  batches of a running total without `last` is only tested.
+- **Closed is final.** Once an operator has closed a timestamp, no record for it is waiting or in
+  transit anywhere, and none is ever queued there. Its closing tick, and how many records were handled
+  there, never change (src/worker.stet, src/cluster.stet, src/simulation.stet).
 - **A figure with `last` is exact.** It counts each record that was handled for the batches that it
   covers once, and no other. Once its batch has closed, no record for any of those is waiting or in
-  transit anywhere, or ever will be (src/figures.stet). Putting it in the table is only tested.
+  transit anywhere, or ever will be (src/figures.stet). Without `last`, adding up a running total's
+  batches is only tested.
 - **Nothing counts twice.** A worker's counts are the sum of the updates that it has applied. It
   applies each update that it makes or receives exactly once, and a repeat changes no count
   (src/tracker.stet, src/worker.stet).
-- **Only what could be affected is held back.** An operator has closed every timestamp that the
-  connections don't lead to from outstanding work, or from finished work that its worker hasn't yet
-  heard about (src/simulation.stet). Here a running total's timestamp also leads to the higher batches
-  that cover it, and with `last`, to no batch beyond those. That it does get to hear is only tested.
-- **No record is lost or copied on its way.** At each timestamp, the updates that have been made add
-  up to exactly the records that are queued there, or that a sender still keeps because they haven't
-  arrived (src/cluster.stet). Each connection that's taken gets as many records as the worker had
-  (src/worker.stet). Which ones are taken, and that the records do arrive, is only tested.
-- **A result is sent once, and never early.** None is sent twice. When one is sent, its timestamp has
-  closed, and so have the lower batches of a running total without `last`. No record that it counts is
-  waiting or in transit anywhere (src/results.stet). A total has a result exactly where it has handled
-  a record, and a running total for every batch that it lists. Once the timestamp has closed, the
-  worker sends it by the end of its next step (src/worker.stet). That this is at the same tick, how
-  many loops the result needs, and that a total passes nothing else on, is only tested.
+- **Only what could be affected is held back.** A timestamp is only open if outstanding work could
+  reach it, or finished work that its worker hasn't yet heard about (src/simulation.stet). At a running
+  total and after it, that includes work that could reach a lower batch that it covers. That the worker
+  does get to hear is only tested.
+- **No record is lost or copied between operators.** Each connection that's taken gets as many records
+  as were handled. At each timestamp, all the updates so far add up to exactly the records that are
+  queued there or in transit, which their sender keeps until they arrive (src/worker.stet,
+  src/cluster.stet). That every `batch` line's records get in, that each record takes the right
+  connections once each, and that it does arrive, is only tested.
+- **A result is sent once, and never early.** None is sent twice, or before its timestamp has closed
+  and all the records that it counts have been handled (src/results.stet). A total has a result exactly
+  where it has handled a record, and a running total for every batch that it lists. Once the timestamp
+  has closed, the worker sends the result the next time that it does its work (src/worker.stet). That
+  this is at the same tick and lowest batch first, how many loops the result needs, and that a total
+  passes nothing else on, is only tested.
 
 They rest on these, which are proved too:
 
@@ -231,9 +233,9 @@ They rest on these, which are proved too:
   (src/plan.stet).
 - The network only delivers messages that were sent (src/network.stet).
 
-The proofs begin with the parsed scenario and end with the run's results, so they don't cover
-reading the one or printing the other. They don't say at which tick anything happens, that a run
-ends, or that it never panics.
+The proofs don't cover reading the scenario, whether every timestamp that it should have is listed, or
+printing the report, with its figures and holdups. They don't say at which tick anything happens, that
+a run ends, or that it never panics.
 
 ## What's only tested, or checked at run time
 
