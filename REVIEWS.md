@@ -62,3 +62,73 @@ Neither names these:
 - **`loss 99` is slow.** One record that loops 20 times between two of three workers took 22 s.
 - **Idle operators cost time.** A chain of 1,000 with 1,000 batches took 2.4 s when the batches were one
   tick apart, and 22 s when they were 1,000 apart.
+
+## 2027-01-07, second review, at df3e918
+
+This looked where the review above didn't. The code hasn't changed since, so its two bugs are still
+open. Again, no wrong answer or panic was found. There's one new bug of cost, and a new way into bug 1.
+
+### What was tried
+- 119,000 random scenarios, with up to eight workers, 20 outages, and delays and `takes` in the
+  millions. Each was run several ways, and the runs agreed. Those ways were with and without `--trace`,
+  stopped at a random tick and at the last one, with its outages split, repeated and shuffled, with its
+  batch numbers raised by 10^15, and, for the figures, on a perfect network.
+- In the same traces, no worker acted while it was down, no operator got through records faster than
+  `takes` allows, no update came early or was applied twice, and each reached every worker that was
+  still in touch. Those without `last` printed exactly what they did at d6b5752, before it was added.
+- The options' edge values and forms, closed standard streams, a folder, a link, a pipe as the file,
+  UTF-16, odd forms of numbers, joined emoji and Persian as names, and a scenario of 4.5 GB. README.md's
+  three sample reports and the given cases match.
+- Large runs: many loops in one dataflow, chains and cycles of 400,000 totals, catching up after an
+  outage with loss, repeats or 40 workers, links that keep being cut, and refusing a scenario with nine
+  million connections (3.4 s). Times were taken with other runs on the machine.
+
+### Bugs
+
+**3. In a pipeline whose stages each have a loop, time and memory grow with the square of its length.**
+No record needs to go round any of them:
+
+    { echo 'worker a'
+      seq 10000 | sed 's/.*/operator x& on a\nloop x& to x&/'
+      seq 2 10000 | awk '{ print "connect x" $1 - 1, "to x" $1 }'
+      seq 10 | sed 's/.*/batch & into x1/'; } | tmp/main
+
+It should cost about what it does with `exit` in place of `connect`, which is 1 s and 140 MB for the
+same timestamps and records. There's one worker, ten records, two connections for each operator and a
+fifth of the timestamps that are allowed. README.md only warns of connections near the limit.
+
+It took 99 s and 9.8 GB. With 50 batches, 750 stages took 3 s and 0.3 GB, 1,500 took 12 s and 1.2 GB,
+and 3,000 took 49 s and 4.5 GB. That last report was the same, byte for byte, as the one with `exit`.
+It takes a long pipeline to hurt: 100 stages with 1,000 batches took 1.3 s.
+
+**Bug 1 also happens when a link keeps being cut, with no worker ever down.** A fix should cover both:
+
+    { printf 'worker a\nworker b\noperator x on a\noperator y on b\nconnect x to y\nnetwork delay 5\n'
+      echo 'batch 1 into x records 200000'
+      seq 0 9999 | awk '{ print "cut a and b from", $1 * 30 + 12, "until", $1 * 30 + 30 }'; } | tmp/main
+
+It should take seconds, as one `cut a and b from 12 until 300000` takes 0.3 s and 1.1 million messages.
+It took 182 s and sent 2,045,250,235. Smaller runs flood the link when it's whole for 15 or 18 ticks in
+30, but not for 3, 8 or 22. A worker that was up and down for random spells of 1 to 30 ticks didn't
+flood it.
+
+### For the owner to decide
+Each of these follows from a rule in README.md or NOTES.md, but could hurt a user:
+- **A running total repeats its lowest batch's holdups for every later batch.** With 4,000 lines for
+  batch 0 and 4,000 later batches, a scenario of 160 KB printed 890 MB at `--until 0`, and took 1.7 GB
+  of memory. With 9,000 of each, it printed 4.5 GB and took 8.6 GB.
+- **Nested loops double the records at each count.** With `connect p to q`, `loop p to p` and
+  `loop q to p`, one record with `loops 24` took 11 s and 6.1 GB, for 52 timestamps. An `exit` can't be
+  used to leave the inner loop, since it would be part of a cycle.
+- **An `exit` from an operator that has no `loop` of its own takes a copy on every pass.** With
+  `connect p to q`, `loop q to p` and `exit p to out`, one record with `loops 3` is counted 4 times at
+  `out`, with no warning.
+- **A `#` inside a word starts a comment.** After `worker node#1`, the line
+  `down node#1 from 100 until 110` is accepted, and takes `node` down from tick 0 for good.
+
+Neither names these:
+- **A file whose lines end in a lone CR is read as one line.** If it begins with a comment, as
+  examples/outage.flow does, it exits with 0, as "0 of 0 timestamps closed". That example should exit
+  with 1.
+- **With `--until`, "lost" includes messages that are still in flight** and will only be lost later.
+  With `delay 10` and `down b from 5`, messages to `b` are shown as lost at tick 1.
