@@ -1084,3 +1084,26 @@ test "README.md's example of a window closes its later batches first" with scena
       """)
   })
 }
+
+test "a worker or a link that keeps failing isn't flooded" with scenarios {
+  (broken, good_ticks) = each(("down b", 8), ("cut a and b", 12))
+  with_tool(() => {
+    var scenario = """
+      worker a
+      worker b
+      operator x on a
+      operator y on b
+      connect x to y
+      network delay 5
+      batch 1 into x records 5000
+      """
+    for at in 0..250 {
+      scenario.add("\n{broken} from {30 * at + good_ticks} until {30 * at + 30}")
+    }
+
+    result = run_command("", input: scenario)
+    lines = result.stdout.lines()
+    expect result.exit_code == 0 and lines[2].ends_with("y             1  0        5000")
+    expect lines[5].words().get(1)?.to_int() is some(sent) and sent <= 300_000
+  })
+}

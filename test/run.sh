@@ -74,6 +74,24 @@ expect_line ' total +1 +0 +300000$'
 } | run 1
 expect_line ' total +0 +0 +100000$'
 
+# Sends $3 records over a link that works for $2 ticks in every 30, and is then broken by the
+# statement $1. That may take 60 messages for each record.
+expect_no_flood() {
+  {
+    printf 'worker a\nworker b\noperator x on a\noperator y on b\nconnect x to y\nnetwork delay 5\n'
+    echo "batch 1 into x records $3"
+    seq 0 30 $(($3 * 3 / 2 - 1)) | awk "{ print \"$1 from\", \$1 + $2, \"until\", \$1 + 30 }"
+  } | run 0
+  expect_line " y +1 +0 +$3\$"
+  sent=$(awk '/^Messages:/ { print $2 }' out)
+  [ "$sent" -le $(($3 * 60)) ] || { echo "'$1' with $3 records sent $sent messages"; exit 1; }
+}
+
+for records in 50000 200000; do
+  expect_no_flood 'down b' 8 $records
+  expect_no_flood 'cut a and b' 12 $records
+done
+
 # Output that can't be written.
 if [ -w /dev/full ]; then
   code=0
