@@ -5,9 +5,10 @@ import ./backlog { Time }
 import ./holdups { Holdup }
 import ./model { Spot }
 import ./order { Point }
+import ./parser
 import ./report
 import ./samples { below, faulty_scenario, plan_of }
-import ./scenario { Links, Outage, Scenario }
+import ./scenario { Broken, Links, Outage, Scenario }
 import ./tracker { Update }
 
 // Sees every worker at once, and works out the true counts from what they do.
@@ -416,6 +417,68 @@ test "a record is finished as soon as its worker has been up for all its ticks" 
   var simulation = Simulation.new(plan, seed), happenings = List<Happening>()
   simulation.run(last, happening => happenings.push(happening))
   expect happenings == slow.happenings
+}
+
+// Records go from one worker to another, and perhaps a third listens. The link or one of its ends
+// fails again and again, to a rhythm of up to three beats. Its good spells are about as long as it
+// takes to ask what's missing and send it, so that they often end partway through that.
+fn flapping_scenario(edit rng: random.Rng, records: Size, outages: Size) -> Scenario {
+  var scenario = parser.parse("""
+    worker a
+    worker b
+    operator x on a
+    operator y on b
+    connect x to y
+    batch 1 into x records {records}
+    """)
+  if rng.chance(0.3) { scenario.workers.push("c") }
+  scenario.links = Links { delay: below(edit rng, 3) + 1, jitter: below(edit rng, 4) / 3 }
+  round_trip = Size(2 * scenario.links.longest_delay())
+  broken = [Broken.worker(1), :link(0, 1), :worker(0)][below(edit rng, 5) / 2]
+  beats = List.filled_by(below(edit rng, 3) + 1, _ => {
+    (below(edit rng, 2 * round_trip) + 1, below(edit rng, 2 * round_trip) + 1)
+  })
+
+  var tick: Size = 0
+  for at in 0..outages {
+    (good, bad) = beats[at % beats.size]
+    scenario.outages.push(Outage { broken, from: tick + good, until: tick + good + bad })
+    tick += good + bad
+  }
+
+  scenario
+}
+
+test "messages grow in step with records and outages, whatever their rhythm" (seed: u32) {
+  var rng = random.new(seed)
+  (records, outages) = (1500, 600)
+  scenario = flapping_scenario(edit rng, Size(records), Size(outages))
+  var simulation = Simulation.new(Frozen.of(Plan.new(scenario)), seed)
+  simulation.run(none, _ => {})
+  expect simulation.is_finished() and simulation.handled.sum() == 1 + 2 * records
+
+  // Sending the whole backlog after each outage would take a million or more.
+  expect simulation.network.traffic.sent <= 100 * records + 200 * outages
+}
+
+test "all that was lost arrives within a few round trips of the last outage" (seed: u32) {
+  var rng = random.new(seed)
+  scenario = flapping_scenario(edit rng, records: 1500, outages: 600)
+  end = scenario.outages.last()?.until else panic("the last outage ends")
+  var simulation = Simulation.new(Frozen.of(Plan.new(scenario)), seed)
+  simulation.run(end, _ => {})
+  before = copy simulation.workers
+
+  // It takes up to three to ask what's missing and send it all at once.
+  simulation.run(end + 6 * 2 * scenario.links.longest_delay(), _ => {})
+  for sender in before {
+    for receiver in simulation.workers {
+      expect sender.in_transit_to(receiver).is_empty()
+      expect sender.tracker.journal.all(update => {
+        receiver.tracker.heard[update.origin].has(update.number)
+      })
+    }
+  }
 }
 
 test "a run skips a long wait, and can stop and resume" {

@@ -9,6 +9,8 @@ large=$((16 * small))
 max_ratio=64  # It should be near 16, and would be 256 if time grew with the square.
 max_output_ratio=20  # Numbers get a digit longer.
 
+links='loss 50 repeat 20 jitter 3'
+
 dataflow() {
   cat <<END
 worker a
@@ -22,7 +24,7 @@ operator source on d
 connect refine to check
 loop check to refine
 exit check to total
-network loss 50 repeat 20 jitter 3
+network $links
 END
 }
 
@@ -61,6 +63,12 @@ no_outage() { :; }
 long_outage() { echo "down b until $1"; }
 many_outages() { seq $(($1 / 8)) | sed 's/.*/down b from &0 until &2\ncut a and c from &3 until &6/'; }
 death() { seq "$1" | sed 's/.*/batch & into source/'; echo 'down d from 1'; }
+
+# With `delay 5`, these let a question and its answer through, and lose what's then sent again.
+flapping_worker() { seq 0 30 $((4 * $1)) | awk '{ print "down b from", $1 + 8, "until", $1 + 30 }'; }
+flapping_link() {
+  seq 0 30 $((4 * $1)) | awk '{ print "cut a and b from", $1 + 12, "until", $1 + 30 }'
+}
 
 # With totals, these leave every batch open: for its own records, the lowest batch's, or its result.
 # With windows, the lowest only holds up those that cover it.
@@ -103,5 +111,8 @@ done
 for fault in stuck_records stuck_lowest stuck_results; do compare totals $fault; done
 for fault in many_outages stuck_records stuck_lowest; do compare windows $fault; done
 compare backwards no_outage
+
+links='delay 5'
+for fault in flapping_worker flapping_link; do compare records $fault; done
 
 exit $code
