@@ -1,7 +1,12 @@
 # Notes
 
 ## Open questions about the spec
-None.
+- **Does "catching up within a few round trips" mean the messages, or the closing ticks too?** It's
+  taken to mean that all that was lost has arrived (rule 11). A timestamp can still close much later
+  than if every answer had the whole backlog sent again. That takes many outages that lose what's
+  resent, then a good spell just long enough for one resend, and then a long cut in which the receiver
+  could have worked on it. A sender can't tell that spell from the others, so it could only be sure to
+  use it by flooding the link. The limit on messages was put first.
 
 ## Rules that must always hold
 1. **Closed is final.** No record reaches an operator at a timestamp that it has already closed.
@@ -22,6 +27,9 @@ None.
 9. **Results are records too.** Rules 1 to 7 hold for them, and one that's owed is outstanding work.
 10. **A figure is exact.** It counts each record of the batches that it covers exactly once, and no
     other record.
+11. **No link is flooded.** Time and messages grow in step with records and outages, whatever the
+    outages' rhythm. Without `loss`, all that was lost still arrives within a few round trips of the
+    last outage.
 
 ## Other rules that a user would notice
 - Batches don't hold each other up, except at a running total and after it. A record keeps its batch
@@ -60,6 +68,10 @@ None.
   flight for the whole of it.
 - A worker asks a peer what has arrived once in each round trip, `2 * (delay + jitter)` ticks, until
   all is confirmed. It goes on asking through an outage, and those questions count as sent and lost.
+- A worker sends again all that an answer shows to be missing, as long as it has the tries. Each
+  message earns it 16, and 16 more once that and all before it have arrived. With `loss`, it earns more
+  in proportion. When they're used up, it sends just the oldest 64 shipments and 64 updates for each
+  answer. So catching up then takes one more round trip for each 16-fold of the backlog over 64.
 - Only the earliest work on each path to an open timestamp is shown as holding it up. While
   several batches are open at a running total, as far as the waiting worker knows, each is given just
   the holdups of the lowest, and what lies after it inherits those. With `last N`, that's the lowest

@@ -3,7 +3,7 @@
 // A set of message numbers. It stays small as long as the gaps get filled, since an unbroken run
 // from 0 is kept as a single number. Every answer to a peer has a copy, so copying has to be cheap.
 pub type Numbers {
-  first_missing: Size = 0,
+  pub readonly first_missing: Size = 0,
   // Copies share this, since it stays large for good if the sender dies with gaps unfilled.
   after_gap: Frozen<Set<Size>> = Frozen.of(Set()),
   room: Size = 0,  // The most that after_gap has held since it was last shrunk.

@@ -1,7 +1,9 @@
 // The two ends of the link that takes one worker's records to another. The sender numbers its
 // shipments and keeps each until it's confirmed, and the receiver accepts each number once.
+import ./allowance { Allowance, tries_earned }
 import ./numbers { Numbers }
 import ./order { Point }
+import ./scenario { Links }
 import ./sums { sum_splits }
 
 // Records that are alike: they're at the same point, and need to go round `loops` times in all.
@@ -21,6 +23,7 @@ pub type Outbox {
   pub readonly next_number: Size = 0,
   pub readonly unconfirmed: List<Shipment> = [],
   pub readonly sent: ProofOnly<List<Shipment>> = proof_only([]),
+  allowance: Allowance = Allowance.new(),
 }
   // No number is used twice.
   claim @sent.size == @next_number and every number, shipment in @sent { shipment.number == number }
@@ -52,6 +55,27 @@ pub fn Outbox.confirm(edit self, arrived: Numbers) {
   }
 
   @unconfirmed.retain(shipment => not arrived.has(shipment.number))
+}
+
+// Takes in the numbers that have arrived, and returns the shipments to send again. Those from the
+// number `mark` on may still be on their way.
+pub fn Outbox.resend(edit self, arrived: Numbers, mark: Size, links: Links) -> List<Shipment> {
+  claim @sent == old @sent and every shipment in result { @sent.has(shipment) }
+  claim every shipment in @sent {
+    if @has_dropped(shipment) {
+      (old self).has_dropped(shipment) or arrived.has(shipment.number)
+    }
+  }
+
+  rest = @unconfirmed[@unconfirmed.partition_point(each => each.number < arrived.first_missing)..]
+  overdue = rest[..rest.partition_point(shipment => shipment.number < mark)]
+  earned = tries_earned(@next_number, arrived.first_missing, links)
+  count = @allowance.spend(earned, overdue, shipment => not arrived.has(shipment.number))
+  missing = overdue[..count].filter(shipment => not arrived.has(shipment.number))
+
+  // This looks at every shipment, so it waits until the allowance has paid for that.
+  if count == overdue.size { @confirm(arrived) }
+  missing
 }
 
 pub type Inbox {

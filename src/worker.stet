@@ -3,19 +3,22 @@
 //
 // Each time that it finishes a unit of work, it sends the resulting records to their operators'
 // workers, and a numbered update to every worker. Any message may be lost, so it then keeps asking
-// each peer what has arrived, and sends what's missing. That includes other workers' updates, so
-// an update that reached anyone still spreads after its origin has gone down.
+// each peer what has arrived, and sends what's missing, as far as its allowance goes. That includes
+// other workers' updates, so an update that reached anyone still spreads after its origin has gone
+// down.
 //
 // A total passes no record on. Its first at a timestamp starts one unit of work, the result, which
 // the worker finishes once it has closed that timestamp. A running total's are there from the
 // start.
 part worker/terms
 
+import ./allowance { Allowance, tries_earned }
 import ./backlog { Backlog, Source, Time, held_at_first, may_queue }
 import ./guarantees { flows_forward }
 import ./numbers { Numbers }
 import ./order { Point }
 import ./plan { Plan }
+import ./scenario { Links }
 import ./shipments { Inbox, Outbox, Records, Shipment, total_at }
 import ./tracker { Tracker, Update, Work, change_at, started_at }
 
@@ -27,6 +30,8 @@ pub data Marks { updates: Size, shipments: Size }
 
 // The question's marks, and the numbers of all the updates and shipments that have arrived.
 pub data Answer { marks: Marks, updates: List<Numbers>, shipments: Numbers }
+
+fn Answer.has(self, update: Update) -> Bool { @updates[update.origin].has(update.number) }
 
 pub data Envelope { from: Size, to: Size, message: Message }
 
@@ -85,7 +90,8 @@ pub type Worker {
 pub data Peer {
   inbox: Inbox = Inbox.new(),
   outbox: Outbox = Outbox.new(),
-  confirmed_updates: Size = 0,  // It's known to have this much of the journal.
+  confirmed_updates: Size = 0,             // It's known to have this much of the journal.
+  allowance: Allowance = Allowance.new(),  // For sending it updates again.
   question: Question? = none,
 }
 
@@ -155,19 +161,33 @@ fn Worker.send_missing(edit self, to: Size, answer: Answer, edit output: Output)
     output,
   )
 
-  @peers[to].outbox.confirm(answer.shipments)
-  for shipment in @peers[to].outbox.unconfirmed {
-    if shipment.number < answer.marks.shipments { @send(to, :shipment(shipment), edit output) }
+  links = @plan.scenario.links
+  for shipment in @peers[to].outbox.resend(answer.shipments, answer.marks.shipments, links) {
+    @send(to, :shipment(shipment), edit output)
   }
 
-  for at in @peers[to].confirmed_updates..@tracker.journal.size {
-    update = @tracker.journal[at]
-    if answer.updates[update.origin].has(update.number) {
-      if at == @peers[to].confirmed_updates { @peers[to].confirmed_updates += 1 }
-    } else if at < answer.marks.updates {
-      @send(to, :update(update), edit output)
-    }
+  for update in @peers[to].missing_updates(@tracker.journal, answer, links) {
+    @send(to, :update(update), edit output)
   }
+}
+
+// Notes how much of the journal the peer has, and returns the updates to send it again.
+fn Peer.missing_updates(
+  edit self,
+  journal: [Frozen<Update>],
+  answer: Answer,
+  links: Links,
+) -> List<Frozen<Update>> {
+  claim every update in result { journal.has(update) }
+
+  while journal.get(@confirmed_updates) is some(update) and answer.has(update) {
+    @confirmed_updates += 1
+  }
+
+  overdue = journal[@confirmed_updates..max(@confirmed_updates, answer.marks.updates)]
+  earned = tries_earned(journal.size, @confirmed_updates, links)
+  count = @allowance.spend(earned, overdue, update => not answer.has(update))
+  overdue[..count].filter(update => not answer.has(update))
 }
 
 // Does all that's due by this tick.
