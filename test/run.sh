@@ -92,6 +92,9 @@ for records in 50000 200000; do
   expect_no_flood 'cut a and b' 12 $records
 done
 
+# Half of these arrive after a gap, so each answer has a great many numbers in it.
+expect_no_flood 'down b' 15 800000
+
 # Output that can't be written.
 if [ -w /dev/full ]; then
   code=0
