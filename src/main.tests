@@ -1107,3 +1107,55 @@ test "a worker or a link that keeps failing isn't flooded" with scenarios {
     expect lines[5].words().get(1)?.to_int() is some(sent) and sent <= 300_000
   })
 }
+
+test "a # in a name is part of the name" with scenarios {
+  with_tool(() => {
+    scenario = """
+      worker node#1
+      operator x on node#1
+      batch 1 into x
+      batch 2 into x at 99 records 3
+      down node#1 from 100 until 110
+      """
+    expect run_command("", input: scenario) == success("""
+      closed at  operator  batch  loop  records
+              1  x             1  0           1
+            112  x             2  0           3
+
+      2 of 2 timestamps closed. The run settled at tick 112.
+      Messages: 0 sent, 0 lost, 0 repeated. Repeated updates ignored: 0.
+
+      """)
+  })
+}
+
+test "a # starts a comment where a word would begin" with scenarios {
+  with_tool(() => {
+    scenario = """
+      #two nodes
+      worker node#1
+      worker node#2\t#the spare
+      operator step#1 on node#1 # first
+      operator step# on node#2 takes 2 ## second
+      connect step#1 to step#
+        #batch 2 into step#1
+      batch 1 into step#1 records 2 #records 9
+      """
+    expect run_command("", input: scenario) == success("""
+      closed at  operator  batch  loop  records
+              2  step#1        1  0           2
+              6  step#         1  0           2
+
+      2 of 2 timestamps closed. The run settled at tick 9.
+      Messages: 17 sent, 0 lost, 0 repeated. Repeated updates ignored: 0.
+
+      """)
+  })
+}
+
+test "a number with a # in it is refused" with scenarios {
+  with_tool(() => {
+    expect run_command("", input: "worker a\noperator x on a\nbatch 1 into x records 3#three\n")
+      == refusal("line 3: records needs a number from 0 to 1,000,000,000, not 3#three")
+  })
+}
