@@ -1,3 +1,6 @@
+import random
+import ./samples { below }
+
 const header = "worker a\nworker b\noperator x on a\noperator y on b takes 3\n"
 
 test "every kind of line is read" {
@@ -94,4 +97,70 @@ test complaint {
   "network\nnetwork"         => "6: the network is already described"
   "down a from 4 until 4"    => "5: until has to be after from"
   "cut a and a"              => "5: a link joins two different workers"
+}
+
+// Up to `most` of these pieces, joined.
+fn some_of(edit rng: random.Rng, pieces: [Str], most: Size) -> Text {
+  List.filled_by(below(edit rng, most + 1), _ => pieces[below(edit rng, pieces.size)]).join("")
+}
+
+const blanks: List<Str> = [" ", "\t", "\u{c}"]
+
+// What a word may have in it. Only ASCII white space ends one.
+const marks: List<Str> = ["#", "#", "a", "1", "é", "\u{a0}", ";", "//", "\\", "\"", "'"]
+
+fn gap(edit rng: random.Rng) -> Text {
+  blanks[below(edit rng, blanks.size)] + some_of(edit rng, blanks, 2)
+}
+
+// The words as someone might type them: with any white space around them, and perhaps a comment.
+fn typed(edit rng: random.Rng, words: [Str]) -> Text {
+  var line = if rng.chance(0.3) { gap(edit rng) } else { "" }
+  for at, word in words {
+    line.add(word)
+    if at < words.size - 1 or rng.chance(0.6) { line.add(gap(edit rng)) } else { return line }
+  }
+
+  if rng.chance(0.6) {
+    line.add("#" + some_of(edit rng, ["#", " ", "worker", "z"], 5))
+  }
+
+  line
+}
+
+// Some lines that each declare a worker or say nothing, and the workers that they declare.
+fn worker_lines(edit rng: random.Rng) -> (List<Text>, List<Text>) {
+  var lines = List<Text>(), names = List<Text>()
+  for _ in 0..below(edit rng, 8) {
+    name = "w" + some_of(edit rng, marks, 3)
+    if rng.chance(0.5) and not names.has(name) {
+      lines.push(typed(edit rng, ["worker", name]))
+      names.push(name)
+    } else {
+      lines.push(typed(edit rng, []))
+    }
+  }
+
+  (lines, names)
+}
+
+fn file_of(edit rng: random.Rng, lines: [Text]) -> Text {
+  (if rng.chance(0.3) { "\u{feff}" } else { "" }) + lines.join("\n")
+}
+
+test "every word outside a comment is read as it's written" (seed: u32) {
+  var rng = random.new(seed)
+  (lines, names) = worker_lines(edit rng)
+  expect parse(file_of(edit rng, lines)) == Scenario { workers: names }
+}
+
+test "nothing that's stuck to a number is ignored, and the error gives its line" (seed: u32) {
+  var rng = random.new(seed)
+  (before, _) = worker_lines(edit rng)
+  word = "3" + each(marks.filter(mark => mark != "1")) + some_of(edit rng, ["#", "4"], 2)
+  lines = before + [typed(edit rng, ["network", "delay", word]), typed(edit rng, [])]
+  expect parse(file_of(edit rng, lines)) fails BadLine {
+    number: before.size + 1,
+    message: "delay needs a number from 1 to 1,000,000,000, not {word}",
+  }
 }
