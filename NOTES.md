@@ -30,6 +30,8 @@
 11. **No link is flooded.** Time and messages grow in step with records and outages, whatever the
     outages' rhythm. Without `loss`, all that was lost still arrives within a few round trips of the
     last outage.
+12. **Every line is read as it's written.** Nothing in a scenario is ignored except white space and
+    comments.
 
 ## Other rules that a user would notice
 - Batches don't hold each other up, except at a running total and after it. A record keeps its batch
@@ -80,5 +82,7 @@
   ended.
 - Once a scenario has been read, refusing it as too big takes a few seconds at most, and no more
   memory than a scenario at the limit, however far over it is.
+- White space is a space, a tab or a form feed. Any other space, such as a no-break one, is part of its
+  word, so a `#` after it starts no comment.
 - `loss` is at most 99, `takes` and `delay` are at least 1, and ticks and amounts in a scenario are at
   most a billion.

@@ -19,13 +19,23 @@ type Parser {
 pub fn parse(text: Str) -> Scenario {
   var parser = Parser {}
   for index, line in text.lines() {
-    (statement, _) = line.cut('#')
-    parser.read(statement.words().list()) catch e {
+    parser.read(words_before_comment(line)) catch e {
       fail BadLine { number: index + 1, message: e.message }
     }
   }
 
   parser.scenario
+}
+
+// A `#` only starts a comment where a word would begin. Elsewhere it's part of its word.
+fn words_before_comment(line: Str) -> List<Str> {
+  var words = List<Str>()
+  for word in line.words() {
+    if word.starts_with("#") { break }
+    words.push(word)
+  }
+
+  words
 }
 
 fn Parser.read(edit self, words: [Str]) {
