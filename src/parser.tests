@@ -144,8 +144,19 @@ fn worker_lines(edit rng: random.Rng) -> (List<Text>, List<Text>) {
   (lines, names)
 }
 
+// The lines with any mix of line ends. The last may have none.
 fn file_of(edit rng: random.Rng, lines: [Text]) -> Text {
-  (if rng.chance(0.3) { "\u{feff}" } else { "" }) + lines.join("\n")
+  var text = if rng.chance(0.3) { "\u{feff}" } else { "" }
+  for at, line in lines {
+    text.add(line)
+    if at == lines.size - 1 and rng.chance(0.5) { break }
+
+    // An LF just after a CR would join it as one line end.
+    ends: List<Str> = if text.ends_with("\r") { ["\r", "\r\n"] } else { ["\r", "\r\n", "\n"] }
+    text.add(ends[below(edit rng, ends.size)])
+  }
+
+  text
 }
 
 test "every word outside a comment is read as it's written" (seed: u32) {
