@@ -37,9 +37,9 @@ still open, 2 for a bad scenario or option, and 3 if the output couldn't be writ
 
 ## Scenarios
 
-One statement goes on each line. A `#` starts a comment where a word would begin, and elsewhere it's
-part of its word, as in `node#1`. Declare a name before you use it. The parts in brackets are
-optional, may come in any order, and are shown with their defaults.
+One statement goes on each line, which may end in LF, CRLF or a lone CR. A `#` starts a comment where
+a word would begin, and elsewhere it's part of its word, as in `node#1`. Declare a name before you
+use it. The parts in brackets are optional, may come in any order, and are shown with their defaults.
 
 | Statement | Meaning |
 |-|-|

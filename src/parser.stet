@@ -17,10 +17,15 @@ type Parser {
 }
 
 pub fn parse(text: Str) -> Scenario {
-  var parser = Parser {}
-  for index, line in text.lines() {
-    parser.read(words_before_comment(line)) catch e {
-      fail BadLine { number: index + 1, message: e.message }
+  var parser = Parser {}, number: Size = 0
+
+  // `lines` only knows LF and CRLF, and a lone CR ends a line too.
+  for piece in text.lines() {
+    for line in piece.split('\r') {
+      number += 1
+      parser.read(words_before_comment(line)) catch e {
+        fail BadLine { number, message: e.message }
+      }
     }
   }
 
