@@ -1196,3 +1196,36 @@ test "the kinds of line end may be mixed, and each counts as one line" with scen
       == refusal("line 5: no earlier line declares the operator y")
   })
 }
+
+test "a worker that's down isn't shown the holdups of a batch that it has no part in"
+    with scenarios {
+  with_tool(() => {
+    scenario = """
+      worker a
+      worker b
+      operator x on a
+      operator y on b
+      loop x to x
+      batch 2 into y
+      batch 1 into x at 1
+      batch 1 into x at 2
+      batch 1 into x at 3
+      batch 1 into x loops 2
+      down b
+      """
+    expect run_command("", input: scenario) == unfinished("""
+      closed at  operator  batch  loop  records
+              5  x             1  0           4
+              5  x             1  1           1
+              6  x             1  2           1
+              6  x             1  3+          0
+
+      y [batch 2, loop 0] is open on b (down), held up by
+        input to y [batch 2, due at 0]: yet to arrive on b (down)
+
+      4 of 5 timestamps closed. The run settled at tick 6.
+      Messages: 13 sent, 13 lost, 0 repeated. Repeated updates ignored: 0.
+
+      """)
+  })
+}

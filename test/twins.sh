@@ -1,0 +1,52 @@
+#!/bin/bash
+# Runs pairs of scenarios that do the same work, and so should cost about the same. It compares CPU
+# times, including the system's time for handing out memory, so the machine's speed and load don't
+# matter.
+set -eu
+
+max_ratio=5  # It should be near 1, and is 50 or more where a cost grows with a square.
+slack_ms=500
+
+# Runs the file $1, which has to exit with $2, and leaves its report in $1.out. Prints its time in
+# milliseconds.
+cost() {
+  TIMEFORMAT='%3U %3S'
+  code=0
+  { time timeout 120 "$PROGRAM" "$1" > "$1.out"; } 2> seconds || code=$?
+  [ $code = "$2" ] || { echo "$name: $1 exited with $code" >&2; exit 1; }
+  read -r user system < <(tr -dc '0-9 \n' < seconds)
+  echo $((10#$user + 10#$system))
+}
+
+failed=0
+
+# Compares the file `hard`, which has to exit with $1, with the file `easy`.
+compare() {
+  easy=$(cost easy 0)
+  hard=$(cost hard "$1")
+  if ((hard > max_ratio * easy + slack_ms)); then
+    echo "$name took $hard ms, and its twin took $easy ms"
+    failed=1
+  fi
+}
+
+# A worker that's down has heard nothing, so to it every input is a holdup of all that follows.
+two_workers() { printf 'worker a\nworker b\noperator x on a\noperator y on b\n'; }
+many_lines() { seq 100000 | sed 's/.*/batch 1 into x at &/'; }
+long_loop() { two_workers; echo 'loop x to x'; many_lines; echo 'batch 1 into x loops 10000'; }
+
+other_batch() { long_loop; echo 'batch 2 into y'; }
+
+# Takes a shape, and how many holdups its report has with `down b`.
+expect_cheap_report() {
+  name="$1 with a worker down"
+  "$1" > easy
+  { cat easy; echo 'down b'; } > hard
+  compare 1
+  holdups=$(grep -c '^  [^ ].*: ' hard.out)
+  [ "$holdups" = "$2" ] || { echo "$name has $holdups holdups"; failed=1; }
+}
+
+expect_cheap_report other_batch 1
+
+exit $failed
