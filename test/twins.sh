@@ -36,6 +36,33 @@ many_lines() { seq 100000 | sed 's/.*/batch 1 into x at &/'; }
 long_loop() { two_workers; echo 'loop x to x'; many_lines; echo 'batch 1 into x loops 10000'; }
 
 other_batch() { long_loop; echo 'batch 2 into y'; }
+later_batches() {
+  printf 'worker a\nworker b\nrunning x on a\noperator y on b\nbatch 0 into y\n'
+  many_lines
+  seq 2 10000 | sed 's/.*/batch & into x/'
+}
+
+# In these, what's open on b does wait for all that work, by way of many timestamps on a.
+one_exit() { long_loop; echo 'exit x to y'; }
+two_exits() { one_exit; printf 'operator z on b\nexit x to z\n'; }
+two_loops() {
+  long_loop | sed 's/loops 10000/& records 0/'
+  printf 'operator w on a\nconnect x to w\nloop w to w\nbatch 1 into w records 0\n'
+  printf 'operator z on b\nexit w to y\nexit w to z\n'
+}
+
+# Each stage adds a holdup to those of the one before.
+many_stages() {
+  two_workers
+  seq 20000 | sed 's/.*/operator x& on a\nbatch 1 into x& records 0/'
+  seq 2 20000 | awk '{ print "connect x" $1 - 1, "to x" $1 }'
+  echo 'connect x20000 to y'
+}
+tapped_stages() {
+  many_stages
+  echo 'operator z on b'
+  seq 19999 | sed 's/.*/connect x& to y\nconnect x& to z/'
+}
 
 # Takes a shape, and how many holdups its report has with `down b`.
 expect_cheap_report() {
@@ -48,5 +75,11 @@ expect_cheap_report() {
 }
 
 expect_cheap_report other_batch 1
+expect_cheap_report later_batches 1
+expect_cheap_report one_exit 100001
+expect_cheap_report two_exits 200002
+expect_cheap_report two_loops 200004
+expect_cheap_report many_stages 20000
+expect_cheap_report tapped_stages 39999
 
 exit $failed
