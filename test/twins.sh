@@ -82,4 +82,26 @@ expect_cheap_report two_loops 200004
 expect_cheap_report many_stages 20000
 expect_cheap_report tapped_stages 39999
 
+# Prints the awk list $2 for each i from 1 to $1.
+for_each() { awk "BEGIN { for (i = 1; i <= $1; i++) print $2 }"; }
+
+# Each of these takes a number of stages, and the statement that joins one to the next.
+pipeline() {
+  for_each "$1" '"operator x" i " on a"'
+  for_each $(($1 - 1)) "\"$2 x\" i \" to x\" i + 1"
+}
+own_loops() { pipeline "$1" "$2"; for_each "$1" '"loop x" i " to x" i'; }
+
+# Takes a shape, and how many stages and batches it has.
+expect_cheap_pipeline() {
+  name="$1 with $2 stages"
+  { echo 'worker a'; "$1" "$2" exit; for_each "$3" '"batch " i " into x1"'; } > easy
+  { echo 'worker a'; "$1" "$2" connect; for_each "$3" '"batch " i " into x1"'; } > hard
+  compare 0
+  cmp -s easy.out hard.out || { echo "$name has a different report from its twin"; failed=1; }
+}
+
+expect_cheap_pipeline own_loops 1500 50
+expect_cheap_pipeline own_loops 10000 10
+
 exit $failed
