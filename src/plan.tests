@@ -1,6 +1,7 @@
 import random
 import ./model
-import ./samples { plan_of, random_connection, random_scenario }
+import ./samples { below, plan_of, random_connection, random_scenario }
+import ./scenario { Input, Operator }
 
 const operators = "worker w\noperator a on w\noperator b on w\noperator c on w\n"
 
@@ -75,4 +76,48 @@ test "a point leads to exactly the timestamps and results that its work could re
       expect places.count(each => model.covers(each, spot)) == if is_left_out { 0 } else { 1 }
     }
   }
+}
+
+// Hundreds of operators in a row. Each is joined to the next, and to a few others near it or far
+// away, so that there are many loops and much that lies past each. One batch comes into several.
+fn long_dataflow(edit rng: random.Rng) -> Scenario {
+  size = below(edit rng, 200) + 100
+  row = List.filled_by(size, at => Operator { name: "op{at}", worker: 0, ticks_per_record: 1 })
+  var connections = List<Connection>()
+  var first: Size = 0  // No loop goes back past an exit.
+  (exit_chance, spread) = (rng.float() / 10, below(edit rng, size) + 1)
+  for from in 0..size - 1 {
+    back = Size(max(from - below(edit rng, spread), first))
+    ahead = Size(min(from + below(edit rng, spread) + 1, size - 1))
+    if rng.chance(0.7) {
+      connections.push(Connection { from, to: back, kind: :feedback })
+    }
+
+    if rng.chance(0.3) {
+      connections.push_unique(Connection { from, to: ahead, kind: :plain })
+    }
+
+    is_exit = rng.chance(exit_chance)
+    kind: Kind = if is_exit { :exit } else if rng.chance(0.2) { :feedback } else { :plain }
+    connections.push_unique(Connection { from, to: from + 1, kind })
+    if is_exit { first = from + 1 }
+  }
+
+  loops = below(edit rng, 3)
+  inputs = List.filled_by(10, at => {
+    Input { batch: 1, operator: at * size / 10, tick: 0, records: 1, loops }
+  })
+
+  Scenario { workers: ["w"], operators: row, connections, inputs }
+}
+
+// Every worker's time and memory depend on this.
+test "a plan has a few edges at most for each timestamp and each connection from it" (seed: u32) {
+  var rng = random.new(seed)
+  scenario = long_dataflow(edit rng)
+  plan = Plan.new(scenario)
+  var ways_out = List.filled(scenario.operators.size, 0)
+  for connection in scenario.connections { ways_out[connection.from] += 1 }
+  size = plan.places.sum(place => if place is :stamp(at) { 1 + ways_out[at.operator] } else { 0 })
+  expect plan.order.successors.sum(later => later.size) <= scenario.inputs.size + 2 * size
 }

@@ -91,6 +91,24 @@ pipeline() {
   for_each $(($1 - 1)) "\"$2 x\" i \" to x\" i + 1"
 }
 own_loops() { pipeline "$1" "$2"; for_each "$1" '"loop x" i " to x" i'; }
+paired_loops() {
+  for_each "$1" '"operator x" i " on a\noperator y" i " on a"'
+  for_each "$1" '"connect x" i " to y" i "\nloop y" i " to x" i'
+  for_each $(($1 - 1)) "\"$2 y\" i \" to x\" i + 1"
+}
+
+# With `exit`, these can't have their loops, so each stage has its own instead.
+loops_back() {
+  [ "$2" = connect ] || { own_loops "$@"; return; }
+  pipeline "$@"
+  echo 'loop x1 to x1'
+  for_each $(($1 - 1)) '"loop x" i + 1 " to x" i'
+}
+loops_to_start() {
+  [ "$2" = connect ] || { own_loops "$@"; return; }
+  pipeline "$@"
+  for_each "$1" '"loop x" i " to x1"'
+}
 
 # Takes a shape, and how many stages and batches it has.
 expect_cheap_pipeline() {
@@ -98,10 +116,14 @@ expect_cheap_pipeline() {
   { echo 'worker a'; "$1" "$2" exit; for_each "$3" '"batch " i " into x1"'; } > easy
   { echo 'worker a'; "$1" "$2" connect; for_each "$3" '"batch " i " into x1"'; } > hard
   compare 0
-  cmp -s easy.out hard.out || { echo "$name has a different report from its twin"; failed=1; }
+  [ "$(tail -2 easy.out)" = "$(tail -2 hard.out)" ] || { echo "$name ends differently"; failed=1; }
 }
 
-expect_cheap_pipeline own_loops 1500 50
-expect_cheap_pipeline own_loops 10000 10
+for size in '1500 50' '10000 10'; do
+  expect_cheap_pipeline own_loops $size
+  cmp -s easy.out hard.out || { echo "$name has a different report from its twin"; failed=1; }
+done
+
+for shape in paired_loops loops_back loops_to_start; do expect_cheap_pipeline $shape 3000 10; done
 
 exit $failed
