@@ -1278,3 +1278,38 @@ test "in a pipeline of loops, each stage's later counts wait for all the stages 
       """)
   })
 }
+
+test "what lies past a loop's later counts closes in its turn, and so sends its result"
+    with scenarios {
+  with_tool(() => {
+    scenario = """
+      worker a
+      operator x on a
+      operator y on a
+      operator z on a
+      operator w on a
+      total near on a
+      total far on a
+      loop x to y
+      connect y to z
+      loop z to y
+      connect z to w
+      exit w to far
+      exit x to near
+      batch 1 into near
+      batch 1 into far
+      batch 1 into x at 5 records 0
+      """
+    traced = run_command("--trace", input: scenario).stdout
+    expect traced.lines().filter_map(line => "{try line.strip_prefix("tick 5: a ")}")[1..] == [
+      "closes x [batch 1, loop 0]",
+      "closes near [batch 1, loop 0]",
+      "closes far [batch 1, loop 0]",
+      "closes y [batch 1, loop 1+]",
+      "closes z [batch 1, loop 1+]",
+      "closes w [batch 1, loop 1+]",
+      "makes a#5: -1 result of near [batch 1, loop 0]",
+      "makes a#6: -1 result of far [batch 1, loop 0]",
+    ]
+  })
+}

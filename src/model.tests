@@ -48,6 +48,7 @@ pub fn spot_of(scenario: Scenario, place: Place) -> Spot {
       loop_count: stamp.loop_count,
       stage: stage_of(place),
     }
+    :junction(_) => panic("the model has no junctions")
   }
 }
 
@@ -56,6 +57,7 @@ fn stage_of(place: Place) -> Stage {
     :input(_) | :stamp(_) => :records
     :window(_) => :window
     :result(_) => :result
+    :junction(_) => panic("the model has no junctions")
   }
 }
 

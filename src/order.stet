@@ -3,6 +3,9 @@
 // A point is a place where work can be outstanding, such as one operator at one timestamp.
 // Finishing work at a point can only start work at its successors. A point with no predecessors is
 // an input, and begins with one unit of work. Other points may too.
+//
+// A junction is a point that never has work. It stands for an edge from each of its predecessors to
+// each of its successors.
 
 pub type Point = Size
 
@@ -10,6 +13,7 @@ pub type Order {
   pub readonly predecessors: List<List<Point>> = [],
   pub readonly successors: List<List<Point>> = [],
   pub readonly begins_with_work: List<Bool> = [],
+  pub readonly is_junction: List<Bool> = [],
 }
   claim @successors.size == @predecessors.size and @begins_with_work.size == @predecessors.size
   claim every point, earlier in @predecessors { @begins_with_work[point] or not earlier.is_empty() }
@@ -27,8 +31,12 @@ pub fn Order.new() -> Order { Order {} }
 
 // The order that has exactly these edges, once each. Each has to lead to a point with a higher
 // number.
-pub fn Order.of_successors(take successors: List<List<Point>>, has_work: [Bool]) -> Order {
-  require has_work.size == successors.size
+pub fn Order.of_successors(
+  take successors: List<List<Point>>,
+  has_work: [Bool],
+  is_junction: [Bool],
+) -> Order {
+  require has_work.size == successors.size, is_junction.size == successors.size
   claim result.predecessors.size == successors.size
   claim every point, earlier in result.predecessors {
     result.begins_with_work[point] == (has_work[point] or earlier.is_empty())
@@ -72,7 +80,7 @@ pub fn Order.of_successors(take successors: List<List<Point>>, has_work: [Bool])
   for point, earlier in take predecessors {
     invariant order.predecessors == listed[..point]
 
-    order.add(earlier, has_work[point])
+    order.add(earlier, has_work[point], is_junction[point])
   }
 
   order
@@ -87,7 +95,12 @@ spec fn is_rising_to(points: [Point], highest: Int) -> Bool {
 pub fn Order.point_count(self) -> Size { @predecessors.size }
 
 // Adds a point, which is numbered after all the others.
-pub fn Order.add(edit self, predecessors: [Point], has_work: Bool = false) {
+pub fn Order.add(
+  edit self,
+  predecessors: [Point],
+  has_work: Bool = false,
+  is_junction: Bool = false,
+) {
   require every earlier in predecessors { earlier < @predecessors.size }
   claim @predecessors == old @predecessors + [predecessors]
   claim @begins_with_work == old @begins_with_work + [has_work or predecessors.is_empty()]
@@ -97,6 +110,7 @@ pub fn Order.add(edit self, predecessors: [Point], has_work: Bool = false) {
   @predecessors.push(predecessors)
   @successors.push([])
   @begins_with_work.push(has_work or predecessors.is_empty())
+  @is_junction.push(is_junction)
 }
 
 test "each edge is listed at both of its ends" {

@@ -12,16 +12,22 @@
 // A loop has no bound, so each batch's loop counts are listed one by one only as far as the highest
 // that its inputs ask for, and all the later ones share a point. That only limits the detail. Work
 // at the last listed count still holds up everything that it could reach by going round again.
+//
+// The shared points would form cycles if they were joined as their operators are. So those in each
+// ring of operators wait for one junction instead, and the ring's connections leave from there.
 import graph { Graph }
 import ./batch_order { BatchOrder }
+import ./numbering
 import ./order { Order, Point }
+import ./rings { feeds_within }
 import ./scenario { Connection, Kind, Scenario, max_timestamps }
 import ./timestamps
 
 // An operator at a timestamp. With `and_later`, it stands for every higher loop count too.
 pub data Stamp { operator: Size, batch: Size, loop_count: Size, and_later: Bool = false }
 
-pub type Place = input(Size) | stamp(Stamp) | window(Stamp) | result(Stamp)
+// A junction has the shared timestamp of its ring's leader.
+pub type Place = input(Size) | stamp(Stamp) | window(Stamp) | result(Stamp) | junction(Stamp)
 
 pub type Plan {
   pub readonly scenario: Scenario,
@@ -117,7 +123,7 @@ spec fn is_hop(scenario: Scenario, from: Place, kind: Kind, to: Stamp) -> Bool {
     :input(index) => scenario.inputs.get(index) is some(input)
       and to == Stamp { operator: input.operator, batch: input.batch, loop_count: 0 }
     :window(_) => false
-    :stamp(stamp) | :result(stamp) => {
+    :stamp(stamp) | :result(stamp) | :junction(stamp) => {
       count = match kind {
         :plain => stamp.loop_count
         :feedback => stamp.loop_count + 1
@@ -149,12 +155,15 @@ spec fn leads_within(scenario: Scenario, from: Place, to: Stamp, stops: Int) -> 
 }
 
 // Whether the scenario's connections lead from one place to another, or it's a total's timestamp
-// and its result, or a running total's timestamp and a batch that covers it.
+// and its result, or a running total's timestamp and a batch that covers it. A junction is
+// reached and left as its timestamp is.
 pub spec fn leads_to(scenario: Scenario, from: Place, to: Place) -> Bool {
   match to {
     :input(_) => false
     :stamp(stamp) => (from is :stamp(lower) and is_lower_batch(scenario, lower, stamp))
+      or from == :junction(stamp)
       or any stops: Size { leads_within(scenario, from, stamp, stops) }
+    :junction(stamp) => any stops: Size { leads_within(scenario, from, stamp, stops) }
     :window(stamp) => from is :stamp(covered) and is_in_window(scenario, covered, stamp)
     :result(stamp) => from == closing_place(scenario, stamp)
   }
@@ -198,7 +207,7 @@ pub spec fn Plan.can_hold(self, point: Int, loops: Int) -> Bool {
 spec fn can_be_at(scenario: Scenario, place: Place, loops: Int) -> Bool {
   match place {
     :input(index) => scenario.inputs.get(index) is some(input) and loops == input.loops
-    :window(_) => false
+    :window(_) | :junction(_) => false
     :stamp(stamp) | :result(stamp) =>
       not stamp.and_later and stamp.loop_count <= loops and is_listed(scenario, stamp.batch, loops)
   }
@@ -285,7 +294,7 @@ pub fn Plan.new(scenario: Scenario, limit: Size = max_timestamps) -> Plan {
 pub fn Plan.operator(self, point: Point) -> Size {
   match @places[point] {
     :input(input) => @scenario.inputs[input].operator
-    :stamp(stamp) | :window(stamp) | :result(stamp) => stamp.operator
+    :stamp(stamp) | :window(stamp) | :result(stamp) | :junction(stamp) => stamp.operator
   }
 }
 
@@ -299,6 +308,7 @@ pub spec fn Plan.is_owner(self, worker: Int, point: Int) -> Bool {
   operator = match @places.get(point) {
     some(:input(input)) if input < @scenario.inputs.size => @scenario.inputs[input].operator
     some(:stamp(stamp)) | some(:window(stamp)) | some(:result(stamp)) => stamp.operator
+    some(:junction(stamp)) => stamp.operator
     else => return false
   }
 
@@ -424,6 +434,7 @@ type Unroller {
   scenario: read Scenario,
   outgoing: List<List<Connection>>,  // For each operator.
   last_count: Map<Size, Size>,       // For each batch, the last loop count with its own point.
+  leaders: List<Size>,               // For each operator, the one that stands for its ring.
 }
   claim every input in @scenario.inputs {
     @last_count.get(input.batch) is some(last) and input.loops <= last
@@ -447,7 +458,7 @@ fn Unroller.new(scenario: Scenario) -> Unroller {
     last = max(last, input.loops)
   }
 
-  Unroller { scenario, outgoing, last_count }
+  Unroller { scenario, outgoing, last_count, leaders: rings.leaders(scenario) }
 }
 
 // Every place that an input could lead to.
@@ -481,13 +492,27 @@ fn Unroller.in_order(self, places: [Place], batches: BatchOrder) -> List<Place> 
   flow = Graph.of(places, (edit edges, place) => {
     for later in @held_up_by(place, batches) { edges.add(found[later]) }
 
-    // A tracker tries a point's last successor first, and windows should close lowest batch first.
+    // A tracker closes the highest point first, and windows should close lowest batch first.
     if batches.window_before(place) is some(lower) { edges.add(found[lower]) }
   })
 
-  backwards = flow.reverse_toposort() catch _ { panic("every cycle raises the loop count") }
-  proof pigeonhole(range_list(0, places.size), position => u32.wrap(position), backwards)
-  backwards.reversed().map(position => places[position])
+  past = Graph.of(places, (edit edges, place) => {
+    :stamp(stamp) = place else return
+    for next in @past(stamp) { edges.add(found[:stamp(next)]) }
+  })
+
+  direct = flow.filter_edges((_, edge) => places[edge.target] is not :junction(_))
+  inputs = List.filled_by(@scenario.inputs.size, input => found[:input(input)])
+
+  // This keeps the search's order, and fits the junctions in.
+  // allow(slow-guard): it looks through the points once.
+  backwards = flow.postorder(numbering.search(direct, past, inputs))
+  var turns = List.filled(places.size, 0)
+  for turn, position in backwards { turns[position] = turn }
+
+  var sorted = List.filled_by(places.size, position => position)
+  sorted.sort_by_int(position => -turns[position])
+  sorted.map(position => places[position])
 }
 
 fn Unroller.order(self, places: [Place], points: Map<Place, Size>, batches: BatchOrder) -> Order {
@@ -512,6 +537,7 @@ fn Unroller.order(self, places: [Place], points: Map<Place, Size>, batches: Batc
   Order.of_successors(
     places.map(place => points_of(@held_up_by(place, batches), points)),
     places.map(place => is_owed_at_first(@scenario, place)),
+    places.map(place => place is :junction(_)),
   )
 }
 
@@ -586,7 +612,7 @@ fn Unroller.hops(self, place: Place) -> List<Hop> {
       first = Stamp { operator: input.operator, batch: input.batch, loop_count: 0 }
       [Hop { kind: :plain, to: first }]
     }
-    :window(_) => []
+    :window(_) | :junction(_) => []
     :stamp(stamp) if stamp.and_later or has_result(@scenario, stamp) => []
     :stamp(stamp) | :result(stamp) => @outgoing[stamp.operator].map(connection => {
       Hop { kind: connection.kind, to: @after(stamp, connection) }
@@ -614,12 +640,13 @@ fn Unroller.after(self, stamp: Stamp, connection: Connection) -> Stamp {
   }
 }
 
-// The shared points for later loop counts would form cycles. No record ever gets to one, so they're
-// given no successors, and a place that leads to one is joined to all that lies past it instead.
+// No record ever gets to a shared point, so it has no successors. A place that leads to one is
+// joined to its ring's junction too, which leads to all that lies past it.
 fn Unroller.successors(self, place: Place) -> List<Place> {
   claim every later in result { leads_to(@scenario, place, later) }
   claim every later in result {
     toward_result(@scenario, place) == later
+      or later is :junction(_)
       or (later is :stamp(to) and (to.and_later or is_listed(@scenario, to.batch, 0)))
   }
 
@@ -627,15 +654,32 @@ fn Unroller.successors(self, place: Place) -> List<Place> {
   claim every hop in @hops(place) { result.has(:stamp(hop.to)) }
 
   if toward_result(@scenario, place) is some(next) { return [next] }
+  if place is :junction(stamp) { return @past_junction(stamp) }
 
-  next = @hops(place).map(hop => hop.to)
-  onward = graph.reachable(next, stamp => @past(stamp)).keys()
-
-  prove every at, stamp in onward { leads_within(@scenario, place, stamp, at) } by {
-    search_leads_to(@scenario, place, onward, at, at)
+  var later = List<Place>()
+  for hop in @hops(place) {
+    later.push(:stamp(hop.to))
+    if hop.to.and_later { later.push(:junction(@leader(hop.to))) }
   }
 
-  onward.map(stamp => Place.stamp(stamp))
+  later
+}
+
+// The same timestamp at the leader of its operator's ring.
+fn Unroller.leader(self, stamp: Stamp) -> Stamp {
+  Stamp { ..stamp, operator: @leaders[stamp.operator] }
+}
+
+// A ring's own shared points, the junctions of the rings that come next, and where its exits lead.
+fn Unroller.past_junction(self, leader: Stamp) -> List<Place> {
+  onward = graph
+    .reachable([leader], stamp => if @leader(stamp) == leader { @past(stamp) } else { [] })
+    .keys()
+  onward.map(stamp => if stamp.and_later and @leader(stamp) != leader {
+    Place.junction(@leader(stamp))
+  } else {
+    Place.stamp(stamp)
+  })
 }
 
 // What lies just past a shared point.

@@ -64,9 +64,10 @@ test "a point leads to exactly the timestamps and results that its work could re
   scenario = random_scenario(edit rng, has_windows: each(false, true))
   plan = Plan.new(scenario)
   for point, place in plan.places {
-    if place is :stamp(stamp) and stamp.and_later { continue }
+    if place is :junction(_) or (place is :stamp(stamp) and stamp.and_later) { continue }
     points = graph.reachable([point], each => copy plan.order.successors[each])
-    places = points.map(each => plan.places[each]).filter(each => each is not :input(_))
+    places =
+      points.map(each => plan.places[each]).filter(each => each is not :input(_) | :junction(_))
     spots = model.reach(scenario, [model.spot_of(scenario, place)])
     expect places.all(each => spots.any(spot => model.covers(each, spot)))
     for spot in spots {

@@ -107,7 +107,7 @@ fn holdup_text(run: Simulation, holdup: Holdup, waiter: Size) -> Text {
   place = place_text(run.plan, holdup.point)
   work = match run.plan.places[holdup.point] {
     :input(_) | :result(_) => place
-    :window(_) => panic("no work is ever at a window")
+    :window(_) | :junction(_) => panic("no work is ever at a window or a junction")
     :stamp(_) => "{holdup.count.with_noun("record", "records")} for {place}"
   }
 
@@ -141,6 +141,7 @@ fn place_text(plan: Plan, point: Point) -> Text {
     }
     :stamp(stamp) | :window(stamp) => "{name} [batch {stamp.batch}, loop {loop_text(stamp)}]"
     :result(stamp) => "result of {name} [batch {stamp.batch}, loop {loop_text(stamp)}]"
+    :junction(_) => panic("a junction is never shown")
   }
 }
 

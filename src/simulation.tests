@@ -57,7 +57,7 @@ fn Referee.check_timing(edit self, finished: Point, tick: Int) {
     :stamp(stamp) => if @last_finish.put(stamp.operator, tick) is some(last) {
       expect tick - last >= scenario.operators[stamp.operator].ticks_per_record
     }
-    :window(_) => panic("no work is ever at a window")
+    :window(_) | :junction(_) => panic("no work is ever at a window or a junction")
     // A timestamp closes once, so its result can't be sent early or twice.
     :result(stamp) => {
       expect @due.swap_remove(finished) == tick
@@ -80,7 +80,7 @@ fn Referee.result_for(self, point: Point) -> Point? {
 
 // Whether a timestamp closes when this point does.
 fn Referee.is_closing(self, point: Point) -> Bool {
-  @plan.places[point] is not :input(_)
+  @plan.places[point] is not :input(_) | :junction(_)
     and @spot(point) == model.closing_spot(@plan.scenario, @spot(point))
 }
 
@@ -129,7 +129,7 @@ fn referee_plan(plan: Frozen<Plan>, seed: u32, until: Int? = none) -> (Simulatio
     plan,
     outstanding: plan.places.map(place => match place {
       :input(_) => 1
-      :stamp(_) | :window(_) => 0
+      :stamp(_) | :window(_) | :junction(_) => 0
       :result(stamp) => if plan.scenario.operators[stamp.operator].role == :running { 1 } else { 0 }
     }),
   }
@@ -144,7 +144,7 @@ test "if everything recovers, every timestamp closes with the right result" (see
   scenario = simulation.plan.scenario
   var results = Map<Spot, Int>()
   for point, place in simulation.plan.places {
-    if place is :input(_) { continue }
+    if place is :input(_) | :junction(_) { continue }
     expect place is :result(_) or simulation.closed_at[point] is not none
     handled = simulation.handled[point]
     if handled > 0 { results[model.spot_of(scenario, place)] = handled }
@@ -200,7 +200,8 @@ test "a lasting outage holds back exactly what its stuck work could affect" (see
 
     owner = plan.owner(point)
     expect not is_up[owner] or plan.order.predecessors[point].any(earlier => {
-      not simulation.network.can_deliver(owner, plan.owner(earlier), simulation.now)
+      plan.places[earlier] is not :junction(_)
+        and not simulation.network.can_deliver(owner, plan.owner(earlier), simulation.now)
     })
   }
 

@@ -179,12 +179,13 @@ fn close_from(
 
   claim newly_closed(old is_closed, is_closed, result)
 
-  var closed = List<Point>(), candidates: List<Point> = [start]
-  while candidates.pop() is some(point) {
+  var closed = List<Point>(), candidates = Heap<Point>()
+  candidates.push(start, (one, other) => is_tried_first(order, one, other))
+  while candidates.pop((one, other) => is_tried_first(order, one, other)) is some(point) {
     invariant are_checked(order, is_closed, checked)
     invariant every other in 0..counts.size {
       is_closed[other] == may_close(order, counts, is_closed, other)
-        or (candidates.has(other) and not is_closed[other])
+        or (candidates.items().has(other) and not is_closed[other])
     }
 
     if is_closed[point] or counts[point] != 0 { continue }
@@ -192,10 +193,18 @@ fn close_from(
     if checked[point] < order.predecessors[point].size { continue }
     is_closed[point] = true
     closed.push(point)
-    candidates.extend(order.successors[point])
+    for later in order.successors[point] {
+      candidates.push(later, (one, other) => is_tried_first(order, one, other))
+    }
   }
 
   closed
+}
+
+// Of the points that can close, the highest goes first. Junctions go before any, so that the others
+// close in the same order as if they were joined directly.
+fn is_tried_first(order: Order, one: Point, other: Point) -> Bool {
+  (order.is_junction[one], one) > (order.is_junction[other], other)
 }
 
 // The position of the first open point at or after `from`, or the end of the list.

@@ -46,3 +46,14 @@ test "a gap in a worker's numbers holds up only what the missing update could af
   expect tracker.apply(update(0, 1, 0, [])) == [0, 2, 3]
   expect not tracker.is_closed[4]
 }
+
+test "points close highest first, as if a junction's ends were joined directly" {
+  var order = Order.new()
+  order.add([])
+  order.add([0], is_junction: true)
+  order.add([1])
+  order.add([0])
+  order.add([1])
+  var tracker = Tracker.new(Frozen.of(order), 1)
+  expect tracker.apply(update(0, 0, 0, [])) == [0, 1, 4, 3, 2]
+}
