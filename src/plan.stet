@@ -19,7 +19,7 @@ import graph { Graph }
 import ./batch_order { BatchOrder }
 import ./numbering
 import ./order { Order, Point }
-import ./rings { feeds_within }
+import ./rings { feeds, feeds_within, max_stops }
 import ./scenario { Connection, Kind, Scenario, max_timestamps }
 import ./timestamps
 
@@ -114,6 +114,11 @@ spec fn follow_all_covered(scenario: Scenario, places: [Place], order: Order) ->
 // Whether one of the batch's inputs needs at least this many loops.
 pub spec fn is_listed(scenario: Scenario, batch: Int, loop_count: Int) -> Bool {
   any input in scenario.inputs { input.batch == batch and loop_count <= input.loops }
+}
+
+// Whether the timestamp is shared exactly when its loop count isn't listed.
+spec fn is_well_formed(scenario: Scenario, stamp: Stamp) -> Bool {
+  stamp.and_later == not is_listed(scenario, stamp.batch, stamp.loop_count)
 }
 
 // Whether a connection of this kind leads straight from a place to a timestamp. An input leads to
@@ -445,6 +450,7 @@ type Unroller {
       connection.from == operator and @scenario.connections.has(connection)
     }
   }
+  claim every operator, leader in @leaders { feeds_within(@scenario, operator, leader, max_stops) }
 
 fn Unroller.new(scenario: Scenario) -> Unroller {
   claim result.scenario == scenario
@@ -605,6 +611,7 @@ fn Unroller.routes(
 // The ways that a record can leave a place.
 fn Unroller.hops(self, place: Place) -> List<Hop> {
   claim every hop in result { is_hop(@scenario, place, hop.kind, hop.to) }
+  claim every hop in result { is_well_formed(@scenario, hop.to) }
 
   match place {
     :input(index) => {
@@ -624,6 +631,8 @@ fn Unroller.after(self, stamp: Stamp, connection: Connection) -> Stamp {
   claim if connection.from == stamp.operator and @scenario.connections.has(connection) {
     is_hop(@scenario, :stamp(stamp), connection.kind, result)
   }
+
+  claim is_well_formed(@scenario, result)
 
   loop_count = match connection.kind {
     :plain => stamp.loop_count
@@ -659,32 +668,58 @@ fn Unroller.successors(self, place: Place) -> List<Place> {
   var later = List<Place>()
   for hop in @hops(place) {
     later.push(:stamp(hop.to))
-    if hop.to.and_later { later.push(:junction(@leader(hop.to))) }
+    if hop.to.and_later { later.push(@junction(hop.to, place, 0)) }
   }
 
   later
 }
 
-// The same timestamp at the leader of its operator's ring.
-fn Unroller.leader(self, stamp: Stamp) -> Stamp {
-  Stamp { ..stamp, operator: @leaders[stamp.operator] }
+// The junction of a shared point's ring. The other arguments are only for the claim.
+fn Unroller.junction(self, stamp: Stamp, from: Place, stops: Int) -> Place {
+  proved require stamp.and_later, is_well_formed(@scenario, stamp)
+  proved require 0 <= stops <= max_stops, leads_within(@scenario, from, stamp, stops)
+  claim result is :junction(_) and leads_to(@scenario, from, result)
+
+  leader = @leaders[stamp.operator]
+  proof shared_leads_on(@scenario, from, stamp, stops, leader, max_stops)
+  :junction(Stamp { ..stamp, operator: leader })
 }
 
 // A ring's own shared points, the junctions of the rings that come next, and where its exits lead.
 fn Unroller.past_junction(self, leader: Stamp) -> List<Place> {
+  require leader.and_later
+  claim every later in result { leads_to(@scenario, :junction(leader), later) }
+  claim every later in result {
+    later is :junction(_)
+      or (later is :stamp(to) and (to.and_later or is_listed(@scenario, to.batch, 0)))
+  }
+
   onward = graph
-    .reachable([leader], stamp => if @leader(stamp) == leader { @past(stamp) } else { [] })
+    .reachable(@past(leader), stamp => if @is_in_ring(stamp, leader) { @past(stamp) } else { [] })
     .keys()
-  onward.map(stamp => if stamp.and_later and @leader(stamp) != leader {
-    Place.junction(@leader(stamp))
-  } else {
-    Place.stamp(stamp)
-  })
+  var later: List<Place> = [:stamp(leader)]
+  for at, stamp in onward {
+    proof search_leads_to(@scenario, :junction(leader), onward, at, at)
+    later.push(
+      if stamp.and_later and not @is_in_ring(stamp, leader) {
+        @junction(stamp, :junction(leader), at)
+      } else {
+        :stamp(stamp)
+      }
+    )
+  }
+
+  later
+}
+
+fn Unroller.is_in_ring(self, stamp: Stamp, leader: Stamp) -> Bool {
+  @leaders[stamp.operator] == leader.operator
 }
 
 // What lies just past a shared point.
 fn Unroller.past(self, stamp: Stamp) -> List<Stamp> {
   claim every next in result { is_next(@scenario, :stamp(stamp), next) }
+  claim every next in result { is_well_formed(@scenario, next) }
 
   if not stamp.and_later { return [] }
   @outgoing[stamp.operator].map(connection => @after(stamp, connection))
@@ -702,6 +737,38 @@ proof fn search_leads_to(scenario: Scenario, from: Place, found: [Stamp], at: In
 
   prove every earlier in 0..at { leads_within(scenario, from, found[earlier], stops - 1) } by {
     search_leads_to(scenario, from, found, earlier, stops - 1)
+  }
+}
+
+// What leads to a shared point leads to that of each operator that it feeds.
+proof fn shared_leads_on(
+  scenario: Scenario,
+  from: Place,
+  stamp: Stamp,
+  before: Int,
+  to: Size,
+  stops: Int,
+) {
+  require stamp.and_later,
+    is_well_formed(scenario, stamp),
+    leads_within(scenario, from, stamp, before)
+  require feeds_within(scenario, stamp.operator, to, stops),
+    0 <= before,
+    0 <= stops,
+    before + stops <= Size.largest()
+  decreases stops
+  claim leads_to(scenario, from, :junction(Stamp { ..stamp, operator: to }))
+
+  prove every via: Size {
+    if stops > 0
+        and feeds(scenario, stamp.operator, via)
+        and feeds_within(scenario, via, to, stops - 1) {
+      leads_to(scenario, from, :junction(Stamp { ..stamp, operator: to }))
+    }
+  } by {
+    spec next = Stamp { ..stamp, operator: via }
+    prove is_next(scenario, :stamp(stamp), next)
+    shared_leads_on(scenario, from, next, before + 1, to, stops - 1)
   }
 }
 

@@ -193,7 +193,13 @@ fn close_from(
     if checked[point] < order.predecessors[point].size { continue }
     is_closed[point] = true
     closed.push(point)
-    for later in order.successors[point] {
+    spec waiting = candidates.items()
+    for at, later in order.successors[point] {
+      invariant every other: Point {
+        candidates.items().has(other)
+          == (waiting.has(other) or order.successors[point][..at].has(other))
+      }
+
       candidates.push(later, (one, other) => is_tried_first(order, one, other))
     }
   }
