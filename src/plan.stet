@@ -767,7 +767,6 @@ proof fn shared_leads_on(
     }
   } by {
     spec next = Stamp { ..stamp, operator: via }
-    prove is_next(scenario, :stamp(stamp), next)
     shared_leads_on(scenario, from, next, before + 1, to, stops - 1)
   }
 }
