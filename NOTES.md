@@ -3,10 +3,12 @@
 ## Open questions about the spec
 - **Does "catching up within a few round trips" mean the messages, or the closing ticks too?** It's
   taken to mean that all that was lost has arrived (rule 11). A timestamp can still close much later
-  than if every answer had the whole backlog sent again. That takes many outages that lose what's
-  resent, then a good spell just long enough for one resend, and then a long cut in which the receiver
-  could have worked on it. A sender can't tell that spell from the others, so it could only be sure to
-  use it by flooding the link. The limit on messages was put first.
+  than if each answer had the whole backlog sent again. That takes many outages that lose what's
+  resent, a good spell just long enough for one resend, and then more time in which the receiver could
+  have worked on it. For instance, send 50,000 records with `delay 5`, cut the link from 12 until 30
+  in each of the first 2,000 spells of 30 ticks, and then from 60016 until 120000. The run settles at
+  158,295, and would at 120,040 with 90 million messages. A sender can't tell that spell from the
+  others, so it could only be sure to use it by flooding the link. The limit on messages was put first.
 
 ## Rules that must always hold
 1. **Closed is final.** No record reaches an operator at a timestamp that it has already closed.

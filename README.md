@@ -181,14 +181,17 @@ Each worker keeps its own count of the outstanding work at every operator and ti
 handles a record, it tells the others in one numbered update: one fewer here, and so many more
 there. They apply each update once, in whatever order it comes. An operator closes a timestamp when
 the counts are zero there and everywhere that leads to it. Workers ask each other what has arrived,
-and resend or relay what hasn't. A result that's owed has a count of its own, which comes between its
-total's timestamp and all that the total is connected to. With `last`, a batch's window comes before
-its result, and waits for the counts of all the batches that it covers.
+and resend or relay what hasn't. If that keeps being lost, they try just the oldest messages until
+some get through. A result that's owed has a count of its own, which comes between its total's
+timestamp and all that the total is connected to. With `last`, a batch's window comes before its
+result, and waits for the counts of all the batches that it covers.
 
 A worker's rules are in src/worker.stet, which keeps its counts in src/tracker.stet, its work in
-src/backlog.stet and its links in src/shipments.stet. src/plan.stet works out what leads to what,
-once src/timestamps.stet has found that the scenario isn't too big. src/batch_order.stet lines up
-each running total's batches for it, and src/due.stet decides the order in which results are sent.
+src/backlog.stet and its links in src/shipments.stet. src/allowance.stet limits what it sends again.
+src/plan.stet works out what leads to what, once src/timestamps.stet has found that the scenario isn't
+too big. For it, src/rings.stet finds the operators that lead to each other, src/batch_order.stet
+lines up each running total's batches, and src/numbering.stet puts its points in order. src/due.stet
+decides the order in which results are sent.
 
 ## What's proved
 
@@ -230,13 +233,13 @@ They rest on these, which are proved too:
   of its operators' timestamps that its tracker closes, once each (src/worker.stet).
 - In the plan, a record only goes to a successor of its point, only inputs have no predecessors, no
   record gets to a count such as `3+`, and one point only holds up another if the connections lead
-  there, or the other is its result or a batch of the same running total that covers it
-  (src/plan.stet).
+  there, or the other is its result or a batch of the same running total that covers it. That holds
+  too by way of the junctions that join counts such as `3+` (src/plan.stet, src/rings.stet).
 - The network only delivers messages that were sent (src/network.stet).
 
 The proofs don't cover reading the scenario, whether every timestamp that it should have is listed, or
 printing the report, with its figures and holdups. They don't say at which tick anything happens, that
-a run ends, or that it never panics.
+a run ends, what it costs, or that it never panics.
 
 ## What's only tested, or checked at run time
 
@@ -259,10 +262,20 @@ to `last 4`. That tests:
 - that each open timestamp is shown exactly the earliest work that holds it up, which at a running
   total is that of the lowest batch that it's waiting for.
 
-The parser, the network's faults and delays, and the wording of the report are tested by examples. A
-script tests that a run's time and output grow in step with its records, loops, batches and outages,
-and with the batches at a running total, with or without `last`, whether or not they're stuck. Another
-tests the real limit on timestamps, and that scenarios far over it are refused quickly.
+Other random inputs test:
+
+- that messages grow in step with records and outages, whatever their rhythm, and that all that was
+  lost arrives within six round trips of the last one. These have 1,500 records and no `loss`;
+- that a plan's size is in step with its timestamps and their connections, for hundreds of operators;
+- that every word outside a comment is read as it's written, and that an error gives the right line,
+  with any white space and any mix of line ends.
+
+The rest of the parser, the network's faults and delays, and the wording of the report are tested by
+examples. A script tests that a run's time and output grow in step with its records, loops, batches
+and outages, and with the batches at a running total, with or without `last`, whether or not they're
+stuck. Another tests that a short report costs little more with a worker down, and that a pipeline of
+loops costs about the same with `connect` as with `exit`. A third tests the real limit on timestamps,
+and that scenarios far over it are refused quickly.
 
 As a plan is built, it's checked that each input has an operator and each operator a worker, that
 a running total only has loop count 0, and that the unrolled dataflow has no cycle. A failure there

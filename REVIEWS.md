@@ -132,3 +132,6 @@ Neither names these:
   with 1.
 - **With `--until`, "lost" includes messages that are still in flight** and will only be lost later.
   With `delay 10` and `down b from 5`, messages to `b` are shown as lost at tick 1.
+
+## Since these reviews
+Bugs 1 to 3 have been fixed, and so have the `#` inside a word and the lone CR.
