@@ -65,7 +65,9 @@ many_outages() { seq $(($1 / 8)) | sed 's/.*/down b from &0 until &2\ncut a and 
 death() { seq "$1" | sed 's/.*/batch & into source/'; echo 'down d from 1'; }
 
 # With `delay 5`, these let a question and its answer through, and lose what's then sent again.
-flapping_worker() { seq 0 30 $((4 * $1)) | awk '{ print "down b from", $1 + 8, "until", $1 + 30 }'; }
+flapping_worker() {
+  seq 0 30 $((4 * $1)) | awk '{ print "down b from", $1 + 8, "until", $1 + 30 }'
+}
 flapping_link() {
   seq 0 30 $((4 * $1)) | awk '{ print "cut a and b from", $1 + 12, "until", $1 + 30 }'
 }
