@@ -1,20 +1,22 @@
-// These tests run the real main on a simulated machine.
+// What the tests in src/command/ share. They run the real main on a simulated machine, and each
+// file there has one subject.
 import server/scenarios { CommandResult, run_command, write_file }
 
-const refine: [u8] = embed "../examples/refine.flow"
 const outage: [u8] = embed "../examples/outage.flow"
 const totals: [u8] = embed "../examples/totals.flow"
 const window: [u8] = embed "../examples/window.flow"
 
-fn with_tool(scene: fn()) {
-  scenarios.run(main, autostart: false, () => {
-    write_file("refine", refine)
-    scene()
-  })
+pub fn with_tool(scene: fn()) { scenarios.run(main, autostart: false, scene) }
+
+pub fn success(stdout: Str) -> CommandResult { CommandResult { exit_code: 0, stdout } }
+pub fn unfinished(stdout: Str) -> CommandResult { CommandResult { exit_code: 1, stdout } }
+
+pub fn refusal(message: Str) -> CommandResult {
+  CommandResult { exit_code: 2, stderr: "progress: {message}\n" }
 }
 
 // One record goes round once at `step`, and then crosses a link to `sink`.
-const one_loop = """
+pub const one_loop = """
   worker a
   worker b
   operator step on a
@@ -24,33 +26,6 @@ const one_loop = """
   batch 7 into step loops 1
 
   """
-
-test "the report says when each timestamp closed" with scenarios {
-  with_tool(() => {
-    result = run_command("", input: one_loop)
-    expect result.exit_code == 0 and result.stderr == ""
-    expect result.stdout.lines()[..7] == [
-      "closed at  operator  batch  loop  records",
-      "        1  step          7  0           1",
-      "        2  step          7  1           1",
-      "        2  step          7  2+          0",
-      "        6  sink          7  0           1",
-      "",
-      // The last update gets to a at 7. It asks b about that at 9, and has the answer at 11.
-      "4 of 4 timestamps closed. The run settled at tick 11.",
-    ]
-  })
-}
-
-test "a run that stops with a timestamp open exits with 1" with scenarios {
-  with_tool(() => {
-    stopped = run_command("--until 5", input: one_loop)
-    expect stopped.exit_code == 1
-    expect stopped.stdout.contains("3 of 4 timestamps closed. The run was stopped at tick 5.")
-    expect run_command("--until 6", input: one_loop).exit_code == 0
-    expect run_command("", input: one_loop + "down b").exit_code == 1
-  })
-}
 
 // The line that says what's holding up `sink`.
 fn holdup(arguments: Str, faults: Str) -> Text {
@@ -117,98 +92,6 @@ test "a worker that has no work doesn't move a result by going down" with scenar
     expect report.lines()[2] == "     1301  y             1  0           1"
   })
 }
-
-test "a trace shows each update, and that its repeat is ignored" with scenarios {
-  with_tool(() => {
-    scenario = one_loop + "network repeat 100"
-    traced = run_command("--trace", input: scenario).stdout
-    expect traced.lines()[..5] == [
-      "tick 0: a makes a#0: -1 input to step [batch 7, due at 0], +1 step [batch 7, loop 0]",
-      "tick 1: b applies a#0",
-      "tick 1: b ignores a repeat of a#0",
-      "tick 1: a makes a#1: -1 step [batch 7, loop 0], +1 step [batch 7, loop 1]",
-      "tick 1: a closes step [batch 7, loop 0]",
-    ]
-    expect traced.ends_with("Repeated updates ignored: {traced.count("ignores a repeat")}.\n")
-    expect traced.ends_with(run_command("", input: scenario).stdout)
-  })
-}
-
-test "the seed decides the faults" with scenarios {
-  with_tool(() => {
-    expect run_command("refine") == run_command("refine --seed 1")
-    expect run_command("refine") != run_command("refine --seed 2")
-  })
-}
-
-test "an empty scenario has nothing to close" with scenarios {
-  with_tool(() => {
-    result = run_command("", input: "\u{feff}# Nothing yet\r\n")
-    expect result.exit_code == 0 and result.stdout.starts_with("0 of 0 timestamps closed.")
-  })
-}
-
-fn refusal(message: Str) -> CommandResult {
-  CommandResult { exit_code: 2, stderr: "progress: {message}\n" }
-}
-
-test "a bad scenario is refused before anything runs" with scenarios {
-  with_tool(() => {
-    write_file("binary", [u8(255)])
-    expect run_command("binary") == refusal("the scenario isn't UTF-8")
-    expect run_command("x") == refusal("\"x\": no such file or folder")
-    expect run_command("", input: one_loop + "down c")
-      == refusal("line 8: no earlier line declares the worker c")
-    expect run_command("", input: one_loop + "connect sink to sink")
-      == refusal("the cycle through sink has no loop connection")
-    expect run_command("", input: one_loop + "loop sink to step")
-      == refusal("the exit from step to sink leads back to step")
-    expect run_command("refine --until -1").exit_code == 2
-  })
-}
-
-const self_loop = "worker a\noperator x on a\nloop x to x\n"
-
-test "a scenario with more than 1,000,000 timestamps is refused" with scenarios {
-  with_tool(() => {
-    too_big = refusal("the scenario has more than 1,000,000 timestamps")
-
-    // These have 500,000 and 500,001, counting `0` and the last, such as `499999+`.
-    batches = "batch 1 into x loops 499998\nbatch 2 into x loops 499999\n"
-    expect run_command("--trace", input: self_loop + batches) == too_big
-    expect run_command("--until 5", input: self_loop + "batch 1 into x loops 1000000000") == too_big
-  })
-}
-
-test "a bad line or an invalid dataflow is reported before a scenario's size" with scenarios {
-  with_tool(() => {
-    huge = self_loop + "batch 1 into x loops 1000000000\n"
-    expect run_command("", input: huge + "down c")
-      == refusal("line 5: no earlier line declares the worker c")
-    expect run_command("", input: huge + "connect x to x")
-      == refusal("the cycle through x has no loop connection")
-  })
-}
-
-test "many records, and many loops that meet no loop, still run" with scenarios {
-  with_tool(() => {
-    scenario = "worker a\noperator x on a\nbatch 1 into x records 1000000000 loops 1000000000\n"
-    expect run_command("--until 5", input: scenario) == CommandResult {
-      exit_code: 1,
-      stdout: """
-        x [batch 1, loop 0] is open on a, held up by
-          999,999,995 records for x [batch 1, loop 0]: queued on a
-
-        0 of 1 timestamp closed. The run was stopped at tick 5.
-        Messages: 0 sent, 0 lost, 0 repeated. Repeated updates ignored: 0.
-
-        """,
-    }
-  })
-}
-
-fn success(stdout: Str) -> CommandResult { CommandResult { exit_code: 0, stdout } }
-fn unfinished(stdout: Str) -> CommandResult { CommandResult { exit_code: 1, stdout } }
 
 test "an outage pauses a record, which keeps the ticks that it has had" with scenarios {
   with_tool(() => {
@@ -576,23 +459,6 @@ test "with no records, a running total still owes a result, and a total doesn't"
   })
 }
 
-test "a running total that a loop leads to is refused" with scenarios {
-  with_tool(() => {
-    scenario = """
-      worker a
-      operator refine on a
-      operator tap on a
-      running sofar on a
-      loop refine to refine
-      connect refine to tap
-      connect tap to sofar
-      batch 1 into refine
-      """
-    expect run_command("", input: scenario)
-      == refusal("a loop leads to the running total sofar with no exit on the way")
-  })
-}
-
 test "each open batch of a running total is given just the holdups of the lowest" with scenarios {
   with_tool(() => {
     expect run_command("--until 10", input: out_of_order) == unfinished("""
@@ -697,14 +563,6 @@ test "each running total counts its own records and waits for its own batches" w
       "       11  one           1  0           1",
       "       11  one           3  0           5",
     ]
-  })
-}
-
-test "a window outside 1 to 100 is refused" with scenarios {
-  size = each(0, 101)
-  with_tool(() => {
-    expect run_command("", input: "worker a\nrunning week on a last {size}\nbatch 1 into week\n")
-      == refusal("line 2: last needs a number from 1 to 100, not {size}")
   })
 }
 
@@ -1105,95 +963,6 @@ test "a worker or a link that keeps failing isn't flooded" with scenarios {
     lines = result.stdout.lines()
     expect result.exit_code == 0 and lines[2].ends_with("y             1  0        5000")
     expect lines[5].words().get(1)?.to_int() is some(sent) and sent <= 300_000
-  })
-}
-
-test "a # in a name is part of the name" with scenarios {
-  with_tool(() => {
-    scenario = """
-      worker node#1
-      operator x on node#1
-      batch 1 into x
-      batch 2 into x at 99 records 3
-      down node#1 from 100 until 110
-      """
-    expect run_command("", input: scenario) == success("""
-      closed at  operator  batch  loop  records
-              1  x             1  0           1
-            112  x             2  0           3
-
-      2 of 2 timestamps closed. The run settled at tick 112.
-      Messages: 0 sent, 0 lost, 0 repeated. Repeated updates ignored: 0.
-
-      """)
-  })
-}
-
-test "a # starts a comment where a word would begin" with scenarios {
-  with_tool(() => {
-    scenario = """
-      #two nodes
-      worker node#1
-      worker node#2\t#the spare
-      operator step#1 on node#1 # first
-      operator step# on node#2 takes 2 ## second
-      connect step#1 to step#
-        #batch 2 into step#1
-      batch 1 into step#1 records 2 #records 9
-      """
-    expect run_command("", input: scenario) == success("""
-      closed at  operator  batch  loop  records
-              2  step#1        1  0           2
-              6  step#         1  0           2
-
-      2 of 2 timestamps closed. The run settled at tick 9.
-      Messages: 17 sent, 0 lost, 0 repeated. Repeated updates ignored: 0.
-
-      """)
-  })
-}
-
-test "a number with a # in it is refused" with scenarios {
-  with_tool(() => {
-    expect run_command("", input: "worker a\noperator x on a\nbatch 1 into x records 3#three\n")
-      == refusal("line 3: records needs a number from 0 to 1,000,000,000, not 3#three")
-  })
-}
-
-test "a lone carriage return ends a line and its comment" with scenarios {
-  with_tool(() => {
-    scenario = "# nightly load\rworker a\roperator x on a\rbatch 1 into x records 2\r"
-      + "batch 2 into x at 10\rdown a from 5\r"
-    expect run_command("", input: scenario) == unfinished("""
-      closed at  operator  batch  loop  records
-              2  x             1  0           2
-
-      x [batch 2, loop 0] is open on a (down), held up by
-        input to x [batch 2, due at 10]: yet to arrive on a (down)
-
-      1 of 2 timestamps closed. The run settled at tick 5.
-      Messages: 0 sent, 0 lost, 0 repeated. Repeated updates ignored: 0.
-
-      """)
-  })
-}
-
-test "the kinds of line end may be mixed, and each counts as one line" with scenarios {
-  with_tool(() => {
-    scenario = "\u{feff}# mixed\r\nworker a\noperator x on a\r\rbatch 1 into x # first\r"
-      + "batch 2 into x records 2 # second\r\nbatch 3 into x"
-    expect run_command("", input: scenario) == success("""
-      closed at  operator  batch  loop  records
-              1  x             1  0           1
-              3  x             2  0           2
-              4  x             3  0           1
-
-      3 of 3 timestamps closed. The run settled at tick 4.
-      Messages: 0 sent, 0 lost, 0 repeated. Repeated updates ignored: 0.
-
-      """)
-    expect run_command("", input: "worker a\r\n\roperator x on a # one\r\r\nbatch 1 into y\r")
-      == refusal("line 5: no earlier line declares the operator y")
   })
 }
 
