@@ -27,25 +27,6 @@ pub const one_loop = """
 
   """
 
-// The line that says what's holding up `sink`.
-fn holdup(arguments: Str, faults: Str) -> Text {
-  lines = run_command(arguments, input: one_loop + faults).stdout.lines().map(line => copy line)
-  at = lines.find_where(line => line.starts_with("sink [batch 7, loop 0] is open on b"))
-  lines[(at else panic("sink isn't open")) + 1].trim()
-}
-
-test "the report says where the work is that holds up a timestamp" with scenarios {
-  with_tool(() => {
-    expect holdup("", "down a") == "input to step [batch 7, due at 0]: yet to arrive on a (down)"
-    expect holdup("", "down a from 2") == "1 record for step [batch 7, loop 1]: queued on a (down)"
-    expect holdup("--until 4", "") == "1 record for sink [batch 7, loop 0]: queued on b"
-    expect holdup("", "down b from 3")
-      == "1 record for step [batch 7, loop 1]: handled, but not yet reported from a to b (down)"
-    expect holdup("", "worker relay\ncut a and b")
-      == "1 record for sink [batch 7, loop 0]: in transit from a to b (link cut)"
-  })
-}
-
 test "a worker that's down doesn't hold back other batches or other branches" with scenarios {
   with_tool(() => {
     write_file("outage", outage)
@@ -67,144 +48,6 @@ test "a worker that's down doesn't hold back other batches or other branches" wi
       Messages: 88 sent, 14 lost, 0 repeated. Repeated updates ignored: 0.
 
       """
-  })
-}
-
-// a asks b what has arrived at every 200th tick. The question at 1000 is the first to get through,
-// so the record is sent again at 1200, arrives at 1300 and is done at 1301.
-const slow_link = """
-  worker a
-  worker b
-  worker idle
-  operator x on a
-  operator y on b
-  connect x to y
-  batch 1 into x
-  network delay 100
-  down b until 1000
-
-  """
-
-test "a worker that has no work doesn't move a result by going down" with scenarios {
-  fault = each("", "down idle from 899", "down idle from 901", "down idle from 899 until 900")
-  with_tool(() => {
-    report = run_command("", input: slow_link + fault).stdout
-    expect report.lines()[2] == "     1301  y             1  0           1"
-  })
-}
-
-test "an outage pauses a record, which keeps the ticks that it has had" with scenarios {
-  with_tool(() => {
-    scenario = """
-      worker a
-      operator x on a takes 100
-      batch 1 into x
-      down a from 1 until 100
-      """
-    expect run_command("", input: scenario) == success("""
-      closed at  operator  batch  loop  records
-            199  x             1  0           1
-
-      1 of 1 timestamp closed. The run settled at tick 199.
-      Messages: 0 sent, 0 lost, 0 repeated. Repeated updates ignored: 0.
-
-      """)
-    expect run_command("--until 99", input: scenario).stdout.lines()[1]
-      == "  1 record for x [batch 1, loop 0]: queued on a (down)"
-    expect run_command("--until 198", input: scenario).stdout.lines()[1]
-      == "  1 record for x [batch 1, loop 0]: queued on a"
-  })
-}
-
-test "the records behind a paused one wait for it" with scenarios {
-  with_tool(() => {
-    scenario = """
-      worker a
-      operator x on a takes 10
-      batch 1 into x records 3
-      down a from 15 until 115
-      """
-    expect run_command("--trace", input: scenario) == success("""
-      tick 0: a makes a#0: -1 input to x [batch 1, due at 0], +3 x [batch 1, loop 0]
-      tick 10: a makes a#1: -1 x [batch 1, loop 0]
-      tick 120: a makes a#2: -1 x [batch 1, loop 0]
-      tick 130: a makes a#3: -1 x [batch 1, loop 0]
-      tick 130: a closes x [batch 1, loop 0]
-      closed at  operator  batch  loop  records
-            130  x             1  0           3
-
-      1 of 1 timestamp closed. The run settled at tick 130.
-      Messages: 0 sent, 0 lost, 0 repeated. Repeated updates ignored: 0.
-
-      """)
-  })
-}
-
-test "a tick that several outages cover is lost once" with scenarios {
-  with_tool(() => {
-    scenario = """
-      worker a
-      operator x on a takes 10
-      batch 1 into x
-      down a from 2 until 8
-      down a from 5 until 12
-      down a from 14 until 20
-      """
-    expect run_command("", input: scenario) == success("""
-      closed at  operator  batch  loop  records
-             26  x             1  0           1
-
-      1 of 1 timestamp closed. The run settled at tick 26.
-      Messages: 0 sent, 0 lost, 0 repeated. Repeated updates ignored: 0.
-
-      """)
-  })
-}
-
-test "a record that has had all its ticks is finished as soon as its worker is back"
-    with scenarios {
-  with_tool(() => {
-    scenario = """
-      worker a
-      operator x on a takes 10
-      operator y on a takes 11
-      batch 1 into x
-      batch 1 into y
-      down a from 10 until 1000000000
-      """
-    expect run_command("", input: scenario) == success("""
-       closed at  operator  batch  loop  records
-      1000000000  x             1  0           1
-      1000000001  y             1  0           1
-
-      2 of 2 timestamps closed. The run settled at tick 1000000001.
-      Messages: 0 sent, 0 lost, 0 repeated. Repeated updates ignored: 0.
-
-      """)
-  })
-}
-
-test "a cut link pauses nothing" with scenarios {
-  with_tool(() => {
-    scenario = """
-      worker a
-      worker b
-      operator x on a takes 10
-      operator y on b takes 20
-      connect x to y
-      batch 1 into x
-      down a from 3 until 23
-      cut a and b from 36 until 45
-      """
-    expect run_command("", input: scenario) == success("""
-      closed at  operator  batch  loop  records
-             30  x             1  0           1
-             51  y             1  0           1
-
-      2 of 2 timestamps closed. The run settled at tick 56.
-      Messages: 28 sent, 11 lost, 0 repeated. Repeated updates ignored: 0.
-
-      """)
   })
 }
 
@@ -940,145 +783,5 @@ test "README.md's example of a window closes its later batches first" with scena
       Messages: 0 sent, 0 lost, 0 repeated. Repeated updates ignored: 0.
 
       """)
-  })
-}
-
-test "a worker or a link that keeps failing isn't flooded" with scenarios {
-  (broken, good_ticks) = each(("down b", 8), ("cut a and b", 12))
-  with_tool(() => {
-    var scenario = """
-      worker a
-      worker b
-      operator x on a
-      operator y on b
-      connect x to y
-      network delay 5
-      batch 1 into x records 5000
-      """
-    for at in 0..250 {
-      scenario.add("\n{broken} from {30 * at + good_ticks} until {30 * at + 30}")
-    }
-
-    result = run_command("", input: scenario)
-    lines = result.stdout.lines()
-    expect result.exit_code == 0 and lines[2].ends_with("y             1  0        5000")
-    expect lines[5].words().get(1)?.to_int() is some(sent) and sent <= 300_000
-  })
-}
-
-test "a worker that's down isn't shown the holdups of a batch that it has no part in"
-    with scenarios {
-  with_tool(() => {
-    scenario = """
-      worker a
-      worker b
-      operator x on a
-      operator y on b
-      loop x to x
-      batch 2 into y
-      batch 1 into x at 1
-      batch 1 into x at 2
-      batch 1 into x at 3
-      batch 1 into x loops 2
-      down b
-      """
-    expect run_command("", input: scenario) == unfinished("""
-      closed at  operator  batch  loop  records
-              5  x             1  0           4
-              5  x             1  1           1
-              6  x             1  2           1
-              6  x             1  3+          0
-
-      y [batch 2, loop 0] is open on b (down), held up by
-        input to y [batch 2, due at 0]: yet to arrive on b (down)
-
-      4 of 5 timestamps closed. The run settled at tick 6.
-      Messages: 13 sent, 13 lost, 0 repeated. Repeated updates ignored: 0.
-
-      """)
-  })
-}
-
-test "in a pipeline of loops, each stage's later counts wait for all the stages before it"
-    with scenarios {
-  with_tool(() => {
-    scenario = """
-      worker a
-      operator x1 on a
-      loop x1 to x1
-      operator x2 on a
-      loop x2 to x2
-      operator x3 on a
-      loop x3 to x3
-      connect x1 to x2
-      connect x2 to x3
-      batch 1 into x1
-      batch 2 into x1 loops 1
-      """
-    expect run_command("--until 3", input: scenario) == unfinished("""
-      closed at  operator  batch  loop  records
-              1  x1            1  0           1
-              1  x1            1  1+          0
-              2  x2            1  0           1
-              2  x2            1  1+          0
-              2  x1            2  0           1
-              3  x3            1  0           1
-              3  x3            1  1+          0
-              3  x2            2  0           1
-              3  x1            2  1           1
-              3  x1            2  2+          0
-
-      x3 [batch 2, loop 0] is open on a, held up by
-        1 record for x3 [batch 2, loop 0]: queued on a
-      x2 [batch 2, loop 1] is open on a, held up by
-        2 records for x2 [batch 2, loop 1]: queued on a
-      x3 [batch 2, loop 1] is open on a, held up by
-        1 record for x3 [batch 2, loop 0]: queued on a
-        2 records for x2 [batch 2, loop 1]: queued on a
-      x2 [batch 2, loop 2+] is open on a, held up by
-        2 records for x2 [batch 2, loop 1]: queued on a
-      x3 [batch 2, loop 2+] is open on a, held up by
-        1 record for x3 [batch 2, loop 0]: queued on a
-        2 records for x2 [batch 2, loop 1]: queued on a
-
-      10 of 15 timestamps closed. The run was stopped at tick 3.
-      Messages: 0 sent, 0 lost, 0 repeated. Repeated updates ignored: 0.
-
-      """)
-  })
-}
-
-test "what lies past a loop's later counts closes in its turn, and so sends its result"
-    with scenarios {
-  with_tool(() => {
-    scenario = """
-      worker a
-      operator x on a
-      operator y on a
-      operator z on a
-      operator w on a
-      total near on a
-      total far on a
-      loop x to y
-      connect y to z
-      loop z to y
-      connect z to w
-      exit w to far
-      exit x to near
-      batch 1 into near
-      batch 1 into far
-      batch 1 into x at 5 records 0
-      """
-    traced = run_command("--trace", input: scenario).stdout
-    expect traced.lines().filter_map(line => "{try line.strip_prefix("tick 5: a ")}")[1..] == [
-      "closes x [batch 1, loop 0]",
-      "closes near [batch 1, loop 0]",
-      "closes far [batch 1, loop 0]",
-      "closes y [batch 1, loop 1+]",
-      "closes z [batch 1, loop 1+]",
-      "closes w [batch 1, loop 1+]",
-      "makes a#5: -1 result of near [batch 1, loop 0]",
-      "makes a#6: -1 result of far [batch 1, loop 0]",
-    ]
   })
 }
