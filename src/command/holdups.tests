@@ -53,3 +53,34 @@ test "a worker that's down isn't shown the holdups of a batch that it has no par
       """)
   })
 }
+
+test "the earliest work hides what is stuck further along" with scenarios {
+  with_tool(() => {
+    scenario = """
+      worker a
+      worker b
+      worker c
+      operator x on a takes 10
+      operator y on b takes 20
+      operator z on c
+      connect x to y
+      connect y to z
+      batch 1 into x records 50
+      down b from 25
+      """
+    expect run_command("--until 100", input: scenario) == unfinished("""
+      x [batch 1, loop 0] is open on a, held up by
+        40 records for x [batch 1, loop 0]: queued on a
+      y [batch 1, loop 0] is open on b (down), held up by
+        40 records for x [batch 1, loop 0]: queued on a
+        8 records for x [batch 1, loop 0]: handled, but not yet reported from a to b (down)
+      z [batch 1, loop 0] is open on c, held up by
+        40 records for x [batch 1, loop 0]: queued on a
+        1 record for x [batch 1, loop 0]: handled, but not yet reported from a to c
+
+      0 of 3 timestamps closed. The run was stopped at tick 100.
+      Messages: 165 sent, 87 lost, 0 repeated. Repeated updates ignored: 0.
+
+      """)
+  })
+}

@@ -1,6 +1,6 @@
 // How loop counts close, and what waits for them.
 import server/scenarios { run_command }
-import ../main { unfinished, with_tool }
+import ../main { success, unfinished, with_tool }
 
 test "in a pipeline of loops, each stage's later counts wait for all the stages before it"
     with scenarios {
@@ -83,5 +83,48 @@ test "what lies past a loop's later counts closes in its turn, and so sends its 
       "makes a#5: -1 result of near [batch 1, loop 0]",
       "makes a#6: -1 result of far [batch 1, loop 0]",
     ]
+  })
+}
+
+test "an exit from an operator with no loop takes a copy on every pass" with scenarios {
+  with_tool(() => {
+    scenario = """
+      worker a
+      operator p on a
+      operator q on a
+      operator out on a
+      connect p to q
+      loop q to p
+      exit p to out
+      batch 1 into p loops 1
+      """
+    expect run_command("--trace", input: scenario) == success("""
+      tick 0: a makes a#0: -1 input to p [batch 1, due at 0], +1 p [batch 1, loop 0]
+      tick 1: a makes a#1: -1 p [batch 1, loop 0], +1 q [batch 1, loop 0], +1 out [batch 1, loop 0]
+      tick 1: a closes p [batch 1, loop 0]
+      tick 2: a makes a#2: -1 q [batch 1, loop 0], +1 p [batch 1, loop 1]
+      tick 2: a closes q [batch 1, loop 0]
+      tick 2: a makes a#3: -1 out [batch 1, loop 0]
+      tick 3: a makes a#4: -1 p [batch 1, loop 1], +1 q [batch 1, loop 1], +1 out [batch 1, loop 0]
+      tick 3: a closes p [batch 1, loop 1]
+      tick 4: a makes a#5: -1 q [batch 1, loop 1]
+      tick 4: a closes q [batch 1, loop 1]
+      tick 4: a closes p [batch 1, loop 2+]
+      tick 4: a closes q [batch 1, loop 2+]
+      tick 4: a makes a#6: -1 out [batch 1, loop 0]
+      tick 4: a closes out [batch 1, loop 0]
+      closed at  operator  batch  loop  records
+              1  p             1  0           1
+              2  q             1  0           1
+              3  p             1  1           1
+              4  out           1  0           2
+              4  q             1  1           1
+              4  p             1  2+          0
+              4  q             1  2+          0
+
+      7 of 7 timestamps closed. The run settled at tick 4.
+      Messages: 0 sent, 0 lost, 0 repeated. Repeated updates ignored: 0.
+
+      """)
   })
 }

@@ -1,6 +1,6 @@
 // The report's table, the exit codes and the options.
 import server/scenarios { run_command, write_file }
-import ../main { one_loop, with_tool }
+import ../main { one_loop, success, unfinished, with_tool }
 
 const refine: [u8] = embed "../../examples/refine.flow"
 
@@ -65,5 +65,79 @@ test "the seed decides the faults" with scenarios {
 test "a bad option is refused" with scenarios {
   with_tool(() => {
     expect run_command("--until -1", input: one_loop).exit_code == 2
+  })
+}
+
+test "a seed always gives the same run" with scenarios {
+  with_tool(() => {
+    scenario = """
+      worker a
+      worker b
+      worker c
+      operator step on a
+      operator check on b
+      total sum on c
+      connect step to check
+      loop check to step
+      exit check to sum
+      batch 1 into step records 2 loops 1
+      batch 1 into step at 4 records 3
+      network loss 30 repeat 30 delay 2 jitter 3
+      """
+    expect run_command("--seed 7", input: scenario) == success("""
+      closed at  operator  batch  loop  records
+              7  step          1  0           5
+             29  check         1  0           5
+             57  step          1  1           2
+             58  step          1  2+          0
+             63  sum           1  0           5
+             73  check         1  1           2
+             73  check         1  2+          0
+
+      7 of 7 timestamps closed. The run settled at tick 169.
+      Messages: 206 sent, 64 lost, 42 repeated. Repeated updates ignored: 25.
+
+      """)
+  })
+}
+
+test "a run that stops counts the messages in flight that will be lost" with scenarios {
+  with_tool(() => {
+    scenario = """
+      worker a
+      worker b
+      operator x on a
+      operator y on b
+      connect x to y
+      network delay 10
+      batch 1 into x
+      down b from 5
+      """
+    expect run_command("--until 1", input: scenario) == unfinished("""
+      closed at  operator  batch  loop  records
+              1  x             1  0           1
+
+      y [batch 1, loop 0] is open on b, held up by
+        input to x [batch 1, due at 0]: handled, but not yet reported from a to b
+
+      1 of 2 timestamps closed. The run was stopped at tick 1.
+      Messages: 3 sent, 3 lost, 0 repeated. Repeated updates ignored: 0.
+
+      """)
+  })
+}
+
+test "a scenario with no batches exits with 0" with scenarios {
+  with_tool(() => {
+    scenario = """
+      # Nothing is loaded tonight.
+      worker a
+      running sofar on a
+      """
+    expect run_command("", input: scenario) == success("""
+      0 of 0 timestamps closed. The run settled at tick 0.
+      Messages: 0 sent, 0 lost, 0 repeated. Repeated updates ignored: 0.
+
+      """)
   })
 }

@@ -1,6 +1,6 @@
 // What a worker that's down or a link that's cut does to a run.
 import server/scenarios { run_command }
-import ../main { success, with_tool }
+import ../main { success, unfinished, with_tool }
 
 test "an outage pauses a record, which keeps the ticks that it has had" with scenarios {
   with_tool(() => {
@@ -160,5 +160,67 @@ test "a worker or a link that keeps failing isn't flooded" with scenarios {
     lines = result.stdout.lines()
     expect result.exit_code == 0 and lines[2].ends_with("y             1  0        5000")
     expect lines[5].words().get(1)?.to_int() is some(sent) and sent <= 300_000
+  })
+}
+
+test "updates are relayed round a cut link, and records wait for it" with scenarios {
+  with_tool(() => {
+    scenario = """
+      worker a
+      worker b
+      worker c
+      operator x on a
+      operator y on b
+      operator z on c
+      operator w on b
+      connect x to z
+      connect z to y
+      operator v on a
+      connect v to w
+      batch 1 into x
+      batch 2 into v
+      cut a and b
+      """
+    expect run_command("", input: scenario) == unfinished("""
+      closed at  operator  batch  loop  records
+              1  x             1  0           1
+              1  v             2  0           1
+              3  z             1  0           1
+              8  y             1  0           1
+
+      w [batch 2, loop 0] is open on b, held up by
+        1 record for w [batch 2, loop 0]: in transit from a to b (link cut)
+
+      4 of 5 timestamps closed. The run settled at tick 15.
+      Messages: 52 sent, 18 lost, 0 repeated. Repeated updates ignored: 0.
+
+      """)
+  })
+}
+
+test "a worker that keeps going down is sent again only what has been earned" with scenarios {
+  with_tool(() => {
+    var scenario = """
+      worker a
+      worker b
+      operator x on a
+      operator y on b
+      connect x to y
+      network delay 5
+      batch 1 into x records 300
+      """
+    for at in 0..40 {
+      scenario.add("\ndown b from {30 * at + 8} until {30 * at + 30}")
+    }
+
+    expect run_command("", input: scenario) == success("""
+      closed at  operator  batch  loop  records
+            300  x             1  0         300
+           1435  y             1  0         300
+
+      2 of 2 timestamps closed. The run settled at tick 1450.
+      Messages: 13593 sent, 12479 lost, 0 repeated. Repeated updates ignored: 0.
+
+      """)
   })
 }

@@ -16,6 +16,21 @@ test "a bad scenario is refused before anything runs" with scenarios {
   })
 }
 
+test "an exit that a loop leads back from is refused" with scenarios {
+  with_tool(() => {
+    scenario = """
+      worker a
+      operator p on a
+      operator q on a
+      loop p to p
+      exit p to q
+      loop q to p
+      batch 1 into p
+      """
+    expect run_command("", input: scenario) == refusal("the exit from p to q leads back to p")
+  })
+}
+
 test "a running total that a loop leads to is refused" with scenarios {
   with_tool(() => {
     scenario = """
