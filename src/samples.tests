@@ -118,6 +118,50 @@ pub fn faulty_scenario(edit rng: random.Rng, has_windows: Bool, all_recover: Boo
   scenario
 }
 
+// Slow operators, with many short outages that often overlap, touch or hit the same record.
+pub fn interrupted_scenario(edit rng: random.Rng, has_windows: Bool) -> Scenario {
+  var scenario = faulty_scenario(edit rng, has_windows, all_recover: false)
+  for edit operator in scenario.operators { operator.ticks_per_record = below(edit rng, 12) + 1 }
+  for _ in 0..below(edit rng, 20) {
+    worker = below(edit rng, scenario.workers.size)
+    from = below(edit rng, 80)
+    until = from + below(edit rng, 8) + 1
+    scenario.outages.push(Outage { broken: :worker(worker), from, until })
+  }
+
+  scenario
+}
+
+// Records go from one worker to another, and perhaps a third listens. The link or one of its ends
+// fails again and again, to a rhythm of up to three beats. Its good spells are about as long as it
+// takes to ask what's missing and send it, so that they often end partway through that.
+pub fn flapping_scenario(edit rng: random.Rng, records: Size, outages: Size) -> Scenario {
+  var scenario = parser.parse("""
+    worker a
+    worker b
+    operator x on a
+    operator y on b
+    connect x to y
+    batch 1 into x records {records}
+    """)
+  if rng.chance(0.3) { scenario.workers.push("c") }
+  scenario.links = Links { delay: below(edit rng, 3) + 1, jitter: below(edit rng, 4) / 3 }
+  round_trip = Size(2 * scenario.links.longest_delay())
+  broken = [Broken.worker(1), :link(0, 1), :worker(0)][below(edit rng, 5) / 2]
+  beats = List.filled_by(below(edit rng, 3) + 1, _ => {
+    (below(edit rng, 2 * round_trip) + 1, below(edit rng, 2 * round_trip) + 1)
+  })
+
+  var tick: Size = 0
+  for at in 0..outages {
+    (good, bad) = beats[at % beats.size]
+    scenario.outages.push(Outage { broken, from: tick + good, until: tick + good + bad })
+    tick += good + bad
+  }
+
+  scenario
+}
+
 pub fn below(edit rng: random.Rng, limit: Size) -> Size { Size(rng.below(limit)) }
 
 // A shape that the samples seldom had would go untested, and nothing else would say so.
