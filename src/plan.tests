@@ -1,6 +1,6 @@
 import random
 import ./model
-import ./samples { below, plan_of, random_connection, random_scenario }
+import ./samples { below, mixes, plan_of, random_connection, random_scenario }
 import ./scenario { Input, Operator }
 
 const operators = "worker w\noperator a on w\noperator b on w\noperator c on w\n"
@@ -41,7 +41,7 @@ test "a running total can only follow a loop by way of an exit" {
 
 test "exactly the valid dataflows get a plan" (seed: u32) {
   var rng = random.new(seed)
-  var scenario = random_scenario(edit rng, has_windows: each(false, true))
+  var scenario = random_scenario(edit rng, each(mixes))
   scenario.connections.push_unique(random_connection(edit rng, scenario.operators.size))
   if model.is_valid(scenario) {
     expect Plan.new(scenario) succeeds
@@ -53,7 +53,7 @@ test "exactly the valid dataflows get a plan" (seed: u32) {
 
 test "a scenario is too big exactly when it has more timestamps than the limit" (seed: u32) {
   var rng = random.new(seed)
-  scenario = random_scenario(edit rng, has_windows: each(false, true))
+  scenario = random_scenario(edit rng, each(mixes))
   count = model.timestamp_count(scenario)
   expect Plan.new(scenario, limit: count).places.count(place => place is :stamp(_)) == count
   for limit in 0..count { expect Plan.new(scenario, limit) fails TooBig { limit } }
@@ -61,7 +61,7 @@ test "a scenario is too big exactly when it has more timestamps than the limit" 
 
 test "a point leads to exactly the timestamps and results that its work could reach" (seed: u32) {
   var rng = random.new(seed)
-  scenario = random_scenario(edit rng, has_windows: each(false, true))
+  scenario = random_scenario(edit rng, each(mixes))
   plan = Plan.new(scenario)
   for point, place in plan.places {
     if place is :junction(_) or (place is :stamp(stamp) and stamp.and_later) { continue }

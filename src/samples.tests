@@ -10,55 +10,79 @@ pub fn plan_of(text: Str) -> Plan { Plan.new(parser.parse(text)) }
 // Copies multiply each time round a loop that forks, so this limits how many records a run handles.
 const max_handled = 400
 
-// Up to four workers and eight operators, joined in any valid way that isn't too much work. It has
-// perfect links and no outages. Without windows, a third of them have only ordinary operators.
-pub fn random_scenario(edit rng: random.Rng, has_windows: Bool) -> Scenario {
-  if has_windows { return windowed_scenario(edit rng) }
-  workers = List.filled_by(below(edit rng, 4) + 1, worker => "w{worker}")
-  role_count = if rng.below(3) == 0 { 1 } else { Role.all.size }
-  operators = List.filled_by(below(edit rng, 8) + 1, operator => Operator {
-    name: "op{operator}",
-    worker: below(edit rng, workers.size),
-    ticks_per_record: below(edit rng, 3) + 1,
-    role: Role.all[below(edit rng, role_count)],
+// What a random scenario is drawn from.
+pub data Mix {
+  most_workers: Size,
+  fewest_operators: Size,
+  most_operators: Size,
+  no_totals_chance: F64,  // That all of a scenario's operators are ordinary.
+  last_chance: F64,       // That an operator is a running total with `last`.
+  fewest_inputs: Size,
+  most_inputs: Size,
+  batches: Size,
+  input_ticks: List<Size>,
+  empty_chance: F64,  // That an input has no records.
+  most_loops: Size,
+}
+
+// Many operators and long loops.
+const without_windows = Mix {
+  most_workers: 4,
+  fewest_operators: 1,
+  most_operators: 8,
+  no_totals_chance: 1.0 / 3.0,
+  last_chance: 0.0,
+  fewest_inputs: 1,
+  most_inputs: 6,
+  batches: 3,
+  input_ticks: List.filled_by(20, tick => Size(tick)),
+  empty_chance: 0.25,
+  most_loops: 6,
+}
+
+// More batches than a window covers, with gaps, and many that are empty and come at the same tick,
+// so that they close together in any order.
+const with_windows = Mix {
+  most_workers: 3,
+  fewest_operators: 2,
+  most_operators: 6,
+  no_totals_chance: 0.0,
+  last_chance: 0.4,
+  fewest_inputs: 3,
+  most_inputs: 8,
+  batches: 7,
+  input_ticks: [0, 10, 20],
+  empty_chance: 0.4,
+  most_loops: 2,
+}
+
+pub const mixes: List<Mix> = [without_windows, with_windows]
+
+// Operators that are joined in any valid way that isn't too much work. It has perfect links and no
+// outages.
+pub fn random_scenario(edit rng: random.Rng, mix: Mix) -> Scenario {
+  workers = List.filled_by(between(edit rng, 1, mix.most_workers), worker => "w{worker}")
+  role_count = if rng.chance(mix.no_totals_chance) { 1 } else { Role.all.size }
+  operator_count = between(edit rng, mix.fewest_operators, mix.most_operators)
+  operators = List.filled_by(operator_count, operator => {
+    has_last = rng.chance(mix.last_chance)
+    Operator {
+      name: "op{operator}",
+      worker: below(edit rng, workers.size),
+      ticks_per_record: between(edit rng, 1, 3),
+      role: if has_last { :running } else { Role.all[below(edit rng, role_count)] },
+      window: if has_last { between(edit rng, 1, 4) } else { none },
+    }
   })
 
   // Inputs often come into the same operator, so that several batches take the same path.
   entrance = below(edit rng, operators.size)
-  inputs = List.filled_by(below(edit rng, 6) + 1, _ => Input {
-    batch: below(edit rng, 3),
+  inputs = List.filled_by(between(edit rng, mix.fewest_inputs, mix.most_inputs), _ => Input {
+    batch: below(edit rng, mix.batches),
     operator: if rng.chance(0.5) { entrance } else { below(edit rng, operators.size) },
-    tick: below(edit rng, 20),
-    records: below(edit rng, 4),
-    loops: below(edit rng, 7),
-  })
-
-  connected(Scenario { workers, operators, inputs }, entrance, edit rng)
-}
-
-// Many of its operators are running totals with `last`. It has more batches than they cover, with
-// gaps, and many that are empty and come at the same tick, so that they close together in any
-// order.
-fn windowed_scenario(edit rng: random.Rng) -> Scenario {
-  workers = List.filled_by(below(edit rng, 3) + 1, worker => "w{worker}")
-  operators = List.filled_by(below(edit rng, 5) + 2, operator => {
-    has_last = rng.chance(0.4)
-    Operator {
-      name: "op{operator}",
-      worker: below(edit rng, workers.size),
-      ticks_per_record: below(edit rng, 3) + 1,
-      role: if has_last { :running } else { Role.all[below(edit rng, Role.all.size)] },
-      window: if has_last { below(edit rng, 4) + 1 } else { none },
-    }
-  })
-
-  entrance = below(edit rng, operators.size)
-  inputs = List.filled_by(below(edit rng, 6) + 3, _ => Input {
-    batch: below(edit rng, 7),
-    operator: if rng.chance(0.5) { entrance } else { below(edit rng, operators.size) },
-    tick: 10 * below(edit rng, 3),
-    records: if rng.chance(0.4) { 0 } else { below(edit rng, 3) + 1 },
-    loops: below(edit rng, 3),
+    tick: mix.input_ticks[below(edit rng, mix.input_ticks.size)],
+    records: if rng.chance(mix.empty_chance) { 0 } else { between(edit rng, 1, 3) },
+    loops: between(edit rng, 0, mix.most_loops),
   })
 
   connected(Scenario { workers, operators, inputs }, entrance, edit rng)
@@ -91,9 +115,9 @@ pub fn random_connection(edit rng: random.Rng, operator_count: Size) -> Connecti
   }
 }
 
-// The same, with bad links and some outages. Unless `all_recover`, half of those never end.
-pub fn faulty_scenario(edit rng: random.Rng, has_windows: Bool, all_recover: Bool) -> Scenario {
-  var scenario = random_scenario(edit rng, has_windows)
+// A random scenario with bad links and some outages. Unless `all_recover`, half of those never end.
+pub fn faulty_scenario(edit rng: random.Rng, mix: Mix, all_recover: Bool) -> Scenario {
+  var scenario = random_scenario(edit rng, mix)
   scenario.links = Links {
     loss_percent: below(edit rng, 60),
     repeat_percent: below(edit rng, 60),
@@ -119,8 +143,8 @@ pub fn faulty_scenario(edit rng: random.Rng, has_windows: Bool, all_recover: Boo
 }
 
 // Slow operators, with many short outages that often overlap, touch or hit the same record.
-pub fn interrupted_scenario(edit rng: random.Rng, has_windows: Bool) -> Scenario {
-  var scenario = faulty_scenario(edit rng, has_windows, all_recover: false)
+pub fn interrupted_scenario(edit rng: random.Rng, mix: Mix) -> Scenario {
+  var scenario = faulty_scenario(edit rng, mix, all_recover: false)
   for edit operator in scenario.operators { operator.ticks_per_record = below(edit rng, 12) + 1 }
   for _ in 0..below(edit rng, 20) {
     worker = below(edit rng, scenario.workers.size)
@@ -164,11 +188,13 @@ pub fn flapping_scenario(edit rng: random.Rng, records: Size, outages: Size) -> 
 
 pub fn below(edit rng: random.Rng, limit: Size) -> Size { Size(rng.below(limit)) }
 
+fn between(edit rng: random.Rng, low: Size, high: Size) -> Size { Size(rng.between(low, high)) }
+
 // A shape that the samples seldom had would go untested, and nothing else would say so.
 test "the samples often have each of the shapes that are easy to get wrong" {
   var rng = random.new(1), seen = Map<Text, Int>()
   for _ in 0..200 {
-    scenario = random_scenario(edit rng, has_windows: false)
+    scenario = random_scenario(edit rng, without_windows)
     spots = model.results(scenario).keys()
     used = scenario.connections.filter(connection => {
       spots.any(spot => spot.operator == connection.from)
@@ -201,7 +227,7 @@ test "the samples often have each of the shapes that are easy to get wrong" {
 test "the samples with windows often have each of the shapes that are easy to get wrong" {
   var rng = random.new(1), seen = Map<Text, Int>()
   for _ in 0..200 {
-    scenario = random_scenario(edit rng, has_windows: true)
+    scenario = random_scenario(edit rng, with_windows)
     running = model.running_spots(scenario)
     for from in [true, false] {
       if scenario.connections.any(connection => {

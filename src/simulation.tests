@@ -5,18 +5,18 @@ import ./holdups
 import ./model { Spot }
 import ./referee { Referee, watched_run }
 import ./report
-import ./samples { faulty_scenario, flapping_scenario, interrupted_scenario, plan_of }
+import ./samples { Mix, faulty_scenario, flapping_scenario, interrupted_scenario, mixes, plan_of }
 import ./scenario { Links }
 import ./slow_run { SlowRun }
 
 fn refereed_run(
   seed: u32,
-  has_windows: Bool,
+  mix: Mix,
   all_recover: Bool,
   until: Int? = none,
 ) -> (Simulation, Referee) {
   var rng = random.new(seed)
-  watched_run(Frozen.of(Plan.new(faulty_scenario(edit rng, has_windows, all_recover))), seed, until)
+  watched_run(Frozen.of(Plan.new(faulty_scenario(edit rng, mix, all_recover))), seed, until)
 }
 
 // The workers that are up and that this one can still hear from, directly or through others.
@@ -26,7 +26,7 @@ fn Simulation.in_touch(self, worker: Size) -> Set<Size> {
 }
 
 test "if everything recovers, every timestamp closes with the right result" (seed: u32) {
-  (simulation, _) = refereed_run(seed, has_windows: each(false, true), all_recover: true)
+  (simulation, _) = refereed_run(seed, each(mixes), all_recover: true)
   scenario = simulation.plan.scenario
   var results = Map<Spot, Int>()
   for point, place in simulation.plan.places {
@@ -44,8 +44,7 @@ test "whenever a run stops, the table has each closed timestamp's final figure" 
   seed: u32,
   until: u8,
 ) {
-  (simulation, referee) =
-    refereed_run(seed, has_windows: each(false, true), all_recover: false, until: Int(until))
+  (simulation, referee) = refereed_run(seed, each(mixes), all_recover: false, until: Int(until))
   scenario = simulation.plan.scenario
   handled = model.results(scenario)
   var expected = List<Text>()
@@ -65,7 +64,7 @@ test "whenever a run stops, the table has each closed timestamp's final figure" 
 }
 
 test "a lasting outage holds back exactly what its stuck work could affect" (seed: u32) {
-  (simulation, referee) = refereed_run(seed, has_windows: each(false, true), all_recover: false)
+  (simulation, referee) = refereed_run(seed, each(mixes), all_recover: false)
   plan = simulation.plan
   is_up =
     List.filled_by(simulation.workers.size, id => simulation.network.is_up(id, simulation.now))
@@ -102,8 +101,7 @@ test "a lasting outage holds back exactly what its stuck work could affect" (see
 }
 
 test "whenever a run stops, each open timestamp has a true reason" (seed: u32, until: u8) {
-  (simulation, referee) =
-    refereed_run(seed, has_windows: each(false, true), all_recover: false, until: Int(until))
+  (simulation, referee) = refereed_run(seed, each(mixes), all_recover: false, until: Int(until))
   found = holdups.find(simulation)
   for point in 0..simulation.plan.places.size {
     expect found.has(point) == (referee.is_closing(point) and simulation.closed_at[point] is none)
@@ -134,7 +132,7 @@ test "whenever a run stops, each open timestamp has a true reason" (seed: u32, u
 
 test "skipping ticks changes nothing that a run shows" (seed: u32, pause: u8, is_steady: Bool) {
   var rng = random.new(seed)
-  var scenario = faulty_scenario(edit rng, has_windows: each(false, true), all_recover: false)
+  var scenario = faulty_scenario(edit rng, each(mixes), all_recover: false)
   if is_steady { scenario.links = Links { delay: scenario.links.delay } }
   plan = Frozen.of(Plan.new(scenario))
   var simulation = Simulation.new(plan, seed), slow = SlowRun.new(plan, seed)
@@ -154,7 +152,7 @@ test "skipping ticks changes nothing that a run shows" (seed: u32, pause: u8, is
 
 test "a record is finished as soon as its worker has been up for all its ticks" (seed: u32) {
   var rng = random.new(seed)
-  scenario = interrupted_scenario(edit rng, has_windows: each(false, true))
+  scenario = interrupted_scenario(edit rng, each(mixes))
   plan = Frozen.of(Plan.new(scenario))
   var slow = SlowRun.new(plan, seed)
   var ticks_had = List.filled(scenario.operators.size, 0)  // By each operator's first record.
