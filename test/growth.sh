@@ -2,31 +2,14 @@
 # A run's time and output have to grow in step with its length, whatever goes wrong in it. This tries
 # each kind of work with each kind of fault, at two sizes. It compares CPU times, so the machine's
 # speed and load don't matter.
-set -eu
+. "$(dirname "$0")/common.sh"
 
 small=5000
 large=$((16 * small))
 max_ratio=64  # It should be near 16, and would be 256 if time grew with the square.
 max_output_ratio=20  # Numbers get a digit longer.
 
-links='loss 50 repeat 20 jitter 3'
-
-dataflow() {
-  cat <<END
-worker a
-worker b
-worker c
-worker d
-operator refine on a
-operator check on b
-operator total on c
-operator source on d
-connect refine to check
-loop check to refine
-exit check to total
-network $links
-END
-}
+lossy='loss 50 repeat 20 jitter 3'
 
 # Each kind of work, and each kind of fault, takes a size.
 records() { echo "batch 0 into refine records $1 loops 1"; }
@@ -63,14 +46,8 @@ no_outage() { :; }
 long_outage() { echo "down b until $1"; }
 many_outages() { seq $(($1 / 8)) | sed 's/.*/down b from &0 until &2\ncut a and c from &3 until &6/'; }
 death() { seq "$1" | sed 's/.*/batch & into source/'; echo 'down d from 1'; }
-
-# With `delay 5`, these let a question and its answer through, and lose what's then sent again.
-flapping_worker() {
-  seq 0 30 $((4 * $1)) | awk '{ print "down b from", $1 + 8, "until", $1 + 30 }'
-}
-flapping_link() {
-  seq 0 30 $((4 * $1)) | awk '{ print "cut a and b from", $1 + 12, "until", $1 + 30 }'
-}
+flapping_worker() { flapping 'down b' 8 $((4 * $1)); }
+flapping_link() { flapping 'cut a and b' 12 $((4 * $1)); }
 
 # With totals, these leave every batch open: for its own records, the lowest batch's, or its result.
 # With windows, the lowest only holds up those that cover it.
@@ -82,39 +59,38 @@ stuck_results() {
   echo 'down d'
 }
 
-# The CPU time for some work with some fault, in milliseconds.
-cost() {
-  { dataflow; "$1" "$3"; "$2" "$3"; } > scenario
-  TIMEFORMAT=%3U
-  { time "$PROGRAM" scenario > out; } 2> seconds || true
-  grep -q 'The run settled' out || { echo "$1 with $2 didn't settle at size $3" >&2; exit 1; }
-  echo $((10#$(tr -dc 0-9 < seconds)))
+# Takes some work, a fault, a network, the exit code that they lead to, and a size.
+run_at_size() {
+  name="$1 with $2 at size $5"
+  { dataflow "$3"; fourth_worker; "$1" "$5"; "$2" "$5"; } > scenario
+  run "$4" scenario
+  expect_line 'The run settled'
 }
 
-code=0
+# Takes the same, without the size.
 compare() {
-  short=$(cost "$1" "$2" $small)
-  short_bytes=$(wc -c < out)
-  long=$(cost "$1" "$2" $large)
-  long_bytes=$(wc -c < out)
+  run_at_size "$@" $small
+  local short_ms=$user_ms short_bytes=$(wc -c < out)
+  run_at_size "$@" $large
+  local long_ms=$user_ms long_bytes=$(wc -c < out)
 
   # The extra 10 ms allow for the clock's precision.
-  if ((long > max_ratio * (short + 10) || long_bytes > max_output_ratio * short_bytes)); then
-    echo "$1 with $2: $short ms and $short_bytes bytes at size $small,"
-    echo "but $long ms and $long_bytes bytes at size $large"
-    code=1
+  if ((long_ms > max_ratio * (short_ms + 10) || long_bytes > max_output_ratio * short_bytes)); then
+    complain "$long_ms ms and $long_bytes bytes, but $short_ms and $short_bytes at size $small"
   fi
 }
 
 for work in records loops batches totals; do
-  for fault in no_outage long_outage many_outages death; do compare $work $fault; done
+  for fault in no_outage long_outage many_outages; do compare $work $fault "$lossy" 0; done
+  compare $work death "$lossy" 1
 done
 
-for fault in stuck_records stuck_lowest stuck_results; do compare totals $fault; done
-for fault in many_outages stuck_records stuck_lowest; do compare windows $fault; done
-compare backwards no_outage
+for fault in stuck_records stuck_lowest stuck_results; do compare totals $fault "$lossy" 1; done
 
-links='delay 5'
-for fault in flapping_worker flapping_link; do compare records $fault; done
+compare windows many_outages "$lossy" 0
+for fault in stuck_records stuck_lowest; do compare windows $fault "$lossy" 1; done
+compare backwards no_outage "$lossy" 0
 
-exit $code
+for fault in flapping_worker flapping_link; do compare records $fault 'delay 5' 0; done
+
+exit $failed

@@ -1,7 +1,7 @@
 #!/bin/bash
 # Tries each way in which a scenario can have many timestamps. Exactly 1,000,000 have to run, and any
 # more have to be refused quickly. It goes by CPU time, so the machine's load doesn't matter.
-set -eu
+. "$(dirname "$0")/common.sh"
 
 limit=1000000
 billion=1000000000
@@ -36,28 +36,27 @@ dense_loops() { operators 500; join 500 loop 1; echo "batch 1 into x1 loops $1";
 dense_batches() { operators 700; join 700 connect 'i < j'; batches "$1"; }
 long_ring() { operators 3000; join 3000 loop 'j == i % n + 1'; batches "$1"; }
 
-# Runs a shape at some size, with any further lines. Sets `code` and `ms`.
-run() {
+# Writes a shape at some size, with any further lines, to the file `scenario`.
+write_scenario() {
+  name="$1 $2"
   { echo 'worker a'; "$1" "$2"; printf '%b' "${3-}"; } > scenario
-  TIMEFORMAT=%3U
-  code=0
-  { time timeout "$patience" "$PROGRAM" scenario --until 0 > out 2> error; } 2> seconds || code=$?
-  ms=$((10#$(tr -dc 0-9 < seconds)))
 }
 
 expect_refused() {
-  patience=20 run "$@"
-  [ $code = 2 ] && [ ! -s out ] && grep -q 'has more than 1,000,000 timestamps' error ||
-    { echo "$1 $2 wasn't refused, and exited with $code"; exit 1; }
-  ((ms <= max_refusal_ms)) || { echo "$1 $2 took $ms ms to refuse"; exit 1; }
+  write_scenario "$@"
+  patience=20 run 2 scenario --until 0
+  expect_line 'has more than 1,000,000 timestamps' error
+  [ ! -s out ] || fail 'it printed a report'
+  ((user_ms <= max_refusal_ms)) || fail "it took $user_ms ms to refuse"
 }
 
 # The shape has exactly as many timestamps as the limit allows.
 expect_at_limit() {
   expect_refused "$1" "$2" 'operator extra on a\nbatch 0 into extra\n'
-  patience=120 run "$1" "$2"
-  [ $code = 1 ] && tail -2 out | grep -q ' of 1,000,000 timestamps closed' ||
-    { echo "$1 $2 didn't run, and exited with $code"; exit 1; }
+  write_scenario "$1" "$2"
+  run 1 scenario --until 0
+  tail -2 out > ending
+  expect_line ' of 1,000,000 timestamps closed' ending
 }
 
 expect_at_limit one_loop $((limit - 2))

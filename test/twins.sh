@@ -2,31 +2,20 @@
 # Runs pairs of scenarios that do the same work, and so should cost about the same. It compares CPU
 # times, including the system's time for handing out memory, so the machine's speed and load don't
 # matter.
-set -eu
+. "$(dirname "$0")/common.sh"
 
 max_ratio=5  # It should be near 1, and is 50 or more where a cost grows with a square.
 slack_ms=500
 
-# Runs the file $1, which has to exit with $2, and leaves its report in $1.out. Prints its time in
-# milliseconds.
-cost() {
-  TIMEFORMAT='%3U %3S'
-  code=0
-  { time timeout 120 "$PROGRAM" "$1" > "$1.out"; } 2> seconds || code=$?
-  [ $code = "$2" ] || { echo "$name: $1 exited with $code" >&2; exit 1; }
-  read -r user system < <(tr -dc '0-9 \n' < seconds)
-  echo $((10#$user + 10#$system))
-}
-
-failed=0
-
-# Compares the file `hard`, which has to exit with $1, with the file `easy`.
+# Compares the file `hard`, which has to exit with $1, with the file `easy`. Leaves their reports in
+# hard.out and easy.out.
 compare() {
-  easy=$(cost easy 0)
-  hard=$(cost hard "$1")
-  if ((hard > max_ratio * easy + slack_ms)); then
-    echo "$name took $hard ms, and its twin took $easy ms"
-    failed=1
+  report=easy.out run 0 easy
+  local easy_ms=$((user_ms + system_ms))
+  report=hard.out run "$1" hard
+  local hard_ms=$((user_ms + system_ms))
+  if ((hard_ms > max_ratio * easy_ms + slack_ms)); then
+    complain "it took $hard_ms ms, and its twin took $easy_ms ms"
   fi
 }
 
@@ -71,7 +60,7 @@ expect_cheap_report() {
   { cat easy; echo 'down b'; } > hard
   compare 1
   holdups=$(grep -c '^  [^ ].*: ' hard.out)
-  [ "$holdups" = "$2" ] || { echo "$name has $holdups holdups"; failed=1; }
+  [ "$holdups" = "$2" ] || complain "it has $holdups holdups"
 }
 
 expect_cheap_report other_batch 1
@@ -97,33 +86,35 @@ paired_loops() {
   for_each $(($1 - 1)) "\"$2 y\" i \" to x\" i + 1"
 }
 
-# With `exit`, these can't have their loops, so each stage has its own instead.
+# These take just a number of stages. They're all on one cycle, so no `exit` could join them.
 loops_back() {
-  [ "$2" = connect ] || { own_loops "$@"; return; }
-  pipeline "$@"
+  pipeline "$1" connect
   echo 'loop x1 to x1'
   for_each $(($1 - 1)) '"loop x" i + 1 " to x" i'
 }
-loops_to_start() {
-  [ "$2" = connect ] || { own_loops "$@"; return; }
-  pipeline "$@"
-  for_each "$1" '"loop x" i " to x1"'
-}
+loops_to_start() { pipeline "$1" connect; for_each "$1" '"loop x" i " to x1"'; }
 
-# Takes a shape, and how many stages and batches it has.
+# Takes a number of batches, and then a shape with its arguments.
+with_batches() { echo 'worker a'; "${@:2}"; for_each "$1" '"batch " i " into x1"'; }
+
+# Takes a number of batches, a shape with its arguments, and a twin that has the same timestamps.
 expect_cheap_pipeline() {
-  name="$1 with $2 stages"
-  { echo 'worker a'; "$1" "$2" exit; for_each "$3" '"batch " i " into x1"'; } > easy
-  { echo 'worker a'; "$1" "$2" connect; for_each "$3" '"batch " i " into x1"'; } > hard
+  name=$2
+  with_batches "$1" $2 > hard
+  with_batches "$1" $3 > easy
   compare 0
-  [ "$(tail -2 easy.out)" = "$(tail -2 hard.out)" ] || { echo "$name ends differently"; failed=1; }
+  [ "$(tail -2 easy.out)" = "$(tail -2 hard.out)" ] || complain 'it ends differently'
 }
 
-for size in '1500 50' '10000 10'; do
-  expect_cheap_pipeline own_loops $size
-  cmp -s easy.out hard.out || { echo "$name has a different report from its twin"; failed=1; }
-done
+expect_same_report() { cmp -s easy.out hard.out || complain "its twin's report is different"; }
 
-for shape in paired_loops loops_back loops_to_start; do expect_cheap_pipeline $shape 3000 10; done
+expect_cheap_pipeline 50 'own_loops 1500 connect' 'own_loops 1500 exit'
+expect_same_report
+expect_cheap_pipeline 10 'own_loops 10000 connect' 'own_loops 10000 exit'
+expect_same_report
+
+expect_cheap_pipeline 10 'paired_loops 3000 connect' 'paired_loops 3000 exit'
+expect_cheap_pipeline 10 'loops_back 3000' 'own_loops 3000 exit'
+expect_cheap_pipeline 10 'loops_to_start 3000' 'own_loops 3000 exit'
 
 exit $failed
