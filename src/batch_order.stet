@@ -136,7 +136,7 @@ fn running_stamps(scenario: Scenario, places: [Place]) -> List<Stamp> {
   stamps
 }
 
-fn is_first_count(stamp: Stamp) -> Bool { stamp.loop_count == 0 and not stamp.and_later }
+fn is_first_count(stamp: Stamp) -> Bool { stamp.loop_count == 0 and not stamp.is_tail }
 
 // If this is the timestamp of a running total without `last`, the one for the next batch that it
 // lists.

@@ -40,8 +40,8 @@ fn is_shown(plan: Plan, worker: Size, point: Point) -> Bool {
 }
 
 // For each open point that's shown, and some others, the open points at or before it whose
-// predecessors are all closed. Later counts would mislead, since updates that add to them may be
-// missing.
+// predecessors are all closed. Counts further on would mislead, since updates that add to them may
+// be missing.
 fn earliest_causes(plan: Plan, view: Tracker, worker: Size) -> Map<Point, List<Point>> {
   var causes = Map<Point, List<Point>>()
   for Recipe { point, own, inherited } in reverse recipes(plan, view, worker) {

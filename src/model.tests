@@ -145,7 +145,7 @@ pub fn covers(place: Place, spot: Spot) -> Bool {
     and stamp.operator == spot.operator
     and stamp.batch == spot.batch
     and (stamp.loop_count == spot.loop_count
-      or (stamp.and_later and stamp.loop_count < spot.loop_count))
+      or (stamp.is_tail and stamp.loop_count < spot.loop_count))
 }
 
 pub fn highest_loops(scenario: Scenario, batch: Int) -> Int {
@@ -153,7 +153,8 @@ pub fn highest_loops(scenario: Scenario, batch: Int) -> Int {
   loops.max() else panic("a batch has an input")
 }
 
-// How many timestamps a report lists. A batch's loop counts above its highest `loops` make one.
+// How many timestamps a report lists. A batch's loop counts above its highest `loops` make one
+// tail.
 pub fn timestamp_count(scenario: Scenario) -> Size {
   var listed = Set<Spot>()
   starts = List.filled_by(scenario.inputs.size, input => spot_of(scenario, :input(input)))

@@ -2,23 +2,23 @@
 // and of the closings within a tick, and so of the results that those send.
 //
 // It comes from a depth-first search. From each point, that tries its own edges and then all that
-// lies past the shared points such as `3+`, nearest first. Junctions make no difference to it.
+// lies past the tails, nearest first. Junctions make no difference to it.
 import graph { Graph }
 
 // A point that's being searched from.
 type Visit {
   point: u32,
   edges: [u32],                   // Those that are still to be tried.
-  to_pass: Deque<u32> = Deque(),  // The shared points whose edges come after those.
+  to_pass: Deque<u32> = Deque(),  // The tails whose edges come after those.
 }
 
 // The points that the starts lead to, in the order that the search is done with them. `past` has
-// the edges that lead on from each shared point, and may have cycles among those.
+// the edges that lead on from each tail, and may have cycles among those.
 pub fn search(flow: Graph, past: Graph, starts: [Int]) -> List<Int> {
   var done = List<Int>(), visits = List<Visit>()
   var is_seen = List.filled(flow.node_count, false), is_done = List.filled(flow.node_count, false)
 
-  // For each shared point, the last point that searched past it. Once that's done, nothing new is
+  // For each tail, the last point that searched past it. Once that's done, nothing new is
   // left there. Searching again would take time for the square of a pipeline's length.
   var passed_by = List.filled<u32?>(flow.node_count, none)
   for start in starts {
@@ -30,13 +30,11 @@ pub fn search(flow: Graph, past: Graph, starts: [Int]) -> List<Int> {
         if is_seen[next] { continue }
         is_seen[next] = true
         visits.push(Visit { point: next, edges: flow.successors(next) })
-      } else if visit.to_pass.pop_front() is some(shared) {
-        if passed_by[shared] is some(other) and (other == visit.point or is_done[other]) {
-          continue
-        }
+      } else if visit.to_pass.pop_front() is some(tail) {
+        if passed_by[tail] is some(other) and (other == visit.point or is_done[other]) { continue }
 
-        passed_by[shared] = visit.point
-        visit.edges = past.successors(shared)
+        passed_by[tail] = visit.point
+        visit.edges = past.successors(tail)
       } else {
         is_done[visit.point] = true
         done.push(visit.point)

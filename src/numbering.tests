@@ -1,7 +1,7 @@
 import random
 import ./samples { below }
 
-// The same search, with an edge from each point to all that lies past the shared ones.
+// The same search, with an edge from each point to all that lies past the tails.
 fn plain_search(flow: Graph, past: Graph, starts: [Int]) -> List<Int> {
   joined = Graph.filled_by(flow.node_count, (edit edges, point) => {
     for later in past.reachable(flow.successors(Size(point)).map(next => Int(next))) {
@@ -12,18 +12,18 @@ fn plain_search(flow: Graph, past: Graph, starts: [Int]) -> List<Int> {
   joined.postorder(starts).map(point => Int(point))
 }
 
-test "passing each shared point once gives the order that passing it every time would" (seed: u32) {
+test "passing each tail once gives the order that passing it every time would" (seed: u32) {
   var rng = random.new(seed)
 
-  // The points are in layers. Edges lead to a later layer, except between the shared points of one.
+  // The points are in layers. Edges lead to a later layer, except between the tails of one.
   (layers, width) = (below(edit rng, 8) + 2, below(edit rng, 5) + 1)
   size = layers * width
-  is_shared = List.filled_by(size, point => point >= width and rng.chance(0.5))
+  is_tail = List.filled_by(size, point => point >= width and rng.chance(0.5))
   var flow = List<(Int, Int)>(), past = List<(Int, Int)>()
   for _ in 0..5 * size {
     (from, to) = (rng.below(size), rng.below(size))
-    if is_shared[from] {
-      if to / width > from / width or (is_shared[to] and to / width == from / width) {
+    if is_tail[from] {
+      if to / width > from / width or (is_tail[to] and to / width == from / width) {
         past.push((from, to))
       }
     } else if to / width > from / width {

@@ -10,10 +10,11 @@
 // window does.
 //
 // A loop has no bound, so each batch's loop counts are listed one by one only as far as the highest
-// that its inputs ask for, and all the later ones share a point. That only limits the detail. Work
-// at the last listed count still holds up everything that it could reach by going round again.
+// that its inputs ask for, and one timestamp, its tail, stands for all the rest. That only limits
+// the detail. Work at the last listed count still holds up everything that it could reach by going
+// round again.
 //
-// The shared points would form cycles if they were joined as their operators are. So those in each
+// The tails would form cycles if they were joined as their operators are. So those in each
 // ring of operators wait for one junction instead, and the ring's connections leave from there.
 import graph { Graph }
 import ./batch_order { BatchOrder }
@@ -23,10 +24,10 @@ import ./rings { feeds, feeds_within, max_stops }
 import ./scenario { Connection, Kind, Scenario, max_timestamps }
 import ./timestamps
 
-// An operator at a timestamp. With `and_later`, it stands for every higher loop count too.
-pub data Stamp { operator: Size, batch: Size, loop_count: Size, and_later: Bool = false }
+// An operator at a timestamp. A tail, such as `3+`, stands for every higher loop count too.
+pub data Stamp { operator: Size, batch: Size, loop_count: Size, is_tail: Bool = false }
 
-// A junction has the shared timestamp of its ring's leader.
+// A junction has the tail of its ring's leader.
 pub type Place = input(Size) | stamp(Stamp) | window(Stamp) | result(Stamp) | junction(Stamp)
 
 pub type Plan {
@@ -116,9 +117,9 @@ pub spec fn is_listed(scenario: Scenario, batch: Int, loop_count: Int) -> Bool {
   any input in scenario.inputs { input.batch == batch and loop_count <= input.loops }
 }
 
-// Whether the timestamp is shared exactly when its loop count isn't listed.
+// Whether the timestamp is a tail exactly when its loop count isn't listed.
 spec fn is_well_formed(scenario: Scenario, stamp: Stamp) -> Bool {
-  stamp.and_later == not is_listed(scenario, stamp.batch, stamp.loop_count)
+  stamp.is_tail == not is_listed(scenario, stamp.batch, stamp.loop_count)
 }
 
 // Whether a connection of this kind leads straight from a place to a timestamp. An input leads to
@@ -137,8 +138,8 @@ spec fn is_hop(scenario: Scenario, from: Place, kind: Kind, to: Stamp) -> Bool {
 
       scenario.connections.has(Connection { from: stamp.operator, to: to.operator, kind })
         and to.batch == stamp.batch
-        and to.and_later == not is_listed(scenario, stamp.batch, count)
-        and if to.and_later { to.loop_count <= count } else { to.loop_count == count }
+        and to.is_tail == not is_listed(scenario, stamp.batch, count)
+        and if to.is_tail { to.loop_count <= count } else { to.loop_count == count }
     }
   }
 }
@@ -203,8 +204,8 @@ pub spec fn comes_before(scenario: Scenario, places: [Place], lower: Int, higher
     and is_lower_batch(scenario, one, other)
 }
 
-// Whether a record that needs this many loops can be at this point. It's never at a shared point
-// such as `3+`, which has no way out.
+// Whether a record that needs this many loops can be at this point. It's never at a tail, which
+// has no way out.
 pub spec fn Plan.can_hold(self, point: Int, loops: Int) -> Bool {
   @places.get(point) is some(place) and can_be_at(@scenario, place, loops)
 }
@@ -214,7 +215,7 @@ spec fn can_be_at(scenario: Scenario, place: Place, loops: Int) -> Bool {
     :input(index) => scenario.inputs.get(index) is some(input) and loops == input.loops
     :window(_) | :junction(_) => false
     :stamp(stamp) | :result(stamp) =>
-      not stamp.and_later and stamp.loop_count <= loops and is_listed(scenario, stamp.batch, loops)
+      not stamp.is_tail and stamp.loop_count <= loops and is_listed(scenario, stamp.batch, loops)
   }
 }
 
@@ -376,7 +377,7 @@ pub fn Plan.lowest_awaited(self, point: Point, is_closed: [Bool]) -> Point? {
 }
 
 fn has_result(scenario: Scenario, stamp: Stamp) -> Bool {
-  scenario.is_total(stamp.operator) and not stamp.and_later
+  scenario.is_total(stamp.operator) and not stamp.is_tail
 }
 
 // Where copies of a record go from this point, if it needs to go round `loops` times.
@@ -620,7 +621,7 @@ fn Unroller.hops(self, place: Place) -> List<Hop> {
       [Hop { kind: :plain, to: first }]
     }
     :window(_) | :junction(_) => []
-    :stamp(stamp) if stamp.and_later or has_result(@scenario, stamp) => []
+    :stamp(stamp) if stamp.is_tail or has_result(@scenario, stamp) => []
     :stamp(stamp) | :result(stamp) => @outgoing[stamp.operator].map(connection => {
       Hop { kind: connection.kind, to: @after(stamp, connection) }
     })
@@ -645,18 +646,18 @@ fn Unroller.after(self, stamp: Stamp, connection: Connection) -> Stamp {
     operator: connection.to,
     batch: stamp.batch,
     loop_count: min(loop_count, last + 1),
-    and_later: loop_count > last,
+    is_tail: loop_count > last,
   }
 }
 
-// No record ever gets to a shared point, so it has no successors. A place that leads to one is
+// No record ever gets to a tail, so it has no successors. A place that leads to one is
 // joined to its ring's junction too, which leads to all that lies past it.
 fn Unroller.successors(self, place: Place) -> List<Place> {
   claim every later in result { leads_to(@scenario, place, later) }
   claim every later in result {
     toward_result(@scenario, place) == later
       or later is :junction(_)
-      or (later is :stamp(to) and (to.and_later or is_listed(@scenario, to.batch, 0)))
+      or (later is :stamp(to) and (to.is_tail or is_listed(@scenario, to.batch, 0)))
   }
 
   claim if toward_result(@scenario, place) is some(next) { result.has(next) }
@@ -668,30 +669,30 @@ fn Unroller.successors(self, place: Place) -> List<Place> {
   var later = List<Place>()
   for hop in @hops(place) {
     later.push(:stamp(hop.to))
-    if hop.to.and_later { later.push(@junction(hop.to, place, 0)) }
+    if hop.to.is_tail { later.push(@junction(hop.to, place, 0)) }
   }
 
   later
 }
 
-// The junction of a shared point's ring. The other arguments are only for the claim.
+// The junction of a tail's ring. The other arguments are only for the claim.
 fn Unroller.junction(self, stamp: Stamp, from: Place, stops: Int) -> Place {
-  proved require stamp.and_later, is_well_formed(@scenario, stamp)
+  proved require stamp.is_tail, is_well_formed(@scenario, stamp)
   proved require 0 <= stops <= max_stops, leads_within(@scenario, from, stamp, stops)
   claim result is :junction(_) and leads_to(@scenario, from, result)
 
   leader = @leaders[stamp.operator]
-  proof shared_leads_on(@scenario, from, stamp, stops, leader, max_stops)
+  proof tail_leads_on(@scenario, from, stamp, stops, leader, max_stops)
   :junction(Stamp { ..stamp, operator: leader })
 }
 
-// A ring's own shared points, the junctions of the rings that come next, and where its exits lead.
+// A ring's own tails, the junctions of the rings that come next, and where its exits lead.
 fn Unroller.past_junction(self, leader: Stamp) -> List<Place> {
-  require leader.and_later
+  require leader.is_tail
   claim every later in result { leads_to(@scenario, :junction(leader), later) }
   claim every later in result {
     later is :junction(_)
-      or (later is :stamp(to) and (to.and_later or is_listed(@scenario, to.batch, 0)))
+      or (later is :stamp(to) and (to.is_tail or is_listed(@scenario, to.batch, 0)))
   }
 
   onward = graph
@@ -701,7 +702,7 @@ fn Unroller.past_junction(self, leader: Stamp) -> List<Place> {
   for at, stamp in onward {
     proof search_leads_to(@scenario, :junction(leader), onward, at, at)
     later.push(
-      if stamp.and_later and not @is_in_ring(stamp, leader) {
+      if stamp.is_tail and not @is_in_ring(stamp, leader) {
         @junction(stamp, :junction(leader), at)
       } else {
         :stamp(stamp)
@@ -716,12 +717,12 @@ fn Unroller.is_in_ring(self, stamp: Stamp, leader: Stamp) -> Bool {
   @leaders[stamp.operator] == leader.operator
 }
 
-// What lies just past a shared point.
+// What lies just past a tail.
 fn Unroller.past(self, stamp: Stamp) -> List<Stamp> {
   claim every next in result { is_next(@scenario, :stamp(stamp), next) }
   claim every next in result { is_well_formed(@scenario, next) }
 
-  if not stamp.and_later { return [] }
+  if not stamp.is_tail { return [] }
   @outgoing[stamp.operator].map(connection => @after(stamp, connection))
 }
 
@@ -740,8 +741,8 @@ proof fn search_leads_to(scenario: Scenario, from: Place, found: [Stamp], at: In
   }
 }
 
-// What leads to a shared point leads to that of each operator that it feeds.
-proof fn shared_leads_on(
+// What leads to a tail leads to that of each operator that it feeds.
+proof fn tail_leads_on(
   scenario: Scenario,
   from: Place,
   stamp: Stamp,
@@ -749,7 +750,7 @@ proof fn shared_leads_on(
   to: Size,
   stops: Int,
 ) {
-  require stamp.and_later,
+  require stamp.is_tail,
     is_well_formed(scenario, stamp),
     leads_within(scenario, from, stamp, before)
   require feeds_within(scenario, stamp.operator, to, stops),
@@ -767,7 +768,7 @@ proof fn shared_leads_on(
     }
   } by {
     spec next = Stamp { ..stamp, operator: via }
-    shared_leads_on(scenario, from, next, before + 1, to, stops - 1)
+    tail_leads_on(scenario, from, next, before + 1, to, stops - 1)
   }
 }
 

@@ -64,14 +64,14 @@ test "a point leads to exactly the timestamps and results that its work could re
   scenario = random_scenario(edit rng, each(mixes))
   plan = Plan.new(scenario)
   for point, place in plan.places {
-    if place is :junction(_) or (place is :stamp(stamp) and stamp.and_later) { continue }
+    if place is :junction(_) or (place is :stamp(stamp) and stamp.is_tail) { continue }
     points = graph.reachable([point], each => copy plan.order.successors[each])
     places =
       points.map(each => plan.places[each]).filter(each => each is not :input(_) | :junction(_))
     spots = model.reach(scenario, [model.spot_of(scenario, place)])
     expect places.all(each => spots.any(spot => model.covers(each, spot)))
     for spot in spots {
-      // No record gets to a count such as `3+`, so it has no result.
+      // No record gets to a tail, so it has no result.
       is_left_out =
         spot.stage == :result and spot.loop_count > model.highest_loops(scenario, spot.batch)
       expect places.count(each => model.covers(each, spot)) == if is_left_out { 0 } else { 1 }

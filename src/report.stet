@@ -146,5 +146,5 @@ fn place_text(plan: Plan, point: Point) -> Text {
 }
 
 fn loop_text(stamp: Stamp) -> Text {
-  if stamp.and_later { "{stamp.loop_count}+" } else { "{stamp.loop_count}" }
+  if stamp.is_tail { "{stamp.loop_count}+" } else { "{stamp.loop_count}" }
 }

@@ -52,7 +52,7 @@ test "whenever a run stops, the table has each closed timestamp's final figure" 
     :stamp(stamp) | :window(stamp) = place else continue
     if referee.is_closing(point) and simulation.closed_at[point] is some(tick) {
       figure = model.figure(scenario, handled, Spot { ..referee.spot(point), stage: :records })
-      count = "{stamp.loop_count}{if stamp.and_later { "+" } else { "" }}"
+      count = "{stamp.loop_count}{if stamp.is_tail { "+" } else { "" }}"
       expected.push("{tick} op{stamp.operator} {stamp.batch} {count} {figure}")
     }
   }

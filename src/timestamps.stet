@@ -63,7 +63,7 @@ fn Counter.add_batch(edit self, batch: Batch) {
     if entries.is_empty() or @is_over() { return }
   }
 
-  // All the later counts share one timestamp at each operator.
+  // Each operator that a higher count could reach has a tail.
   @total += @search.reach(@all_but_exits, entries).size
 }
 

@@ -2,8 +2,7 @@
 import server/scenarios { run_command }
 import ../main { success, unfinished, with_tool }
 
-test "in a pipeline of loops, each stage's later counts wait for all the stages before it"
-    with scenarios {
+test "in a pipeline of loops, each stage's tail waits for all the stages before it" with scenarios {
   with_tool(() => {
     scenario = """
       worker a
@@ -51,8 +50,7 @@ test "in a pipeline of loops, each stage's later counts wait for all the stages 
   })
 }
 
-test "what lies past a loop's later counts closes in its turn, and so sends its result"
-    with scenarios {
+test "what lies past a loop's tail closes in its turn, and so sends its result" with scenarios {
   with_tool(() => {
     scenario = """
       worker a
