@@ -5,9 +5,10 @@ import cli
 import io
 import system
 import ./parser { BadLine }
-import ./plan { BadDataflow, Plan, TooBig }
+import ./plan { Plan, TooBig }
 import ./report
 import ./simulation { Simulation }
+import ./validity { BadDataflow }
 
 // Runs a dataflow on simulated workers, and shows when each operator may close each timestamp.
 data Options {

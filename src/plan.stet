@@ -23,6 +23,7 @@ import ./order { Order, Point }
 import ./rings { feeds, feeds_within, max_stops }
 import ./scenario { Connection, Kind, Scenario, max_timestamps }
 import ./timestamps
+import ./validity
 
 // An operator at a timestamp. A tail, such as `3+`, stands for every higher loop count too.
 pub data Stamp { operator: Size, batch: Size, loop_count: Size, is_tail: Bool = false }
@@ -242,21 +243,6 @@ fn toward_result(scenario: Scenario, place: Place) -> Place? {
   if place is :stamp(_) { :window(stamp) } else { none }
 }
 
-pub type BadDataflow =
-  // With these, a record could come back to a timestamp, which could then never close.
-  | uncounted_cycle(List<Text>)
-  | exit_on_cycle(from: Text, to: Text)
-  // A running total only has loop count 0.
-  | running_after_loop(Text)
-
-pub fn BadDataflow.message(self) -> Text {
-  match self {
-    :uncounted_cycle(names) => "the cycle through {names.join(", ")} has no loop connection"
-    :exit_on_cycle(from, to) => "the exit from {from} to {to} leads back to {from}"
-    :running_after_loop(name) => "a loop leads to the running total {name} with no exit on the way"
-  }
-}
-
 // A valid scenario that has more timestamps than the limit.
 pub data TooBig { limit: Size }
 
@@ -264,8 +250,7 @@ pub fn Plan.new(scenario: Scenario, limit: Size = max_timestamps) -> Plan {
   require scenario.is_staffed()
   claim if succeeds { result.scenario == scenario }
 
-  check_cycles(scenario)
-  check_running_totals(scenario)
+  validity.check(scenario)
   if timestamps.are_more_than(limit, scenario) { fail TooBig { limit } }
 
   unroller = Unroller.new(scenario)
@@ -398,32 +383,6 @@ table is_taken(kind: Kind, goes_round: Bool) -> Bool {
   :feedback | true  => true
   :exit     | false => true
   _         | _     => false
-}
-
-fn check_cycles(scenario: Scenario) {
-  _ = scenario.operator_graph([:plain]).reverse_toposort() catch cycle {
-    fail BadDataflow.uncounted_cycle(cycle.nodes.map(node => scenario.operators[node].name))
-  }
-
-  components = scenario.operator_graph(Kind.all).strongly_connected_components()
-  for Connection { from, to, kind } in scenario.connections {
-    if kind == :exit and components.root_of(from) == components.root_of(to) {
-      fail BadDataflow.exit_on_cycle(scenario.operators[from].name, scenario.operators[to].name)
-    }
-  }
-}
-
-fn check_running_totals(scenario: Scenario) {
-  loops = scenario.connections.filter(connection => connection.kind == :feedback)
-
-  // allow(slow-guard): it looks through the loops once.
-  is_after_loop =
-    scenario.operator_graph([:plain]).reached(loops.map(connection => Int(connection.to)))
-  for index, operator in scenario.operators {
-    if operator.role == :running and is_after_loop[index] {
-      fail BadDataflow.running_after_loop(operator.name)
-    }
-  }
 }
 
 fn positions(places: [Place]) -> Map<Place, Size> {
