@@ -2,7 +2,8 @@
 // the results that its totals owe.
 import ./due { Due }
 import ./order { Point }
-import ./plan { Plan, is_owed_at_first }
+import ./place { is_owed_at_first }
+import ./plan { Plan }
 import ./shipments { Records }
 
 pub type Backlog {

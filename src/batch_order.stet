@@ -1,6 +1,6 @@
 // Lines up each running total's timestamps, so that one only closes after the records of the lower
 // batches that it covers.
-import ./plan { Place, Stamp, is_in_window, is_lower_batch }
+import ./place { Place, Stamp, is_in_window, is_lower_batch }
 import ./scenario { Scenario }
 
 pub type BatchOrder {

@@ -1,7 +1,7 @@
 // The figure that a running total with `last` publishes for a batch.
 import ./cluster { closed_has_no_work, outstanding }
 import ./order { Point }
-import ./plan { is_covered }
+import ./place { is_covered }
 import ./simulation { Simulation }
 import ./sums { sum_splits }
 

@@ -1,5 +1,5 @@
 // A slow, plain model of a dataflow, which shares no code with the plan or the workers.
-import ./plan { Place, Stamp }
+import ./place { Place, Stamp }
 import ./scenario { Connection, Input, Scenario }
 
 // An operator, a batch and a loop count, and a stage of the work there.

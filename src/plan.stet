@@ -1,35 +1,21 @@
-// Unrolls a dataflow's loops into an order of points, one for each input and for each timestamp
-// that could reach each operator. Every worker starts with the same plan.
+// The plan that every worker starts with: an order of points, the place that each stands for, and
+// where records go from it.
 //
-// A total's timestamp is followed by a point for its result, and its connections leave from there.
-// A running total's timestamp is also followed by the one for its next batch.
-//
-// With `last`, a batch may close while one that it covers is still waiting for a lower one. So
-// there a timestamp's point only stands for its own records. Another, its window, follows the
-// points of all the batches that it covers, and leads to the result. The timestamp closes when the
-// window does.
-//
-// A loop has no bound, so each batch's loop counts are listed one by one only as far as the highest
-// that its inputs ask for, and one timestamp, its tail, stands for all the rest. That only limits
-// the detail. Work at the last listed count still holds up everything that it could reach by going
-// round again.
-//
-// The tails would form cycles if they were joined as their operators are. So those in each
-// ring of operators wait for one junction instead, and the ring's connections leave from there.
+// The tails would form cycles if they were joined as their operators are. So those in each ring of
+// operators wait for one junction instead, and the ring's connections leave from there.
 import graph { Graph }
 import ./batch_order { BatchOrder }
 import ./numbering
 import ./order { Order, Point }
+import ./place {
+  Place, Stamp, can_be_at, closing_place, comes_before, has_result, have_timestamps, is_covered,
+  is_hop, is_listed, is_next, is_owed_at_first, is_well_formed, leads_to, leads_within,
+  toward_result,
+}
 import ./rings { feeds, feeds_within, max_stops }
 import ./scenario { Connection, Kind, Scenario, max_timestamps }
 import ./timestamps
 import ./validity
-
-// An operator at a timestamp. A tail, such as `3+`, stands for every higher loop count too.
-pub data Stamp { operator: Size, batch: Size, loop_count: Size, is_tail: Bool = false }
-
-// A junction has the tail of its ring's leader.
-pub type Place = input(Size) | stamp(Stamp) | window(Stamp) | result(Stamp) | junction(Stamp)
 
 pub type Plan {
   pub readonly scenario: Scenario,
@@ -88,20 +74,6 @@ pub type Plan {
 
 data Route { kind: Kind, to: Point }
 
-// Whether each window and result belongs to a listed timestamp of the right kind of total.
-spec fn have_timestamps(scenario: Scenario, places: [Place]) -> Bool {
-  opaque
-
-  every place in places {
-    if place is :window(stamp) | :result(stamp) {
-      has_result(scenario, stamp)
-        and places.has(:stamp(stamp))
-        and places.has(closing_place(scenario, stamp))
-        and (place is :result(_) or scenario.has_window(stamp.operator))
-    }
-  }
-}
-
 // Whether each window directly follows all the timestamps that it covers.
 spec fn follow_all_covered(scenario: Scenario, places: [Place], order: Order) -> Bool {
   opaque
@@ -113,134 +85,14 @@ spec fn follow_all_covered(scenario: Scenario, places: [Place], order: Order) ->
   }
 }
 
-// Whether one of the batch's inputs needs at least this many loops.
-pub spec fn is_listed(scenario: Scenario, batch: Int, loop_count: Int) -> Bool {
-  any input in scenario.inputs { input.batch == batch and loop_count <= input.loops }
-}
-
-// Whether the timestamp is a tail exactly when its loop count isn't listed.
-spec fn is_well_formed(scenario: Scenario, stamp: Stamp) -> Bool {
-  stamp.is_tail == not is_listed(scenario, stamp.batch, stamp.loop_count)
-}
-
-// Whether a connection of this kind leads straight from a place to a timestamp. An input leads to
-// its operator's first loop count.
-spec fn is_hop(scenario: Scenario, from: Place, kind: Kind, to: Stamp) -> Bool {
-  match from {
-    :input(index) => scenario.inputs.get(index) is some(input)
-      and to == Stamp { operator: input.operator, batch: input.batch, loop_count: 0 }
-    :window(_) => false
-    :stamp(stamp) | :result(stamp) | :junction(stamp) => {
-      count = match kind {
-        :plain => stamp.loop_count
-        :feedback => stamp.loop_count + 1
-        :exit => 0
-      }
-
-      scenario.connections.has(Connection { from: stamp.operator, to: to.operator, kind })
-        and to.batch == stamp.batch
-        and to.is_tail == not is_listed(scenario, stamp.batch, count)
-        and if to.is_tail { to.loop_count <= count } else { to.loop_count == count }
-    }
-  }
-}
-
-spec fn is_next(scenario: Scenario, from: Place, to: Stamp) -> Bool {
-  is_hop(scenario, from, :plain, to)
-    or is_hop(scenario, from, :feedback, to)
-    or is_hop(scenario, from, :exit, to)
-}
-
-// Whether connections lead from a place to a timestamp, by way of at most `stops` others.
-spec fn leads_within(scenario: Scenario, from: Place, to: Stamp, stops: Int) -> Bool {
-  decreases stops
-
-  is_next(scenario, from, to)
-    or (stops > 0 and any via: Stamp {
-      leads_within(scenario, from, via, stops - 1) and is_next(scenario, :stamp(via), to)
-    })
-}
-
-// Whether the scenario's connections lead from one place to another, or it's a total's timestamp
-// and its result, or a running total's timestamp and a batch that covers it. A junction is
-// reached and left as its timestamp is.
-pub spec fn leads_to(scenario: Scenario, from: Place, to: Place) -> Bool {
-  match to {
-    :input(_) => false
-    :stamp(stamp) => (from is :stamp(lower) and is_lower_batch(scenario, lower, stamp))
-      or from == :junction(stamp)
-      or any stops: Size { leads_within(scenario, from, stamp, stops) }
-    :junction(stamp) => any stops: Size { leads_within(scenario, from, stamp, stops) }
-    :window(stamp) => from is :stamp(covered) and is_in_window(scenario, covered, stamp)
-    :result(stamp) => from == closing_place(scenario, stamp)
-  }
-}
-
-// With `last N`, the figure for batch B covers the batches from B - N + 1 to B.
-pub spec fn is_in_window(scenario: Scenario, covered: Stamp, stamp: Stamp) -> Bool {
-  scenario.window(stamp.operator) is some(size)
-    and covered.operator == stamp.operator
-    and stamp.batch - size + 1 <= covered.batch <= stamp.batch
-}
-
-// The same, for the points of a timestamp and a window.
-pub spec fn is_covered(scenario: Scenario, places: [Place], point: Int, window: Int) -> Bool {
-  places.get(point) is some(:stamp(covered))
-    and places.get(window) is some(:window(stamp))
-    and is_in_window(scenario, covered, stamp)
-}
-
-// Without `last`, a running total's figure covers every lower batch.
-pub spec fn is_lower_batch(scenario: Scenario, lower: Stamp, higher: Stamp) -> Bool {
-  scenario.is_running(lower.operator)
-    and not scenario.has_window(lower.operator)
-    and higher.operator == lower.operator
-    and lower.batch < higher.batch
-}
-
-// The same, for two points.
-pub spec fn comes_before(scenario: Scenario, places: [Place], lower: Int, higher: Int) -> Bool {
-  places.get(lower) is some(:stamp(one))
-    and places.get(higher) is some(:stamp(other))
-    and is_lower_batch(scenario, one, other)
-}
-
-// Whether a record that needs this many loops can be at this point. It's never at a tail, which
-// has no way out.
+// Whether a record that needs this many loops can be at this point.
 pub spec fn Plan.can_hold(self, point: Int, loops: Int) -> Bool {
   @places.get(point) is some(place) and can_be_at(@scenario, place, loops)
-}
-
-spec fn can_be_at(scenario: Scenario, place: Place, loops: Int) -> Bool {
-  match place {
-    :input(index) => scenario.inputs.get(index) is some(input) and loops == input.loops
-    :window(_) | :junction(_) => false
-    :stamp(stamp) | :result(stamp) =>
-      not stamp.is_tail and stamp.loop_count <= loops and is_listed(scenario, stamp.batch, loops)
-  }
 }
 
 // How many records one unit of work at this point is: all of an input's, or else one.
 pub spec fn Plan.records_in_unit(self, point: Int) -> Int {
   if @places.get(point) is some(:input(index)) { @scenario.inputs[index].records } else { 1 }
-}
-
-// Whether this is a running total's result, which is owed from the start.
-pub fn is_owed_at_first(scenario: Scenario, place: Place) -> Bool {
-  place is :result(stamp) and scenario.is_running(stamp.operator)
-}
-
-// The timestamp closes when this place does.
-pub fn closing_place(scenario: Scenario, stamp: Stamp) -> Place {
-  if scenario.has_window(stamp.operator) { :window(stamp) } else { :stamp(stamp) }
-}
-
-// The next place on the way from a total's timestamp to its result.
-fn toward_result(scenario: Scenario, place: Place) -> Place? {
-  :stamp(stamp) | :window(stamp) = place else return none
-  if not has_result(scenario, stamp) { return none }
-  if place == closing_place(scenario, stamp) { return :result(stamp) }
-  if place is :stamp(_) { :window(stamp) } else { none }
 }
 
 // A valid scenario that has more timestamps than the limit.
@@ -359,10 +211,6 @@ pub fn Plan.lowest_awaited(self, point: Point, is_closed: [Bool]) -> Point? {
   })
 
   (try open.min()).1
-}
-
-fn has_result(scenario: Scenario, stamp: Stamp) -> Bool {
-  scenario.is_total(stamp.operator) and not stamp.is_tail
 }
 
 // Where copies of a record go from this point, if it needs to go round `loops` times.

@@ -3,7 +3,8 @@ import unicode
 import ./figures
 import ./holdups { Holdup }
 import ./order { Point }
-import ./plan { Plan, Stamp }
+import ./place { Stamp }
+import ./plan { Plan }
 import ./simulation { Happening, Simulation }
 import ./tracker { Update }
 

@@ -1,7 +1,8 @@
 // What a whole run guarantees about its totals' results. Nothing here runs.
 import ./cluster { closed_has_no_work, outstanding }
 import ./order { Point }
-import ./plan { Plan, closing_place, comes_before, is_covered, is_in_window, is_lower_batch }
+import ./place { closing_place, comes_before, is_covered, is_in_window, is_lower_batch }
+import ./plan { Plan }
 import ./simulation { Simulation }
 import ./tracker { Tracker }
 

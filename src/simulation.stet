@@ -6,7 +6,8 @@ import ./cluster {
 import ./guarantees { unaffected_is_closed }
 import ./network { Network }
 import ./order { Point }
-import ./plan { Plan, leads_to }
+import ./place { leads_to }
+import ./plan { Plan }
 import ./tracker { count_after }
 import ./worker { Envelope, Event, Output, Worker, closings, finishes }
 
