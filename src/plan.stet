@@ -1,19 +1,16 @@
 // The plan that every worker starts with: an order of points, the place that each stands for, and
 // where records go from it.
-//
-// The tails would form cycles if they were joined as their operators are. So those in each ring of
-// operators wait for one junction instead, and the ring's connections leave from there.
 import graph { Graph }
 import ./batch_order { BatchOrder }
+import ./hops { Hops }
+import ./junctions { Junctions }
 import ./numbering
 import ./order { Order, Point }
 import ./place {
   Place, Stamp, can_be_at, closing_place, comes_before, has_result, have_timestamps, is_covered,
-  is_hop, is_listed, is_next, is_owed_at_first, is_well_formed, leads_to, leads_within,
-  toward_result,
+  is_hop, is_listed, is_owed_at_first, leads_to, toward_result,
 }
-import ./rings { feeds, feeds_within, max_stops }
-import ./scenario { Connection, Kind, Scenario, max_timestamps }
+import ./scenario { Kind, Scenario, max_timestamps }
 import ./timestamps
 import ./validity
 
@@ -241,38 +238,13 @@ fn positions(places: [Place]) -> Map<Place, Size> {
   found
 }
 
-data Hop { kind: Kind, to: Stamp }
-
-type Unroller {
-  scenario: read Scenario,
-  outgoing: List<List<Connection>>,  // For each operator.
-  last_count: Map<Size, Size>,       // For each batch, the last loop count with its own point.
-  leaders: List<Size>,               // For each operator, the one that stands for its ring.
-}
-  claim every input in @scenario.inputs {
-    @last_count.get(input.batch) is some(last) and input.loops <= last
-  }
-  claim every batch, last in @last_count { is_listed(@scenario, batch, last) }
-  claim every operator, connections in @outgoing {
-    every connection in connections {
-      connection.from == operator and @scenario.connections.has(connection)
-    }
-  }
-  claim every operator, leader in @leaders { feeds_within(@scenario, operator, leader, max_stops) }
+type Unroller { scenario: read Scenario, hops: Hops, junctions: Junctions }
+  claim @hops.scenario == @scenario and @junctions.scenario == @scenario
 
 fn Unroller.new(scenario: Scenario) -> Unroller {
   claim result.scenario == scenario
 
-  var outgoing = List.filled(scenario.operators.size, List<Connection>())
-  for connection in scenario.connections { outgoing[connection.from].push(connection) }
-
-  var last_count = Map<Size, Size>()
-  for input in scenario.inputs {
-    edit last = last_count.get_or_insert(input.batch, 0)
-    last = max(last, input.loops)
-  }
-
-  Unroller { scenario, outgoing, last_count, leaders: rings.leaders(scenario) }
+  Unroller { scenario, hops: Hops.new(scenario), junctions: Junctions.new(scenario) }
 }
 
 // Every place that an input could lead to.
@@ -312,7 +284,7 @@ fn Unroller.in_order(self, places: [Place], batches: BatchOrder) -> List<Place> 
 
   past = Graph.of(places, (edit edges, place) => {
     :stamp(stamp) = place else return
-    for next in @past(stamp) { edges.add(found[:stamp(next)]) }
+    for next in @hops.of_tail(stamp) { edges.add(found[:stamp(next)]) }
   })
 
   direct = flow.filter_edges((_, edge) => places[edge.target] is not :junction(_))
@@ -412,49 +384,8 @@ fn Unroller.routes(
   }
 
   places.map(place => {
-    @hops(place).map(hop => Route { kind: hop.kind, to: points[:stamp(hop.to)] })
+    @hops.of_records(place).map(hop => Route { kind: hop.kind, to: points[:stamp(hop.to)] })
   })
-}
-
-// The ways that a record can leave a place.
-fn Unroller.hops(self, place: Place) -> List<Hop> {
-  claim every hop in result { is_hop(@scenario, place, hop.kind, hop.to) }
-  claim every hop in result { is_well_formed(@scenario, hop.to) }
-
-  match place {
-    :input(index) => {
-      input = @scenario.inputs[index]
-      first = Stamp { operator: input.operator, batch: input.batch, loop_count: 0 }
-      [Hop { kind: :plain, to: first }]
-    }
-    :window(_) | :junction(_) => []
-    :stamp(stamp) if stamp.is_tail or has_result(@scenario, stamp) => []
-    :stamp(stamp) | :result(stamp) => @outgoing[stamp.operator].map(connection => {
-      Hop { kind: connection.kind, to: @after(stamp, connection) }
-    })
-  }
-}
-
-fn Unroller.after(self, stamp: Stamp, connection: Connection) -> Stamp {
-  claim if connection.from == stamp.operator and @scenario.connections.has(connection) {
-    is_hop(@scenario, :stamp(stamp), connection.kind, result)
-  }
-
-  claim is_well_formed(@scenario, result)
-
-  loop_count = match connection.kind {
-    :plain => stamp.loop_count
-    :feedback => stamp.loop_count + 1
-    :exit => 0
-  }
-
-  last = @last_count[stamp.batch]
-  Stamp {
-    operator: connection.to,
-    batch: stamp.batch,
-    loop_count: min(loop_count, last + 1),
-    is_tail: loop_count > last,
-  }
 }
 
 // No record ever gets to a tail, so it has no successors. A place that leads to one is
@@ -468,115 +399,18 @@ fn Unroller.successors(self, place: Place) -> List<Place> {
   }
 
   claim if toward_result(@scenario, place) is some(next) { result.has(next) }
-  claim every hop in @hops(place) { result.has(:stamp(hop.to)) }
+  claim every hop in @hops.of_records(place) { result.has(:stamp(hop.to)) }
 
   if toward_result(@scenario, place) is some(next) { return [next] }
-  if place is :junction(stamp) { return @past_junction(stamp) }
+  if place is :junction(leader) { return @junctions.waiting_for(leader, @hops) }
 
   var later = List<Place>()
-  for hop in @hops(place) {
+  for hop in @hops.of_records(place) {
     later.push(:stamp(hop.to))
-    if hop.to.is_tail { later.push(@junction(hop.to, place, 0)) }
+    if hop.to.is_tail { later.push(@junctions.of_tail(hop.to)) }
   }
 
   later
-}
-
-// The junction of a tail's ring. The other arguments are only for the claim.
-fn Unroller.junction(self, stamp: Stamp, from: Place, stops: Int) -> Place {
-  proved require stamp.is_tail, is_well_formed(@scenario, stamp)
-  proved require 0 <= stops <= max_stops, leads_within(@scenario, from, stamp, stops)
-  claim result is :junction(_) and leads_to(@scenario, from, result)
-
-  leader = @leaders[stamp.operator]
-  proof tail_leads_on(@scenario, from, stamp, stops, leader, max_stops)
-  :junction(Stamp { ..stamp, operator: leader })
-}
-
-// A ring's own tails, the junctions of the rings that come next, and where its exits lead.
-fn Unroller.past_junction(self, leader: Stamp) -> List<Place> {
-  require leader.is_tail
-  claim every later in result { leads_to(@scenario, :junction(leader), later) }
-  claim every later in result {
-    later is :junction(_)
-      or (later is :stamp(to) and (to.is_tail or is_listed(@scenario, to.batch, 0)))
-  }
-
-  onward = graph
-    .reachable(@past(leader), stamp => if @is_in_ring(stamp, leader) { @past(stamp) } else { [] })
-    .keys()
-  var later: List<Place> = [:stamp(leader)]
-  for at, stamp in onward {
-    proof search_leads_to(@scenario, :junction(leader), onward, at, at)
-    later.push(
-      if stamp.is_tail and not @is_in_ring(stamp, leader) {
-        @junction(stamp, :junction(leader), at)
-      } else {
-        :stamp(stamp)
-      }
-    )
-  }
-
-  later
-}
-
-fn Unroller.is_in_ring(self, stamp: Stamp, leader: Stamp) -> Bool {
-  @leaders[stamp.operator] == leader.operator
-}
-
-// What lies just past a tail.
-fn Unroller.past(self, stamp: Stamp) -> List<Stamp> {
-  claim every next in result { is_next(@scenario, :stamp(stamp), next) }
-  claim every next in result { is_well_formed(@scenario, next) }
-
-  if not stamp.is_tail { return [] }
-  @outgoing[stamp.operator].map(connection => @after(stamp, connection))
-}
-
-proof fn search_leads_to(scenario: Scenario, from: Place, found: [Stamp], at: Int, stops: Int) {
-  require every position, stamp in found {
-    is_next(scenario, from, stamp)
-      or any earlier in 0..position { is_next(scenario, :stamp(found[earlier]), stamp) }
-  }
-
-  require 0 <= at < found.size, at <= stops
-  decreases at
-  claim leads_within(scenario, from, found[at], stops)
-
-  prove every earlier in 0..at { leads_within(scenario, from, found[earlier], stops - 1) } by {
-    search_leads_to(scenario, from, found, earlier, stops - 1)
-  }
-}
-
-// What leads to a tail leads to that of each operator that it feeds.
-proof fn tail_leads_on(
-  scenario: Scenario,
-  from: Place,
-  stamp: Stamp,
-  before: Int,
-  to: Size,
-  stops: Int,
-) {
-  require stamp.is_tail,
-    is_well_formed(scenario, stamp),
-    leads_within(scenario, from, stamp, before)
-  require feeds_within(scenario, stamp.operator, to, stops),
-    0 <= before,
-    0 <= stops,
-    before + stops <= Size.largest()
-  decreases stops
-  claim leads_to(scenario, from, :junction(Stamp { ..stamp, operator: to }))
-
-  prove every via: Size {
-    if stops > 0
-        and feeds(scenario, stamp.operator, via)
-        and feeds_within(scenario, via, to, stops - 1) {
-      leads_to(scenario, from, :junction(Stamp { ..stamp, operator: to }))
-    }
-  } by {
-    spec next = Stamp { ..stamp, operator: via }
-    tail_leads_on(scenario, from, next, before + 1, to, stops - 1)
-  }
 }
 
 // The lemmas from here on give the plan's claims, one at a time. Together in `Plan.new`, they'd be

@@ -1,7 +1,7 @@
 import random
 import ./model
 import ./samples { below, mixes, plan_of, random_connection, random_scenario }
-import ./scenario { Input, Operator }
+import ./scenario { Connection, Input, Operator }
 import ./validity { BadDataflow }
 
 const operators = "worker w\noperator a on w\noperator b on w\noperator c on w\n"

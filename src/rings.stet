@@ -3,7 +3,9 @@
 import graph
 import ./scenario { Connection, Scenario }
 
-// No list is longer than this.
+// Only the proofs use this, and it limits no scenario. Their terms for "leads to" count the stops
+// on the way. A search finds each way in a list, and no list is longer than this, so it's always
+// enough. Two such ways joined still have few enough stops to fit in a Size.
 pub const max_stops = 1 << 48
 
 // For each operator, the one that stands for its ring.
