@@ -24,7 +24,7 @@ pub fn BatchOrder.new(scenario: Scenario, places: [Place]) -> BatchOrder {
   }
 
   claim every place: Place {
-    if result.after(place) is some(next) {
+    if result.next_batch(place) is some(next) {
       place is :stamp(lower) and next is :stamp(higher) and is_lower_batch(scenario, lower, higher)
     }
   }
@@ -57,7 +57,7 @@ pub fn BatchOrder.new(scenario: Scenario, places: [Place]) -> BatchOrder {
     if lower is :stamp(one) and higher is :stamp(other) and is_lower_batch(scenario, one, other) {
       if stamps.find(one) is some(i) and stamps.find(other) is some(j) {
         prove i < j and stamps[i + 1].operator == one.operator
-        prove order.after(lower) == :stamp(stamps[i + 1])
+        prove order.next_batch(lower) == :stamp(stamps[i + 1])
       }
     }
   }
@@ -76,7 +76,7 @@ pub spec fn BatchOrder.is_for(self, scenario: Scenario, places: [Place]) -> Bool
 
 // Whether `later` is a higher batch that waits for this place, with no other in between.
 pub spec fn BatchOrder.joins(self, scenario: Scenario, place: Place, later: Place) -> Bool {
-  :window(higher) = later else return @after(place) == later
+  :window(higher) = later else return @next_batch(place) == later
   @windowed.has(higher)
     and place is :stamp(lower)
     and lower.batch < higher.batch
@@ -92,7 +92,7 @@ pub spec fn BatchOrder.leads_toward(
   higher: Place,
 ) -> Bool {
   if lower is :stamp(one) and higher is :stamp(other) and is_lower_batch(scenario, one, other) {
-    @after(lower) is some(:stamp(next))
+    @next_batch(lower) is some(:stamp(next))
       and places.has(:stamp(next))
       and (next == other or is_lower_batch(scenario, next, other))
   } else {
@@ -140,7 +140,7 @@ fn is_first_count(stamp: Stamp) -> Bool { stamp.loop_count == 0 and not stamp.is
 
 // If this is the timestamp of a running total without `last`, the one for the next batch that it
 // lists.
-pub fn BatchOrder.after(self, place: Place) -> Place? {
+pub fn BatchOrder.next_batch(self, place: Place) -> Place? {
   :stamp(stamp) = place else return none
   :stamp(try @next.get(stamp))
 }

@@ -49,3 +49,12 @@ pub fn toward_result(scenario: Scenario, place: Place) -> Place? {
   if place == closing_place(scenario, stamp) { return :result(stamp) }
   if place is :stamp(_) { :window(stamp) } else { none }
 }
+
+// Where each place is in the list.
+pub fn positions(places: [Place]) -> Map<Place, Size> {
+  claim every place, position in result { places.get(position) == place }
+
+  var found = Map<Place, Size>()
+  for position, place in places { found[place] = position }
+  found
+}

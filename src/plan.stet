@@ -1,17 +1,16 @@
 // The plan that every worker starts with: an order of points, the place that each stands for, and
 // where records go from it.
-import graph { Graph }
+part plan/lemmas
+
 import ./batch_order { BatchOrder }
-import ./hops { Hops }
-import ./junctions { Junctions }
-import ./numbering
 import ./order { Order, Point }
 import ./place {
   Place, Stamp, can_be_at, closing_place, comes_before, has_result, have_timestamps, is_covered,
-  is_hop, is_listed, is_owed_at_first, leads_to, toward_result,
+  is_hop, is_owed_at_first, leads_to, positions, toward_result,
 }
 import ./scenario { Kind, Scenario, max_timestamps }
 import ./timestamps
+import ./unroller { Route, Unroller, are_joined }
 import ./validity
 
 pub type Plan {
@@ -69,8 +68,6 @@ pub type Plan {
     }
   }
 
-data Route { kind: Kind, to: Point }
-
 // Whether each window directly follows all the timestamps that it covers.
 spec fn follow_all_covered(scenario: Scenario, places: [Place], order: Order) -> Bool {
   opaque
@@ -113,14 +110,15 @@ pub fn Plan.new(scenario: Scenario, limit: Size = max_timestamps) -> Plan {
     if place is :input(_) { order.predecessors[point].first() is none }
   } by {
     if order.predecessors[point].first() is some(earlier) {
-      prove leads_to(scenario, places[earlier], place) or batches.after(places[earlier]) == place
+      prove leads_to(scenario, places[earlier], place)
+        or batches.next_batch(places[earlier]) == place
     }
   }
 
   prove every place in reached {
     if toward_result(scenario, place) is some(next) { reached.has(next) }
   } by {
-    prove every later in unroller.successors(place) { reached.has(later) }
+    prove every later in unroller.waiting_in_batch(place) { reached.has(later) }
   }
 
   proof results_are_joined(scenario, reached, places, batches, order)
@@ -228,302 +226,4 @@ table is_taken(kind: Kind, goes_round: Bool) -> Bool {
   :feedback | true  => true
   :exit     | false => true
   _         | _     => false
-}
-
-fn positions(places: [Place]) -> Map<Place, Size> {
-  claim every place, position in result { places.get(position) == place }
-
-  var found = Map<Place, Size>()
-  for position, place in places { found[place] = position }
-  found
-}
-
-type Unroller { scenario: read Scenario, hops: Hops, junctions: Junctions }
-  claim @hops.scenario == @scenario and @junctions.scenario == @scenario
-
-fn Unroller.new(scenario: Scenario) -> Unroller {
-  claim result.scenario == scenario
-
-  Unroller { scenario, hops: Hops.new(scenario), junctions: Junctions.new(scenario) }
-}
-
-// Every place that an input could lead to.
-fn Unroller.reached(self) -> List<Place> {
-  claim result.all_distinct(place => place)
-  claim every place in result {
-    (place is :input(input) and input < @scenario.inputs.size)
-      or any earlier in result { @successors(earlier).has(place) }
-  }
-
-  claim every place in result {
-    every later in @successors(place) { result.has(later) }
-  }
-
-  claim have_timestamps(@scenario, result)
-
-  inputs = List.filled_by(@scenario.inputs.size, input => Place.input(input))
-  places = graph.reachable(inputs, place => @successors(place)).keys()
-  proof results_have_timestamps(@scenario, places)
-  places
-}
-
-// The same places, each before those that it holds up.
-fn Unroller.in_order(self, places: [Place], batches: BatchOrder) -> List<Place> {
-  proved require places.all_distinct(place => place)
-  claim result.all_distinct(place => place)
-  claim (every place in result { places.has(place) })
-    and every place in places { result.has(place) }
-
-  found = positions(places)
-  flow = Graph.of(places, (edit edges, place) => {
-    for later in @held_up_by(place, batches) { edges.add(found[later]) }
-
-    // A tracker closes the highest point first, and windows should close lowest batch first.
-    if batches.window_before(place) is some(lower) { edges.add(found[lower]) }
-  })
-
-  past = Graph.of(places, (edit edges, place) => {
-    :stamp(stamp) = place else return
-    for next in @hops.of_tail(stamp) { edges.add(found[:stamp(next)]) }
-  })
-
-  direct = flow.filter_edges((_, edge) => places[edge.target] is not :junction(_))
-  inputs = List.filled_by(@scenario.inputs.size, input => found[:input(input)])
-
-  // This keeps the search's order, and fits the junctions in.
-  // allow(slow-guard): it looks through the points once.
-  backwards = flow.postorder(numbering.search(direct, past, inputs))
-  var turns = List.filled(places.size, 0)
-  for turn, position in backwards { turns[position] = turn }
-
-  var sorted = List.filled_by(places.size, position => position)
-  sorted.sort_by_int(position => -turns[position])
-  sorted.map(position => places[position])
-}
-
-fn Unroller.order(self, places: [Place], points: Map<Place, Size>, batches: BatchOrder) -> Order {
-  proved require every place, point in points { places.get(point) == place }
-  proved require places.all_distinct(place => place)
-  claim result.predecessors.size == places.size
-  claim every earlier in result.predecessors { earlier.all_distinct(point => point) }
-  claim every point, place in places {
-    every earlier in result.predecessors[point] {
-      leads_to(@scenario, places[earlier], place) or batches.after(places[earlier]) == place
-    }
-  }
-
-  claim are_joined(@scenario, places, batches, result)
-  claim @has_all_edges(places, result)
-
-  claim every point, place in places {
-    result.begins_with_work[point]
-      == (is_owed_at_first(@scenario, place) or result.predecessors[point].is_empty())
-  }
-
-  Order.of_successors(
-    places.map(place => points_of(@held_up_by(place, batches), points)),
-    places.map(place => is_owed_at_first(@scenario, place)),
-    places.map(place => place is :junction(_)),
-  )
-}
-
-// Whether the order joins each of these places to its successors.
-spec fn Unroller.has_all_edges(self, places: [Place], order: Order) -> Bool {
-  opaque
-
-  order.successors.size == places.size and every point, place in places {
-    @successors(place) returns _ and every later, next in places {
-      if @successors(place).has(next) { order.successors[point].has(later) }
-    }
-  }
-}
-
-// The places that wait for this one to close, with no other in between.
-fn Unroller.held_up_by(self, place: Place, batches: BatchOrder) -> List<Place> {
-  claim every later: Place {
-    result.has(later) == (@successors(place).has(later) or batches.joins(@scenario, place, later))
-  }
-
-  claim every later in result {
-    leads_to(@scenario, place, later) or batches.after(place) == later
-  }
-
-  claim @successors(place) returns _
-
-  var later = @successors(place)
-  if batches.after(place) is some(next) { later.push(next) }
-  for stamp in batches.covering(@scenario, place) { later.push(:window(stamp)) }
-  later
-}
-
-fn points_of(places: [Place], points: Map<Place, Size>) -> List<Point> {
-  claim every place in places { points.get(place) is some(point) and result.has(point) }
-  claim every point in result {
-    any place in places { points.get(place) == point }
-  }
-
-  places.map(place => points[place])
-}
-
-// For each of the places, the points that its records can go to. The order is only for the claims.
-fn Unroller.routes(
-  self,
-  places: [Place],
-  points: Map<Place, Size>,
-  order: Order,
-) -> List<List<Route>> {
-  proved require every place, point in points { places.get(point) == place }
-  proved require @has_all_edges(places, order)
-  claim result.size == places.size
-  claim every point, routes in result {
-    every route in routes {
-      order.successors[point].has(route.to)
-        and places[route.to] is :stamp(to)
-        and is_hop(@scenario, places[point], route.kind, to)
-    }
-  }
-
-  places.map(place => {
-    @hops.of_records(place).map(hop => Route { kind: hop.kind, to: points[:stamp(hop.to)] })
-  })
-}
-
-// No record ever gets to a tail, so it has no successors. A place that leads to one is
-// joined to its ring's junction too, which leads to all that lies past it.
-fn Unroller.successors(self, place: Place) -> List<Place> {
-  claim every later in result { leads_to(@scenario, place, later) }
-  claim every later in result {
-    toward_result(@scenario, place) == later
-      or later is :junction(_)
-      or (later is :stamp(to) and (to.is_tail or is_listed(@scenario, to.batch, 0)))
-  }
-
-  claim if toward_result(@scenario, place) is some(next) { result.has(next) }
-  claim every hop in @hops.of_records(place) { result.has(:stamp(hop.to)) }
-
-  if toward_result(@scenario, place) is some(next) { return [next] }
-  if place is :junction(leader) { return @junctions.waiting_for(leader, @hops) }
-
-  var later = List<Place>()
-  for hop in @hops.of_records(place) {
-    later.push(:stamp(hop.to))
-    if hop.to.is_tail { later.push(@junctions.of_tail(hop.to)) }
-  }
-
-  later
-}
-
-// The lemmas from here on give the plan's claims, one at a time. Together in `Plan.new`, they'd be
-// too much for one search.
-proof fn results_have_timestamps(scenario: Scenario, places: [Place]) {
-  require every place in places {
-    if place is :window(_) | :result(_) {
-      any earlier in places { toward_result(scenario, earlier) == place }
-    }
-  }
-
-  claim have_timestamps(scenario, places)
-}
-
-// Whether the order has every edge that leads toward a result or to a higher batch.
-spec fn are_joined(scenario: Scenario, places: [Place], batches: BatchOrder, order: Order) -> Bool {
-  opaque
-
-  every later, points in order.predecessors {
-    every earlier, place in places {
-      if places.get(later) is some(next)
-          and (toward_result(scenario, place) == next or batches.joins(scenario, place, next)) {
-        points.has(earlier)
-      }
-    }
-  }
-}
-
-proof fn windows_are_joined(
-  scenario: Scenario,
-  reached: [Place],
-  places: [Place],
-  batches: BatchOrder,
-  order: Order,
-) {
-  require have_timestamps(scenario, reached), batches.is_for(scenario, reached)
-  require are_the_same(reached, places)
-  require are_joined(scenario, places, batches, order)
-  claim have_timestamps(scenario, places) and follow_all_covered(scenario, places, order)
-}
-
-proof fn only_inputs_come_first(
-  unroller: Unroller,
-  reached: [Place],
-  places: [Place],
-  order: Order,
-) {
-  require every place in reached {
-    place is :input(_) or any earlier in reached { unroller.successors(earlier).has(place) }
-  }
-
-  require are_the_same(reached, places), unroller.has_all_edges(places, order)
-  claim every point, place in places {
-    place is :input(_) or not order.predecessors[point].is_empty()
-  }
-
-  prove every point, place in places {
-    place is :input(_) or any earlier in 0..places.size { order.successors[earlier].has(point) }
-  }
-}
-
-proof fn results_are_joined(
-  scenario: Scenario,
-  reached: [Place],
-  places: [Place],
-  batches: BatchOrder,
-  order: Order,
-) {
-  require every place in reached {
-    if toward_result(scenario, place) is some(next) { reached.has(next) }
-  }
-
-  require are_the_same(reached, places), order.predecessors.size == places.size
-  require are_joined(scenario, places, batches, order)
-  claim every point, place in places {
-    if toward_result(scenario, place) is some(next) {
-      any later in order.successors[point] { places[later] == next }
-    }
-  }
-}
-
-proof fn batches_are_joined(
-  scenario: Scenario,
-  reached: [Place],
-  places: [Place],
-  batches: BatchOrder,
-  order: Order,
-) {
-  require every lower in reached {
-    every higher in reached { batches.leads_toward(scenario, reached, lower, higher) }
-  }
-
-  require are_the_same(reached, places), order.predecessors.size == places.size
-  require are_joined(scenario, places, batches, order)
-  claim every lower in 0..places.size {
-    every higher in 0..places.size {
-      if comes_before(scenario, places, lower, higher) {
-        any next in order.successors[lower] {
-          next == higher or comes_before(scenario, places, next, higher)
-        }
-      }
-    }
-  } by {
-    if comes_before(scenario, places, lower, higher) {
-      prove batches.leads_toward(scenario, reached, places[lower], places[higher])
-      if batches.after(places[lower]) is some(place) and places.find(place) is some(next) {
-        prove order.predecessors[next].has(lower) and order.successors[lower].has(next)
-        prove next == higher or comes_before(scenario, places, next, higher)
-      }
-    }
-  }
-}
-
-spec fn are_the_same(reached: [Place], places: [Place]) -> Bool {
-  (every place in places { reached.has(place) }) and every place in reached { places.has(place) }
 }

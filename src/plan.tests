@@ -1,3 +1,4 @@
+import graph
 import random
 import ./model
 import ./samples { below, mixes, plan_of, random_connection, random_scenario }
