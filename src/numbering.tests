@@ -1,7 +1,8 @@
 import random
 import ./samples { below }
 
-// The same search, with an edge from each point to all that lies past the tails.
+// The same search, with an edge from each point to all that lies past its tails. `past` has the
+// tails' edges, and `flow` the others.
 fn plain_search(flow: Graph, past: Graph, starts: [Int]) -> List<Int> {
   joined = Graph.filled_by(flow.node_count, (edit edges, point) => {
     for later in past.reachable(flow.successors(Size(point)).map(next => Int(next))) {
@@ -31,8 +32,8 @@ test "passing each tail once gives the order that passing it every time would" (
     }
   }
 
-  [some(direct), some(onward)] =
-    [Graph.from_edges(size, flow), Graph.from_edges(size, past)] else panic("the points exist")
+  [some(direct), some(onward), some(both)] =
+    [flow, past, flow + past].map(edges => Graph.from_edges(size, edges)) else panic("they exist")
   starts = List.filled_by(width, start => start)
-  expect search(direct, onward, starts) == plain_search(direct, onward, starts)
+  expect search(both, is_tail, starts) == plain_search(direct, onward, starts)
 }

@@ -3,6 +3,7 @@
 part plan/lemmas
 
 import ./batch_order { BatchOrder }
+import ./numbering
 import ./order { Order, Point }
 import ./place {
   Place, Stamp, can_be_at, closing_place, comes_before, has_result, have_timestamps, is_covered,
@@ -102,7 +103,7 @@ pub fn Plan.new(scenario: Scenario, limit: Size = max_timestamps) -> Plan {
   unroller = Unroller.new(scenario)
   reached = unroller.reached()
   batches = BatchOrder.new(scenario, reached)
-  places = unroller.in_order(reached, batches)
+  places = numbering.in_order(unroller, reached, batches)
   points = positions(places)
   order = unroller.order(places, points, batches)
   proof only_inputs_come_first(unroller, reached, places, order)

@@ -2,6 +2,7 @@
 //
 // Updates may arrive in any order, so a count can be too high, too low or even negative. Closing is
 // still safe, because an update takes away the finished work and adds the new work in one step.
+import ./numbering { is_tried_first }
 import ./numbers { Numbers }
 import ./order { Order, Point }
 
@@ -205,12 +206,6 @@ fn close_from(
   }
 
   closed
-}
-
-// Of the points that can close, the highest goes first. Junctions go before any, so that the others
-// close in the same order as if they were joined directly.
-fn is_tried_first(order: Order, one: Point, other: Point) -> Bool {
-  (order.is_junction[one], one) > (order.is_junction[other], other)
 }
 
 // The position of the first open point at or after `from`, or the end of the list.

@@ -1,17 +1,16 @@
 // Unrolls a dataflow's loops: finds the places that its batches could reach, and which of those
 // wait for which.
 //
-// A place waits for all that could send it a record, which are its hops. It may also wait with no
-// record coming: a result for its timestamp, what lies past a tail for a junction, and a running
-// total's batch for the lower ones.
-import graph { Graph }
+// A timestamp waits for each place that has a hop to it. Some waits have no hop: a result waits for
+// its timestamp, what lies past a tail waits for a junction, and a running total's batch waits for
+// the lower ones that it covers.
+import graph
 import ./batch_order { BatchOrder }
 import ./hops { Hops }
 import ./junctions { Junctions }
-import ./numbering
 import ./order { Order, Point }
 import ./place {
-  Place, have_timestamps, is_hop, is_listed, is_owed_at_first, leads_to, positions, toward_result,
+  Place, have_timestamps, is_hop, is_listed, is_owed_at_first, leads_to, toward_result,
 }
 import ./scenario { Kind, Scenario }
 
@@ -92,40 +91,6 @@ pub fn Unroller.waiting_in_any_batch(self, place: Place, batches: BatchOrder) ->
   if batches.next_batch(place) is some(next) { later.push(next) }
   for stamp in batches.covering(@scenario, place) { later.push(:window(stamp)) }
   later
-}
-
-// The same places, each before those that it holds up.
-pub fn Unroller.in_order(self, places: [Place], batches: BatchOrder) -> List<Place> {
-  proved require places.all_distinct(place => place)
-  claim result.all_distinct(place => place)
-  claim (every place in result { places.has(place) })
-    and every place in places { result.has(place) }
-
-  found = positions(places)
-  flow = Graph.of(places, (edit edges, place) => {
-    for later in @waiting_in_any_batch(place, batches) { edges.add(found[later]) }
-
-    // A tracker closes the highest point first, and windows should close lowest batch first.
-    if batches.window_before(place) is some(lower) { edges.add(found[lower]) }
-  })
-
-  past = Graph.of(places, (edit edges, place) => {
-    :stamp(stamp) = place else return
-    for next in @hops.of_tail(stamp) { edges.add(found[:stamp(next)]) }
-  })
-
-  direct = flow.filter_edges((_, edge) => places[edge.target] is not :junction(_))
-  inputs = List.filled_by(@scenario.inputs.size, input => found[:input(input)])
-
-  // This keeps the search's order, and fits the junctions in.
-  // allow(slow-guard): it looks through the points once.
-  backwards = flow.postorder(numbering.search(direct, past, inputs))
-  var turns = List.filled(places.size, 0)
-  for turn, position in backwards { turns[position] = turn }
-
-  var sorted = List.filled_by(places.size, position => position)
-  sorted.sort_by_int(position => -turns[position])
-  sorted.map(position => places[position])
 }
 
 // Joins each of the places to those that wait for it.
