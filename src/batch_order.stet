@@ -33,7 +33,7 @@ pub fn BatchOrder.new(scenario: Scenario, places: [Place]) -> BatchOrder {
     every higher in places { result.leads_toward(scenario, places, lower, higher) }
   }
 
-  claim result.is_for(scenario, places)
+  claim result.knows_every_window(scenario, places)
 
   stamps = running_stamps(scenario, places)
   var next = Map<Stamp, Stamp>()
@@ -44,7 +44,7 @@ pub fn BatchOrder.new(scenario: Scenario, places: [Place]) -> BatchOrder {
       }
     }
 
-    if scenario.has_window(stamps[at].operator) { continue }
+    if scenario.coverage(stamps[at].operator) != :all_lower { continue }
     if stamps[at - 1].operator == stamps[at].operator { next[stamps[at - 1]] = stamps[at] }
   }
 
@@ -65,8 +65,9 @@ pub fn BatchOrder.new(scenario: Scenario, places: [Place]) -> BatchOrder {
   order
 }
 
-// Whether it has all of these timestamps that have windows, all at loop count 0.
-pub spec fn BatchOrder.is_for(self, scenario: Scenario, places: [Place]) -> Bool {
+// Whether `windowed` has each timestamp of these places that has a window, and none but at loop
+// count 0. If so, `covering` leaves out no window.
+pub spec fn BatchOrder.knows_every_window(self, scenario: Scenario, places: [Place]) -> Bool {
   opaque
 
   (every stamp in @windowed { is_first_count(stamp) }) and every place in places {
@@ -152,7 +153,7 @@ pub fn BatchOrder.covering(self, scenario: Scenario, place: Place) -> [Stamp] {
   }
 
   :stamp(stamp) = place else return []
-  size = scenario.window(stamp.operator) else return []
+  some(:last(size)) = scenario.coverage(stamp.operator) else return []
   @windowed[
     @count_up_to(stamp.operator, stamp.batch)..@count_up_to(stamp.operator, stamp.batch + size - 1)
   ]

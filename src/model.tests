@@ -19,7 +19,7 @@ pub fn is_valid(scenario: Scenario) -> Bool {
   scenario.connections.all(connection => match connection.kind {
     :plain => not leads_to(plain, connection.to, connection.from)
     :feedback => every index, operator in scenario.operators {
-      operator.role != :running or not leads_to(no_exits, connection.to, index)
+      operator.role is not :running(_) or not leads_to(no_exits, connection.to, index)
     }
     :exit => not leads_to(scenario.connections, connection.to, connection.from)
   })
@@ -63,7 +63,7 @@ fn stage_of(place: Place) -> Stage {
 
 // The spot that has to be complete for this timestamp to close.
 pub fn closing_spot(scenario: Scenario, spot: Spot) -> Spot {
-  has_last = scenario.operators[spot.operator].window is not none
+  has_last = scenario.operators[spot.operator].role is :running(:last(_))
   Spot { ..spot, stage: if has_last { :window } else { :records } }
 }
 
@@ -77,7 +77,7 @@ pub fn running_spots(scenario: Scenario) -> List<Spot> {
   var spots = List<Spot>()
   for index, operator in scenario.operators {
     for input in scenario.inputs {
-      if operator.role == :running and leads_to(scenario.connections, input.operator, index) {
+      if operator.role is :running(_) and leads_to(scenario.connections, input.operator, index) {
         spots.push_unique(Spot { operator: index, batch: input.batch, loop_count: 0 })
       }
     }
@@ -93,7 +93,7 @@ pub fn is_lower(one: Spot, other: Spot) -> Bool {
 
 // Whether the figure for a running total's timestamp covers the other's records.
 pub fn is_counted(scenario: Scenario, other: Spot, figure: Spot) -> Bool {
-  first = if scenario.operators[figure.operator].window is some(size) {
+  first = if scenario.operators[figure.operator].role is :running(:last(size)) {
     figure.batch - size + 1
   } else {
     0
@@ -191,7 +191,7 @@ pub fn results(scenario: Scenario) -> Map<Spot, Int> {
 
 // What the table's `records` is for a timestamp, given the records that each has had.
 pub fn figure(scenario: Scenario, handled: Map<Spot, Int>, spot: Spot) -> Int {
-  if scenario.operators[spot.operator].role != :running { return handled.get(spot) else 0 }
+  if scenario.operators[spot.operator].role is not :running(_) { return handled.get(spot) else 0 }
   var total = 0
   for other, count in handled {
     if other.stage == :records and is_counted(scenario, other, spot) { total += count }

@@ -1,7 +1,7 @@
 // Reads a scenario from text. README.md describes the format.
 import ./scenario {
-  Broken, Connection, Input, Kind, Links, Operator, Outage, Role, Scenario, WindowSize, max_amount,
-  max_window,
+  Broken, Connection, Coverage, Input, Kind, Links, Operator, Outage, Role, Scenario, WindowSize,
+  max_amount, max_window,
 }
 
 pub data BadLine { number: Size, message: Text }
@@ -47,9 +47,11 @@ fn Parser.read(edit self, words: [Str]) {
   match words {
     [] => {}
     ["worker", name] => @add_worker(name)
-    ["operator", name, "on", worker, ..] => @add_operator(:ordinary, name, worker, words[4..])
-    ["total", name, "on", worker, ..] => @add_operator(:total, name, worker, words[4..])
-    ["running", name, "on", worker, ..] => @add_operator(:running, name, worker, words[4..])
+    ["operator", name, "on", worker, ..] =>
+      @add_operator(:ordinary, name, worker, Options.read(words[4..], ["takes"]))
+    ["total", name, "on", worker, ..] =>
+      @add_operator(:total, name, worker, Options.read(words[4..], ["takes"]))
+    ["running", name, "on", worker, ..] => @add_running_total(name, worker, words[4..])
     ["connect", from, "to", to] => @add_connection(from, to, :plain)
     ["loop", from, "to", to] => @add_connection(from, to, :feedback)
     ["exit", from, "to", to] => @add_connection(from, to, :exit)
@@ -97,19 +99,17 @@ fn Parser.add_worker(edit self, name: Str) {
   @scenario.workers.push(name)
 }
 
-fn Parser.add_operator(edit self, role: Role, name: Str, worker: Str, words: [Str]) {
-  names: List<Str> = if role == :running { ["takes", "last"] } else { ["takes"] }
-  options = Options.read(words, names)
-  window = options.number("last", low: 1, high: max_window).map(size => WindowSize(size))
+fn Parser.add_operator(edit self, role: Role, name: Str, worker: Str, options: Options) {
   ticks_per_record = options.number("takes", low: 1) else 1
   declare(edit @operators, name)
-  @scenario.operators.push(Operator {
-    name,
-    worker: @worker(worker),
-    ticks_per_record,
-    role,
-    window,
-  })
+  @scenario.operators.push(Operator { name, worker: @worker(worker), ticks_per_record, role })
+}
+
+fn Parser.add_running_total(edit self, name: Str, worker: Str, words: [Str]) {
+  options = Options.read(words, ["takes", "last"])
+  last = options.number("last", low: 1, high: max_window)
+  coverage: Coverage = if last is some(size) { :last(WindowSize(size)) } else { :all_lower }
+  @add_operator(:running(coverage), name, worker, options)
 }
 
 fn Parser.add_connection(edit self, from: Str, to: Str, kind: Kind) {

@@ -48,7 +48,7 @@ test "the words for totals are still names" {
     """)
   expect scenario.operators == [
     Operator { name: "running", worker: 0, ticks_per_record: 2, role: :total },
-    Operator { name: "total", worker: 1, ticks_per_record: 1, role: :running },
+    Operator { name: "total", worker: 1, ticks_per_record: 1, role: :running(:all_lower) },
   ]
   expect scenario.connections == [Connection { from: 1, to: 0, kind: :plain }]
 }
@@ -60,8 +60,8 @@ test "a running total's options come in either order, and last is still a name" 
     running other on last takes 3 last 100
     """)
   expect scenario.operators == [
-    Operator { name: "last", worker: 0, ticks_per_record: 2, role: :running, window: 1 },
-    Operator { name: "other", worker: 0, ticks_per_record: 3, role: :running, window: 100 },
+    Operator { name: "last", worker: 0, ticks_per_record: 2, role: :running(:last(1)) },
+    Operator { name: "other", worker: 0, ticks_per_record: 3, role: :running(:last(100)) },
   ]
 }
 

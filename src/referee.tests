@@ -28,7 +28,11 @@ pub fn watched_run(plan: Frozen<Plan>, seed: u32, until: Int? = none) -> (Simula
     outstanding: plan.places.map(place => match place {
       :input(_) => 1
       :stamp(_) | :window(_) | :junction(_) => 0
-      :result(stamp) => if plan.scenario.operators[stamp.operator].role == :running { 1 } else { 0 }
+      :result(stamp) => if plan.scenario.operators[stamp.operator].role is :running(_) {
+        1
+      } else {
+        0
+      }
     }),
   }
 

@@ -68,8 +68,7 @@ fn rows(run: Simulation) -> List<Row> {
   // A running total without a window counts the records of all its lower batches.
   var so_far = List.filled(run.plan.scenario.operators.size, Size(0))
   for edit row in found {
-    if not run.plan.scenario.is_running(row.stamp.operator) { continue }
-    if run.plan.scenario.has_window(row.stamp.operator) { continue }
+    if run.plan.scenario.coverage(row.stamp.operator) != :all_lower { continue }
     so_far[row.stamp.operator] += row.records
     row.records = so_far[row.stamp.operator]
   }

@@ -62,17 +62,18 @@ pub const mixes: List<Mix> = [without_windows, with_windows]
 // outages.
 pub fn random_scenario(edit rng: random.Rng, mix: Mix) -> Scenario {
   workers = List.filled_by(between(edit rng, 1, mix.most_workers), worker => "w{worker}")
-  role_count = if rng.chance(mix.no_totals_chance) { 1 } else { Role.all.size }
+  roles = [Role.ordinary, :total, :running(:all_lower)]
+  role_count = if rng.chance(mix.no_totals_chance) { 1 } else { roles.size }
   operator_count = between(edit rng, mix.fewest_operators, mix.most_operators)
-  operators = List.filled_by(operator_count, operator => {
-    has_last = rng.chance(mix.last_chance)
-    Operator {
-      name: "op{operator}",
-      worker: below(edit rng, workers.size),
-      ticks_per_record: between(edit rng, 1, 3),
-      role: if has_last { :running } else { Role.all[below(edit rng, role_count)] },
-      window: if has_last { between(edit rng, 1, 4) } else { none },
-    }
+  operators = List.filled_by(operator_count, operator => Operator {
+    name: "op{operator}",
+    worker: below(edit rng, workers.size),
+    ticks_per_record: between(edit rng, 1, 3),
+    role: if rng.chance(mix.last_chance) {
+      :running(:last(between(edit rng, 1, 4)))
+    } else {
+      roles[below(edit rng, role_count)]
+    },
   })
 
   // Inputs often come into the same operator, so that several batches take the same path.

@@ -29,19 +29,17 @@ pub fn Scenario.is_staffed(self) -> Bool {
 
 // Whether the operator is a total of either kind.
 pub fn Scenario.is_total(self, operator: Size) -> Bool {
-  @operators.get(operator)?.role is some(:total) | some(:running)
+  @operators.get(operator)?.role is some(:total) | some(:running(_))
 }
 
-pub fn Scenario.is_running(self, operator: Size) -> Bool {
-  @operators.get(operator)?.role == :running
+// The batches that each figure covers, if the operator is a running total.
+pub fn Scenario.coverage(self, operator: Size) -> Coverage? {
+  if @operators.get(operator)?.role is some(:running(coverage)) { coverage } else { none }
 }
 
-// How many batch numbers each figure covers, if the operator is a running total with `last`.
-pub fn Scenario.window(self, operator: Size) -> WindowSize? {
-  if @is_running(operator) { @operators[operator].window } else { none }
-}
+pub fn Scenario.is_running(self, operator: Size) -> Bool { @coverage(operator) is not none }
 
-pub fn Scenario.has_window(self, operator: Size) -> Bool { @window(operator) is not none }
+pub fn Scenario.has_window(self, operator: Size) -> Bool { @coverage(operator) is some(:last(_)) }
 
 // The operators, joined by the connections of these kinds.
 pub fn Scenario.operator_graph(self, kinds: [Kind]) -> Graph {
@@ -51,19 +49,18 @@ pub fn Scenario.operator_graph(self, kinds: [Kind]) -> Graph {
   Graph.from_edges(@operators.size, edges) else panic("connections join known operators")
 }
 
-pub data Operator {
-  name: Text,
-  worker: Size,
-  ticks_per_record: Size,
-  role: Role = :ordinary,
-  window: WindowSize? = none,  // Only for a running total with `last`.
-}
+pub data Operator { name: Text, worker: Size, ticks_per_record: Size, role: Role = :ordinary }
 
 // What an operator does with the records that it handles.
 pub type Role =
-  | ordinary  // passes each one on
-  | total     // sends one result when it closes a timestamp at which it had any
-  | running   // closes its batches in order, and sends one result for each
+  | ordinary           // passes each one on
+  | total              // sends one result when it closes a timestamp at which it had any
+  | running(Coverage)  // sends one result for each batch, once all that it covers are handled
+
+// The batches that a running total's figure covers.
+pub type Coverage =
+  | all_lower         // its own and every lower one
+  | last(WindowSize)  // this many batch numbers, ending with its own
 
 // What a connection does to a record's loop count.
 pub type Kind =

@@ -42,7 +42,7 @@ fn check_running_totals(scenario: Scenario) {
   is_after_loop =
     scenario.operator_graph([:plain]).reached(loops.map(connection => Int(connection.to)))
   for index, operator in scenario.operators {
-    if operator.role == :running and is_after_loop[index] {
+    if operator.role is :running(_) and is_after_loop[index] {
       fail BadDataflow.running_after_loop(operator.name)
     }
   }

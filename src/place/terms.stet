@@ -78,7 +78,7 @@ pub spec fn leads_to(scenario: Scenario, from: Place, to: Place) -> Bool {
 
 // With `last N`, the figure for batch B covers the batches from B - N + 1 to B.
 pub spec fn is_in_window(scenario: Scenario, covered: Stamp, stamp: Stamp) -> Bool {
-  scenario.window(stamp.operator) is some(size)
+  scenario.coverage(stamp.operator) is some(:last(size))
     and covered.operator == stamp.operator
     and stamp.batch - size + 1 <= covered.batch <= stamp.batch
 }
@@ -92,8 +92,7 @@ pub spec fn is_covered(scenario: Scenario, places: [Place], point: Int, window: 
 
 // Without `last`, a running total's figure covers every lower batch.
 pub spec fn is_lower_batch(scenario: Scenario, lower: Stamp, higher: Stamp) -> Bool {
-  scenario.is_running(lower.operator)
-    and not scenario.has_window(lower.operator)
+  scenario.coverage(lower.operator) == :all_lower
     and higher.operator == lower.operator
     and lower.batch < higher.batch
 }

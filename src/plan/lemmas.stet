@@ -86,7 +86,7 @@ proof fn windows_are_joined(
   batches: BatchOrder,
   order: Order,
 ) {
-  require have_timestamps(scenario, reached), batches.is_for(scenario, reached)
+  require have_timestamps(scenario, reached), batches.knows_every_window(scenario, reached)
   require are_the_same(reached, places)
   require are_joined(scenario, places, batches, order)
   claim have_timestamps(scenario, places) and follow_all_covered(scenario, places, order)
