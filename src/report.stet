@@ -1,6 +1,6 @@
 // Puts a run into words.
 import unicode
-import ./figures
+import ./figures { Figure }
 import ./holdups { Holdup }
 import ./order { Point }
 import ./place { Stamp }
@@ -8,12 +8,12 @@ import ./plan { Plan }
 import ./simulation { Happening, Simulation }
 import ./tracker { Update }
 
-// An operator's timestamp, the point that closes it, and how many records it counts so far.
-data Row { point: Point, stamp: Stamp, records: Size }
-
 pub fn summary(run: Simulation) -> Text {
-  var closed = List<(Int, Row)>(), open = List<Row>()
-  for row in rows(run) {
+  var rows = figures.of_run(run)
+  rows.sort_by(row => (row.stamp.batch, row.stamp.loop_count, row.stamp.operator))
+
+  var closed = List<(Int, Figure)>(), open = List<Figure>()
+  for row in take rows {
     if run.closed_at[row.point] is some(tick) { closed.push((tick, row)) } else { open.push(row) }
   }
 
@@ -50,36 +50,10 @@ fn changes_text(plan: Plan, update: Update) -> Text {
   text
 }
 
-fn rows(run: Simulation) -> List<Row> {
-  var found = List<Row>()
-  for point, place in run.plan.places {
-    stamp = run.plan.closes(point) else continue
-    records = if place is :window(_) {
-      Size(figures.of_window(run, point))
-    } else {
-      run.handled[point]
-    }
-
-    found.push(Row { point, stamp, records })
-  }
-
-  found.sort_by(row => (row.stamp.batch, row.stamp.loop_count, row.stamp.operator))
-
-  // A running total without a window counts the records of all its lower batches.
-  var so_far = List.filled(run.plan.scenario.operators.size, Size(0))
-  for edit row in found {
-    if run.plan.scenario.coverage(row.stamp.operator) != :all_lower { continue }
-    so_far[row.stamp.operator] += row.records
-    row.records = so_far[row.stamp.operator]
-  }
-
-  found
-}
-
-fn closings(run: Simulation, closed: [(Int, Row)]) -> Text {
+fn closings(run: Simulation, closed: [(Int, Figure)]) -> Text {
   if closed.is_empty() { return "" }
   var cells: List<List<Text>> = [["closed at", "operator", "batch", "loop", "records"]]
-  for (tick, Row { stamp, records, .. }) in closed {
+  for (tick, Figure { stamp, records, .. }) in closed {
     name = run.plan.scenario.operators[stamp.operator].name
     cells.push(["{tick}", name, "{stamp.batch}", loop_text(stamp), "{records}"])
   }
@@ -87,7 +61,7 @@ fn closings(run: Simulation, closed: [(Int, Row)]) -> Text {
   unicode.format_table(cells, [:right, :left, :right, :left, :right]) + "\n"
 }
 
-fn still_open(run: Simulation, open: [Row]) -> Text {
+fn still_open(run: Simulation, open: [Figure]) -> Text {
   if open.is_empty() { return "" }
   found = holdups.find(run)
   var text = ""
