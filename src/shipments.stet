@@ -1,6 +1,6 @@
 // The two ends of the link that takes one worker's records to another. The sender numbers its
 // shipments and keeps each until it's confirmed, and the receiver accepts each number once.
-import ./allowance { Allowance, tries_earned }
+import ./allowance { Allowance }
 import ./numbers { Numbers }
 import ./order { Point }
 import ./scenario { Links }
@@ -69,13 +69,13 @@ pub fn Outbox.resend(edit self, arrived: Numbers, mark: Size, links: Links) -> L
 
   rest = @unconfirmed[@unconfirmed.partition_point(each => each.number < arrived.first_missing)..]
   overdue = rest[..rest.partition_point(shipment => shipment.number < mark)]
-  earned = tries_earned(@next_number, arrived.first_missing, links)
-  count = @allowance.spend(earned, overdue, shipment => not arrived.has(shipment.number))
-  missing = overdue[..count].filter(shipment => not arrived.has(shipment.number))
+  resend = @allowance.resend(overdue, @next_number, arrived.first_missing, links, shipment => {
+    not arrived.has(shipment.number)
+  })
 
   // This looks at every shipment, so it waits until the allowance has paid for that.
-  if count == overdue.size { @confirm(arrived) }
-  missing
+  if resend.checked == overdue.size { @confirm(arrived) }
+  resend.missing
 }
 
 pub type Inbox {

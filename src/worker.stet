@@ -12,7 +12,7 @@
 // start.
 part worker/terms
 
-import ./allowance { Allowance, tries_earned }
+import ./allowance { Allowance }
 import ./backlog { Backlog, Source, Time, held_at_first, may_queue }
 import ./guarantees { flows_forward }
 import ./numbers { Numbers }
@@ -185,9 +185,14 @@ fn Peer.missing_updates(
   }
 
   overdue = journal[@confirmed_updates..max(@confirmed_updates, answer.marks.updates)]
-  earned = tries_earned(journal.size, @confirmed_updates, links)
-  count = @allowance.spend(earned, overdue, update => not answer.has(update))
-  overdue[..count].filter(update => not answer.has(update))
+  resend = @allowance.resend(
+    overdue,
+    journal.size,
+    @confirmed_updates,
+    links,
+    update => not answer.has(update),
+  )
+  resend.missing
 }
 
 // Does all that's due by this tick.
