@@ -44,7 +44,7 @@ fn is_shown(plan: Plan, worker: Size, point: Point) -> Bool {
 // be missing.
 fn earliest_causes(plan: Plan, view: Tracker, worker: Size) -> Map<Point, List<Point>> {
   var causes = Map<Point, List<Point>>()
-  for Recipe { point, own, inherited } in reverse recipes(plan, view, worker) {
+  for Recipe { point, own, inherited } in reverse choose_recipes(plan, view, worker) {
     var all = Set.of(own)
     for earlier in inherited { all.extend(causes[earlier]) }
     causes[point] = all.keys().sorted()
@@ -53,7 +53,8 @@ fn earliest_causes(plan: Plan, view: Tracker, worker: Size) -> Map<Point, List<P
   causes
 }
 
-// A point's list of causes has some of its own, and all those in some earlier points' lists.
+// How to make a point's list of causes: some of its own, and all those in some earlier points'
+// lists.
 data Recipe {
   point: Point,
   own: List<Point> = [],
@@ -64,39 +65,50 @@ fn Recipe.inherits(self, point: Point) -> Bool {
   @inherited.get(@inherited.partition_point(earlier => earlier > point)) == point
 }
 
-// Decides which points get a list, from the highest down. To a worker that has been down, a great
+// Decides which points get a recipe, from the highest down. To a worker that has been down, a great
 // many can be open with a great many causes each, though few are shown. So a point that isn't shown
-// only gets a list if several others need its causes, and they can't all get them from one.
-fn recipes(plan: Plan, view: Tracker, worker: Size) -> List<Recipe> {
-  var found = List<Recipe>()
+// only gets its own if no other recipe can pass its causes on to all that need them.
+fn choose_recipes(plan: Plan, view: Tracker, worker: Size) -> List<Recipe> {
+  var recipes = List<Recipe>()
 
-  // For each point, the positions in `found` of the lists that need its causes.
-  var needed_by = List.filled(plan.places.size, List<Size>())
+  // For each point, its heirs: the positions of the recipes that need its causes.
+  var heirs_of = List.filled(plan.places.size, List<Size>())
   for point in reverse 0..plan.places.size {
     if view.is_closed[point] { continue }
-    var users = replace(edit needed_by[point], [])
-    users.sort()
-    users.dedup()
+    var heirs = replace(edit heirs_of[point], [])
+    heirs.sort()
+    heirs.dedup()
 
-    var list = found.size
-    if not is_shown(plan, worker, point) {
-      nearest = users.last() else continue
-      if users.all(user => user == nearest or found[user].inherits(found[nearest].point)) {
-        list = nearest
-      }
-    }
-
-    if list == found.size {
-      for user in users { found[user].inherited.push(point) }
-      found.push(Recipe { point })
+    // The recipe that collects this point's causes.
+    collector = if is_shown(plan, worker, point) {
+      add_recipe(point, heirs, edit recipes)
+    } else if heirs.is_empty() {
+      continue
+    } else {
+      heir_that_serves_all(heirs, recipes) else add_recipe(point, heirs, edit recipes)
     }
 
     sources = inherits_from(plan, view, point)
-    if sources.is_empty() { found[list].own.push(point) }
-    for earlier in sources { needed_by[earlier].push(list) }
+    if sources.is_empty() { recipes[collector].own.push(point) }
+    for earlier in sources { heirs_of[earlier].push(collector) }
   }
 
-  found
+  recipes
+}
+
+// Gives the point a recipe of its own, which its heirs inherit, and returns its position.
+fn add_recipe(point: Point, heirs: [Size], edit recipes: List<Recipe>) -> Size {
+  for heir in heirs { recipes[heir].inherited.push(point) }
+  recipes.push(Recipe { point })
+  recipes.size - 1
+}
+
+// The heir that all the others already inherit, if there is one. A recipe only inherits those that
+// were added after it, so that can only be the last.
+fn heir_that_serves_all(heirs: [Size], recipes: [Recipe]) -> Size? {
+  last = try heirs.last()
+  serves_all = heirs.all(heir => heir == last or recipes[heir].inherits(recipes[last].point))
+  if serves_all { last } else { none }
 }
 
 // The open points just before this one whose causes are its causes too.
