@@ -74,7 +74,8 @@ pub spec fn history(workers: [Worker]) -> [Frozen<Update>] {
   workers.flat_map(worker => worker.made)
 }
 
-// The work that really exists at a point: inputs still to come, and records queued or in transit.
+// The work that really exists at a point: inputs still to come, records queued or in transit, and
+// results that are owed.
 pub spec fn outstanding(workers: [Worker], point: Int) -> Int {
   claim every worker in workers { worker.backlog.held_at(point) <= result }
   claim result >= 0

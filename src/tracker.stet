@@ -99,7 +99,7 @@ pub fn Tracker.new(order: Frozen<Order>, worker_count: Size) -> Tracker {
 }
 
 // Whether the update only starts work directly after the work that it finished.
-pub fn follows(order: Order, update: Update) -> Bool {
+fn starts_only_successors(order: Order, update: Update) -> Bool {
   update.finished < order.successors.size
     and update.started.all(work => order.successors[update.finished].has(work.point))
 }
@@ -107,13 +107,16 @@ pub fn follows(order: Order, update: Update) -> Bool {
 // Whether the update makes sense here. Unless it's a repeat, it has to be about an open point.
 pub fn Tracker.can_apply(self, update: Update) -> Bool {
   update.origin < @heard.size
-    and follows(@order, update)
+    and starts_only_successors(@order, update)
     and (@heard[update.origin].has(update.number) or not @is_closed[update.finished])
 }
 
 // Applies an update, and returns the points that this closed, each after its predecessors. Returns
 // none for an update that was applied before.
 pub fn Tracker.apply(edit self, update: Frozen<Update>) -> List<Point>? {
+  // Claims say nothing of a call that panics, so each caller has to prove that this never does.
+  // That proof isn't run, so the plain `require` still catches a bad update in a test or an
+  // unproved build.
   proved require @can_apply(update)
   require @can_apply(update)
 

@@ -272,6 +272,9 @@ pub fn Worker.in_transit_to(self, receiver: Worker) -> List<Records> {
 // each caller has to prove that it's in time.
 fn enqueue(records: Records, tracker: Tracker, edit backlog: Backlog) {
   proved require may_queue(backlog.plan, backlog.worker, records)
+
+  // The first of these shows that the rule doesn't just hold because a late record would panic. It
+  // isn't run, so the second still catches one in a test or an unproved build.
   proved require tracker.is_closed.get(records.point) != true
   require not tracker.is_closed[records.point]
 
