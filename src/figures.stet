@@ -38,17 +38,30 @@ fn of_window(run: Simulation, window: Point) -> Int {
   claim result == range_list(0, run.handled.size).sum(point => counted(run, point, window))
 
   covered = run.plan.order.predecessors[window]
-  prove every point in covered { range_list(0, run.handled.size)[point] == point }
-  proof sum_splits(
-    range_list(0, run.handled.size),
-    covered.map(point => Int(point)),
-    point => counted(run, point, window),
-  )
+  prove every point in covered { counted(run, point, window) == run.handled[point] }
+  prove every point in 0..run.handled.size {
+    covered.has(point) or counted(run, point, window) == 0
+  }
+
+  proof sum_of_some(run.handled, covered, point => counted(run, point, window))
   covered.sum(point => Int(run.handled[point]))
 }
 
 spec fn counted(run: Simulation, point: Int, window: Int) -> Int {
   if is_covered(run.plan.scenario, run.plan.places, point, window) { run.handled[point] } else { 0 }
+}
+
+// Summing over all the points gives the total for those that are chosen, if the others add nothing.
+proof fn sum_of_some(handled: [Size], chosen: [Point], amount: fn(Int) -> Int) {
+  require chosen.all_distinct(point => point)
+  require every point in chosen { point < handled.size and amount(point) == handled[point] }
+  require every point in 0..handled.size { chosen.has(point) or amount(point) == 0 }
+  require handled.size <= Size.largest()
+  claim range_list(0, handled.size).sum(amount) == chosen.sum(point => Int(handled[point]))
+
+  prove every point in chosen { range_list(0, handled.size)[point] == point }
+
+  sum_splits(range_list(0, handled.size), chosen.map(point => Int(point)), amount)
 }
 
 // **A figure with `last` is final.** Once a window has closed, so has the point of each batch that
