@@ -53,13 +53,6 @@ pub fn BatchOrder.new(scenario: Scenario, places: [Place]) -> BatchOrder {
   // The timestamps are sorted, so the one just after the lower can't be past the higher.
   prove every lower in places {
     every higher in places { order.leads_toward(scenario, places, lower, higher) }
-  } by {
-    if lower is :stamp(one) and higher is :stamp(other) and is_lower_batch(scenario, one, other) {
-      if stamps.find(one) is some(i) and stamps.find(other) is some(j) {
-        prove i < j and stamps[i + 1].operator == one.operator
-        prove order.next_batch(lower) == :stamp(stamps[i + 1])
-      }
-    }
   }
 
   order

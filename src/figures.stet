@@ -38,7 +38,11 @@ fn of_window(run: Simulation, window: Point) -> Int {
   claim result == range_list(0, run.handled.size).sum(point => counted(run, point, window))
 
   covered = run.plan.order.predecessors[window]
+
+  // A window only follows the batches that it covers.
   prove every point in covered { counted(run, point, window) == run.handled[point] }
+
+  // And it follows all of them.
   prove every point in 0..run.handled.size {
     covered.has(point) or counted(run, point, window) == 0
   }
