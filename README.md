@@ -1,15 +1,51 @@
 # progress
 
-Progress tracking for a distributed dataflow with loops. You describe operators, connections and
-input batches. Simulated workers run them over unreliable links, and the command shows when each
-operator may close each timestamp (a batch and a loop count), and what's holding up the others.
+A team that processes streams needs to know when a result is final, even though records may go round
+a loop several times and machines may fail. This command lets you try that out. You describe a
+dataflow and what goes wrong in it, and it simulates the workers that run it. It then shows when each
+result became final, and what is holding up the others.
+
+It uses these words:
+
+- A **worker** is a simulated machine, and an **operator** is a step of the dataflow that runs on one.
+- A **tick** is one step of simulated time, which starts at 0. By default, an operator takes one tick
+  to handle a record, and a message takes one to get to another worker.
+- A **timestamp** is the batch number and the loop count that a record carries.
+- An operator **closes** a timestamp once its worker knows that it has handled every record with that
+  timestamp, and that no more can come. Its result for that timestamp is then final. Until then, the
+  timestamp is **open**.
 
 ## Running it
+
+The file examples/outage.flow is a scenario in which a worker dies in the middle of batch 1:
+
+    # south goes down for good while it has records of batch 1.
+    worker north
+    worker south
+    worker west
+
+    operator read on north
+    operator backfill on north
+    operator score on south takes 4
+    operator archive on west
+    operator total on west
+
+    connect read to score
+    connect read to archive
+    connect score to total
+    connect backfill to total
+
+    batch 1 into read records 3
+    batch 2 into backfill at 10
+
+    down south from 8
+
+Build the command and run it from the top of the project:
 
     stet build
     tmp/main examples/outage.flow
 
-In that example a worker dies in the middle of batch 1, and the rest of the dataflow carries on:
+It prints this report:
 
     closed at  operator  batch  loop  records
             3  read          1  0           3
@@ -25,17 +61,24 @@ In that example a worker dies in the middle of batch 1, and the rest of the data
     4 of 6 timestamps closed. The run settled at tick 16.
     Messages: 88 sent, 14 lost, 0 repeated. Repeated updates ignored: 0.
 
-`records` is the operator's final result: how many it handled at that timestamp. A loop count such
-as `3+` stands for 3 and every later one. Another example has a loop and lossy links:
+The table has a row for each timestamp that closed. It gives the tick at which that happened, and
+`records` is how many the operator handled there. Where there's a loop, a count such as `3+` stands
+for 3 and every higher one.
 
-    tmp/main examples/refine.flow --until 40   # stop partway
-    tmp/main examples/refine.flow --seed 7     # other faults
-    tmp/main examples/refine.flow --trace      # show each numbered update
+Below the table, each open timestamp is shown with the earliest work that holds it up. Here `south`
+went down with two records left, so `score` and `total` can't close batch 1. Everything else closed,
+including batch 2 at `total`. The run has settled, which means that nothing more can happen.
 
-With no file, it reads standard input. It exits with 0 if every timestamp closed, 1 if some are
-still open, 2 for a bad scenario or option, and 3 if the output couldn't be written.
+There are three options, which you can try on an example that has a loop and lossy links:
 
-## Scenarios
+    tmp/main examples/refine.flow --until 40   # Stop after tick 40.
+    tmp/main examples/refine.flow --seed 7     # Lose, repeat and delay other messages.
+    tmp/main examples/refine.flow --trace      # First show each update and each closing.
+
+With no file, the command reads standard input. It exits with 0 if every timestamp closed, 1 if some
+are still open, 2 for a bad scenario or option, and 3 if the output couldn't be written.
+
+## Writing a scenario
 
 One statement goes on each line, which may end in LF, CRLF or a lone CR. A `#` starts a comment where
 a word would begin, and elsewhere it's part of its word, as in `node#1`. Declare a name before you
@@ -43,10 +86,10 @@ use it. The parts in brackets are optional, may come in any order, and are shown
 
 | Statement | Meaning |
 |-|-|
-| `worker NAME` | A worker, with a link to every other. |
-| `operator NAME on WORKER [takes 1]` | An operator, which takes this many ticks for each record. |
-| `total NAME on WORKER [takes 1]` | An operator that sends one result for each timestamp at which it had records. See Totals. |
-| `running NAME on WORKER [takes 1] [last N]` | A total so far, which sends one result for each batch. With `last`, it counts just the last N batches, where N is from 1 to 100. |
+| `worker NAME` | This declares a worker, which has a link to every other. |
+| `operator NAME on WORKER [takes 1]` | The operator takes this many ticks for each record. |
+| `total NAME on WORKER [takes 1]` | The operator sends one result for each timestamp at which it had records. See Totals. |
+| `running NAME on WORKER [takes 1] [last N]` | The operator keeps a total so far, and sends one result for each batch. With `last`, it counts just the last N batches, where N is from 1 to 100. |
 | `connect A to B` | A sends B a copy of every record. |
 | `loop A to B` | A sends B each record that has loops left to do, and adds 1 to its loop count. |
 | `exit A to B` | A sends B each record that it didn't send round a loop, with its count reset to 0. |
@@ -64,30 +107,12 @@ the ticks that it has had. With `down a from 10 until 50`, a record that's begun
 if it takes 10, and at 51 if it takes 11. A tick that several outages cover is lost once. A cut link
 pauses nothing, and inputs and messages keep their own times.
 
-A scenario may have up to 1,000,000 timestamps, counted over all operators and batches as in the
-report's "N of M timestamps closed". One with more is refused with exit code 2, whatever the options.
-A bad line or an invalid dataflow is reported first. A large `loops` that meets no loop adds no
-timestamps.
-
-A scenario's file has no size limit. It's read whole before its timestamps are counted, which takes
-time and memory in step with its length. Refusing 20 million `batch` lines (430 MB) took 3 s and
-1.5 GB.
-
-A run is kept in memory, including every update and a count on each worker for every timestamp that
-it lists. So a run with very many records can still exhaust memory, unless `--until` stops it, and so
-can one that's near the limit and has very many workers or connections. With three workers, half a
-million records that loop twice took 7 s and 0.4 GB, and one record that loops through a million
-timestamps took 9 s and 0.7 GB. On one worker, such a loop with 50 exits took 16 s and 2 GB. Every
-worker talks to every other, so one record that passes through 100 workers takes a second or two, and
-through 200 about 30 s. A million batches took 2 s and 0.9 GB at an ordinary operator, and 4 s and
-1.3 GB at a total of either kind. With `last 7` they took 7 s and 1.6 GB, and with `last 100`, 15 s
-and 3.3 GB.
-
 ## Totals
 
-Totals are connected, fed, timed and paused like any operator, and list the same timestamps.
-examples/totals.flow has both kinds:
+A total gathers records into one result. It's connected, fed, timed and paused like any operator, and
+lists the same timestamps. The file examples/totals.flow has both kinds:
 
+    # Each batch is counted by itself, and added to a total so far. Batch 2 comes in before batch 1.
     worker north
     worker south
 
@@ -148,8 +173,9 @@ batches are open at a running total, each is shown just the holdups of the lowes
 ### The last few batches
 
 With `last N`, a running total's figure for batch B covers the batches numbered from B - N + 1 to B.
-A batch that it doesn't list takes up its place and adds nothing. examples/window.flow is:
+A batch that it doesn't list takes up its place and adds nothing. This is examples/window.flow:
 
+    # A figure for the last three batches. Batch 1 comes in late, and there's no batch 3.
     worker north
 
     running recent on north last 3
@@ -175,30 +201,36 @@ lower batch is still open. Its `records` is how many those were. Until then, it'
 holdups of the lowest batch whose records it's waiting for. There's still one result for each listed
 batch, lowest first within a tick, and the loops that it needs come from its own batch's records alone.
 
-## How it works
+## Limits
 
-Each worker keeps its own count of the outstanding work at every operator and timestamp. When it
-handles a record, it tells the others in one numbered update: one fewer here, and so many more
-there. They apply each update once, in whatever order it comes. An operator closes a timestamp when
-the counts are zero there and everywhere that leads to it. Workers ask each other what has arrived,
-and resend or relay what hasn't. If that keeps being lost, they try just the oldest messages until
-some get through. A result that's owed has a count of its own, which comes between its total's
-timestamp and all that the total is connected to. With `last`, a batch's window comes before its
-result, and waits for the counts of all the batches that it covers.
+These can surprise you when you read a report:
 
-A worker's rules are in src/worker.stet, which keeps its counts in src/tracker.stet, its work in
-src/backlog.stet and its links in src/shipments.stet. src/allowance.stet limits what it sends again.
-src/plan.stet works out what leads to what, once src/timestamps.stet has found that the scenario isn't
-too big. For it, src/rings.stet finds the operators that lead to each other, src/batch_order.stet
-lines up each running total's batches, and src/numbering.stet puts its points in order. src/due.stet
-decides the order in which results are sent.
+- A scenario with no batches has nothing to close, so it exits with 0. So does an empty one.
+- With `--until`, "lost" includes the messages that are still in flight and will be lost.
+- Only the earliest work is shown as a holdup, which can hide a dead worker further along.
+- An `exit` from an operator that has no `loop` of its own takes a copy of a record on every pass.
+- Nested loops multiply records, since a copy goes round each of them.
+
+These limit how big a scenario can be:
+
+- A scenario may have up to 1,000,000 timestamps, counted as in the report's "N of M timestamps
+  closed". One with more is refused with exit code 2, whatever the options, though a bad line or an
+  invalid dataflow is reported first. A large `loops` that meets no loop adds no timestamps.
+- A run at that limit usually takes a few seconds and about 1 GB, or 15 s and 3 GB with `last 100`.
+- The file has no size limit, and is read whole. The run is kept in memory too, so very many records,
+  workers or connections can exhaust that. `--until` can stop a run before its records do.
+- Very high `loss`, many idle operators or hundreds of workers make a run slow.
+- Many stuck batches at a running total can make a report huge, since each repeats the holdups of the
+  lowest.
 
 ## What's proved
 
-These are proved of the workers and the simulation that really run. They hold for any scenario,
-whichever messages are lost, repeated or reordered, and whichever workers are down. Outstanding work
-is an input that has yet to arrive, a record that has yet to be handled, or a result that's owed. Once
-a result is sent, it's a record.
+`stet prove` proves these rules of the workers and the simulation that really run. They hold for any
+scenario, whichever messages are lost, repeated or reordered, and whichever workers are down.
+
+Outstanding work is an input that has yet to arrive, a record that has yet to be handled, or a result
+that's owed. Once a result is sent, it's a record. An update is a numbered message in which a worker
+tells the others how that work has changed, and each worker keeps its own counts of it.
 
 - **Closed is final.** Once an operator has closed a timestamp, no record for it is waiting or in
   transit anywhere, and none is ever queued there. Its closing tick, and how many records were handled
@@ -226,57 +258,77 @@ a result is sent, it's a record.
   this is at the same tick and lowest batch first, how many loops the result needs, and that a total
   passes nothing else on, is only tested.
 
-They rest on these, which are proved too:
+Those rules rest on these, which are proved too:
 
 - A worker uses each number once, finishes only work that it holds, and queues or sends exactly the
-  records that its update announces. It queues a repeated shipment once. It announces exactly those
-  of its operators' timestamps that its tracker closes, once each (src/worker.stet).
-- In the plan, a record only goes to a successor of its point, only inputs have no predecessors, no
-  record gets to a count such as `3+`, and one point only holds up another if the connections lead
-  there, or the other is its result or a batch of the same running total that covers it. That holds
-  too by way of the junctions that join counts such as `3+` (src/plan.stet, src/rings.stet).
+  records that its update announces. It queues a repeated shipment of records once. It announces each
+  timestamp that it closes once, and no other (src/worker.stet).
+- A record only goes to a timestamp that waits for it, and never to a count such as `3+`. Work only
+  holds up what the connections lead to, its own total's result, or a batch of the same running total
+  that covers it (src/plan.stet).
 - The network only delivers messages that were sent (src/network.stet).
 
 The proofs don't cover reading the scenario, whether every timestamp that it should have is listed, or
 printing the report, with its figures and holdups. They don't say at which tick anything happens, that
 a run ends, what it costs, or that it never panics.
 
-## What's only tested, or checked at run time
+## What's only tested
 
-Random dataflows with random faults are compared with a plain model, and watched by a referee that
-sees every worker. They have up to four workers, eight operators and totals joined in any valid way,
-and records that need up to six loops. Half have up to seven batches, and running totals with `last 1`
-to `last 4`. That tests:
+`stet test --scripts` runs the tests. Many of them run random dataflows with random faults, compare
+each run with a plain model, and have a referee watch every worker. Those dataflows have up to four
+workers and eight operators, and records that need up to six loops. Half of them have up to seven
+batches, and running totals with `last 1` to `last 4`. They test these rules:
 
-- that exactly the invalid dataflows are refused, and that the plan leaves out no connection;
-- that a valid scenario is refused as too big exactly when it has more timestamps than the limit,
-  which is set low for this;
-- that each record takes the right connections, so that each result is right;
-- that the table has the final figure for each closed timestamp, whenever a run stops;
-- that every timestamp closes and every result is sent if everything recovers, and that a run ends;
-- that each result is sent at the tick when its timestamp closes, lowest batch first;
-- that resending and relaying get each update to every worker that's still in touch;
-- that inputs arrive on time, and a worker that's down does nothing;
-- that each record is finished as soon as its worker has been up for `takes` ticks, and no sooner;
-- that the ticks and the counts of messages are the same as in a run that skips no ticks;
-- that each open timestamp is shown exactly the earliest work that holds it up, which at a running
-  total is that of the lowest batch that it's waiting for.
+- Exactly the invalid dataflows are refused, and no connection is left out of a valid one.
+- A valid scenario is refused as too big exactly when it has more timestamps than the limit, which is
+  set low for this test.
+- Each record takes the right connections, so each result is right.
+- Whenever a run stops, the table has the final figure for each closed timestamp.
+- A run ends. If everything recovers, every timestamp closes and every result is sent.
+- Each result is sent at the tick when its timestamp closes, lowest batch first.
+- Resending and relaying get each update to every worker that's still in touch.
+- Inputs arrive on time, and a worker that's down does nothing.
+- Each record is finished as soon as its worker has been up for `takes` ticks, and no sooner.
+- The ticks and the counts of messages are the same as in a run that skips no ticks.
+- Each open timestamp is shown exactly the earliest work that holds it up. At a running total, that's
+  the work of the lowest batch that it's waiting for.
 
-Other random inputs test:
+Other random inputs test these:
 
-- that messages grow in step with records and outages, whatever their rhythm, and that all that was
-  lost arrives within six round trips of the last one. These have 1,500 records and no `loss`;
-- that a plan's size is in step with its timestamps and their connections, for hundreds of operators;
-- that every word outside a comment is read as it's written, and that an error gives the right line,
-  with any white space and any mix of line ends.
+- Messages grow in step with records and outages, whatever their rhythm, and all that was lost arrives
+  within six round trips of the last outage. These runs have 1,500 records and no `loss`.
+- A plan's size is in step with its timestamps and their connections, for hundreds of operators.
+- Every word outside a comment is read as it's written, and an error gives the right line, with any
+  white space and any mix of line ends.
 
-The rest of the parser, the network's faults and delays, and the wording of the report are tested by
-examples. A script tests that a run's time and output grow in step with its records, loops, batches
-and outages, and with the batches at a running total, with or without `last`, whether or not they're
-stuck. Another tests that a short report costs little more with a worker down, and that a pipeline of
-loops costs about the same with `connect` as with `exit`. A third tests the real limit on timestamps,
-and that scenarios far over it are refused quickly.
+Examples test the rest of the parser, the network's faults and delays, the wording of the report, and
+the three reports on this page.
 
-As a plan is built, it's checked that each input has an operator and each operator a worker, that
-a running total only has loop count 0, and that the unrolled dataflow has no cycle. A failure there
-would be a bug, and stops the program.
+The scripts in test/ try large scenarios. They test that a run's time and output grow in step with its
+records, loops, batches and outages, and that the real limit on timestamps is exact and quick to refuse.
+They also test that a short report costs little more with a worker down, and that a pipeline of loops
+costs about the same with `connect` as with `exit`.
+
+A few things are checked on every run instead: each input has an operator and each operator a worker,
+a running total only has loop count 0, and no timestamp waits for itself. A failure there would be a
+bug, and stops the program.
+
+## How it works
+
+Each worker keeps its own count of the outstanding work at every operator and timestamp. When it
+handles a record, it tells the others in one numbered update that there's one fewer here, and so many
+more there. They apply each update once, in whatever order it comes. An operator closes a timestamp
+when the counts are zero there and everywhere that leads to it. Workers ask each other what has
+arrived, and resend or relay what hasn't. If that keeps being lost, they try just the oldest messages
+until some get through.
+
+To read the code, start with these:
+
+- src/place.stet says where work can be outstanding, and src/plan.stet holds what waits for what.
+  src/unroller.stet works that out, and src/numbering.stet puts it in order.
+- src/worker.stet has a worker's rules, and src/tracker.stet has its counts.
+- src/simulation.stet runs the workers. src/report.stet prints the outcome, with the help of
+  src/figures.stet and src/holdups.stet.
+- src/command/ has the tests of the whole command, with a file for each subject.
+
+NOTES.md lists the rules that must always hold, and the finer points that this page leaves out.

@@ -2,6 +2,7 @@
 import server/scenarios { run_command, write_file }
 import ../main { success, with_tool }
 
+const readme: [u8] = embed "../../README.md"
 const outage: [u8] = embed "../../examples/outage.flow"
 const totals: [u8] = embed "../../examples/totals.flow"
 const window: [u8] = embed "../../examples/window.flow"
@@ -65,5 +66,16 @@ test "README.md's example of a window closes its later batches first" with scena
       Messages: 0 sent, 0 lost, 0 repeated. Repeated updates ignored: 0.
 
       """)
+  })
+}
+
+test "README.md shows each example as it is, with the report that it prints" with scenarios {
+  example = each([outage, totals, window])
+  with_tool(() => {
+    scenario = example.utf8() else panic("an example is text")
+    for text in [scenario, run_command("", input: example).stdout] {
+      indented = text.lines().map(line => if line.is_empty() { "\n" } else { "    {line}\n" })
+      expect readme.contains("\n\n{indented.join("")}\n")
+    }
   })
 }
