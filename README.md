@@ -218,7 +218,7 @@ These limit how big a scenario can be:
   invalid dataflow is reported first. A large `loops` that meets no loop adds no timestamps.
 - A run at that limit usually takes a few seconds and about 1 GB, or 15 s and 3 GB with `last 100`.
 - The file has no size limit, and is read whole. The run is kept in memory too, so very many records,
-  workers or connections can exhaust that. `--until` can stop a run before its records do.
+  workers or connections can exhaust that. With very many records, use `--until` to stop early.
 - Very high `loss`, many idle operators or hundreds of workers make a run slow.
 - Many stuck batches at a running total can make a report huge, since each repeats the holdups of the
   lowest.
@@ -305,9 +305,9 @@ Examples test the rest of the parser, the network's faults and delays, the wordi
 the three reports on this page.
 
 The scripts in test/ try large scenarios. They test that a run's time and output grow in step with its
-records, loops, batches and outages, and that the real limit on timestamps is exact and quick to refuse.
-They also test that a short report costs little more with a worker down, and that a pipeline of loops
-costs about the same with `connect` as with `exit`.
+records, loops, batches and outages. They test the real limit on timestamps, and that a scenario far
+over it is refused quickly. They also test that a short report costs little more with a worker down,
+and that a pipeline of loops costs about the same with `connect` as with `exit`.
 
 A few things are checked on every run instead: each input has an operator and each operator a worker,
 a running total only has loop count 0, and no timestamp waits for itself. A failure there would be a
